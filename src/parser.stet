@@ -1,0 +1,110 @@
+// Reads tokens as an expression.
+import scan
+import ./syntax { Syntax, loosest, max_parts, operator_level }
+import ./tokens { Symbol, Token, Tokens }
+
+// An expression, and the index of the token after it.
+data Parsed { expression: Syntax, end: Size }
+
+data Unexpected { at: Size, wanted: Text }
+
+pub fn parse(text: Str) -> Syntax {
+  source = tokens.split(text)
+  parse_range(source, 0, source.items.size)
+}
+
+// Reads the tokens from `start` up to `end` as one expression.
+pub fn parse_range(source: Tokens, start: Size, end: Size) -> Syntax fails scan.ParseError {
+  items = source.items[start..end]
+  if is_too_large(items) {
+    fail source.error_at(start, "this expression has more than {max_parts.with_commas()} parts")
+  }
+
+  parse_tokens(items) catch e {
+    if e.at < items.size or end == 0 { fail source.error_at(start + e.at, "expected {e.wanted}") }
+    fail source.error_at(end - 1, "expected {e.wanted} after this")
+  }
+}
+
+// This is asked before parsing, to limit how deep the parser goes.
+fn is_too_large(items: [Token]) -> Bool {
+  items.count(token => token is :constant(_) | :name(_) | :symbol(:if_word)) > max_parts
+    or items.count(token => token is :symbol(:open)) > max_parts
+}
+
+pub fn parse_tokens(items: [Token]) -> Syntax {
+  parsed = parse_expression(items, 0, loosest)
+  if parsed.end < items.size {
+    fail Unexpected { at: parsed.end, wanted: "the end of the expression" }
+  }
+
+  parsed.expression
+}
+
+// Stops at the first operator that's looser than `level`.
+fn parse_expression(items: [Token], start: Size, level: Int) -> Parsed {
+  var left = parse_operand(items, start)
+  while items.get(left.end) is some(next) {
+    if starts_operand(next) {
+      argument = parse_operand(items, left.end)
+      left = Parsed { expression: :apply(left.expression, argument.expression), end: argument.end }
+    } else if next is :operator(operator) and operator_level(operator) >= level {
+      right = parse_expression(items, left.end + 1, operator_level(operator) + 1)
+      left = Parsed {
+        expression: :operation(operator, left.expression, right.expression),
+        end: right.end,
+      }
+    } else {
+      break
+    }
+  }
+
+  left
+}
+
+fn starts_operand(token: Token) -> Bool {
+  token is :constant(_) | :name(_) | :symbol(:open | :lambda | :if_word)
+}
+
+// A function or a conditional reaches as far to the right as it can.
+fn parse_operand(items: [Token], at: Size) -> Parsed {
+  match items.get(at) {
+    some(:constant(constant)) => Parsed { expression: :constant(constant), end: at + 1 }
+    some(:name(name)) => Parsed { expression: :name(name), end: at + 1 }
+    some(:symbol(:lambda)) => parse_lambda(items, at + 1)
+    some(:symbol(:if_word)) => parse_conditional(items, at + 1)
+    some(:symbol(:open)) => {
+      inner = parse_expression(items, at + 1, loosest)
+      Parsed { end: skip(items, inner.end, :close), expression: inner.expression }
+    }
+    else => fail Unexpected { at, wanted: "an expression" }
+  }
+}
+
+// Reads what follows the backslash. `\x y. e` is short for `\x. \y. e`.
+fn parse_lambda(items: [Token], at: Size) -> Parsed {
+  some(:name(parameter)) = items.get(at) else fail Unexpected { at, wanted: "a parameter's name" }
+  body = if items.get(at + 1) is some(:name(_)) {
+    parse_lambda(items, at + 1)
+  } else {
+    parse_expression(items, skip(items, at + 1, :dot), loosest)
+  }
+
+  Parsed { expression: :lambda(parameter, body.expression), end: body.end }
+}
+
+// Reads what follows the `if`.
+fn parse_conditional(items: [Token], at: Size) -> Parsed {
+  condition = parse_expression(items, at, loosest)
+  if_true = parse_expression(items, skip(items, condition.end, :then_word), loosest)
+  if_false = parse_expression(items, skip(items, if_true.end, :else_word), loosest)
+  Parsed {
+    expression: :conditional(condition.expression, if_true.expression, if_false.expression),
+    end: if_false.end,
+  }
+}
+
+fn skip(items: [Token], at: Size, symbol: Symbol) -> Size {
+  if items.get(at) is some(:symbol(found)) and found == symbol { return at + 1 }
+  fail Unexpected { at, wanted: "`{symbol.spelling}`" }
+}

@@ -1,0 +1,27 @@
+// An expression as it's written, in which a variable is only a name.
+import ./arithmetic { Constant, Operator }
+
+pub type Syntax =
+  | constant(Constant)
+  | name(Text)
+  | lambda(parameter: Text, body: Syntax)
+  | apply(function: Syntax, argument: Syntax)
+  | operation(operator: Operator, left: Syntax, right: Syntax)
+  | conditional(condition: Syntax, if_true: Syntax, if_false: Syntax)
+
+// The most parts that an expression may have. Substitution can double an expression at each step,
+// so without a limit a one-line mistake would use up the memory. It also keeps every recursion over
+// an expression within the stack.
+pub const max_parts = 10_000
+
+// How tightly an expression holds together. The operators lie between these three.
+pub type Level = Int where 0 <= it <= 5
+pub const loosest: Level = 0
+pub const application_level: Level = 4
+pub const atom_level: Level = 5
+
+pub table operator_level(operator: Operator) -> Level {
+  :equal or :unequal or :less or :at_most or :greater or :at_least => 1
+  :add or :subtract                  => 2
+  :multiply or :divide or :remainder => 3
+}
