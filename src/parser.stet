@@ -1,10 +1,18 @@
 // Reads tokens as an expression.
 import scan
+import ./grammar
 import ./syntax { Syntax, loosest, max_parts, operator_level }
 import ./tokens { Symbol, Token, Tokens }
 
 // An expression, and the index of the token after it.
 data Parsed { expression: Syntax, end: Size }
+
+spec fn agrees(parsed: Parsed, items: [Token], reading: grammar.Reading?) -> Bool {
+  parsed.end <= items.size
+    and reading is some(found)
+    and found.expression == parsed.expression
+    and found.rest == items[parsed.end..]
+}
 
 data Unexpected { at: Size, wanted: Text }
 
@@ -33,6 +41,8 @@ fn is_too_large(items: [Token]) -> Bool {
 }
 
 pub fn parse_tokens(items: [Token]) -> Syntax {
+  claim if succeeds { grammar.whole(items) == result } else { grammar.whole(items) is none }
+
   parsed = parse_expression(items, 0, loosest)
   if parsed.end < items.size {
     fail Unexpected { at: parsed.end, wanted: "the end of the expression" }
@@ -43,8 +53,15 @@ pub fn parse_tokens(items: [Token]) -> Syntax {
 
 // Stops at the first operator that's looser than `level`.
 fn parse_expression(items: [Token], start: Size, level: Int) -> Parsed {
+  require start <= items.size
+  spec reading = grammar.expression(items[start..], level)
+  claim if succeeds { agrees(result, items, reading) } else { reading is none }
+
   var left = parse_operand(items, start)
   while items.get(left.end) is some(next) {
+    invariant left.end <= items.size
+    invariant reading == grammar.extended(left.expression, items[left.end..], level)
+
     if starts_operand(next) {
       argument = parse_operand(items, left.end)
       left = Parsed { expression: :apply(left.expression, argument.expression), end: argument.end }
@@ -68,6 +85,10 @@ fn starts_operand(token: Token) -> Bool {
 
 // A function or a conditional reaches as far to the right as it can.
 fn parse_operand(items: [Token], at: Size) -> Parsed {
+  require at <= items.size
+  spec reading = grammar.operand(items[at..])
+  claim if succeeds { agrees(result, items, reading) } else { reading is none }
+
   match items.get(at) {
     some(:constant(constant)) => Parsed { expression: :constant(constant), end: at + 1 }
     some(:name(name)) => Parsed { expression: :name(name), end: at + 1 }
@@ -83,6 +104,10 @@ fn parse_operand(items: [Token], at: Size) -> Parsed {
 
 // Reads what follows the backslash. `\x y. e` is short for `\x. \y. e`.
 fn parse_lambda(items: [Token], at: Size) -> Parsed {
+  require at <= items.size
+  spec reading = grammar.lambda(items[at..])
+  claim if succeeds { agrees(result, items, reading) } else { reading is none }
+
   some(:name(parameter)) = items.get(at) else fail Unexpected { at, wanted: "a parameter's name" }
   body = if items.get(at + 1) is some(:name(_)) {
     parse_lambda(items, at + 1)
@@ -95,6 +120,10 @@ fn parse_lambda(items: [Token], at: Size) -> Parsed {
 
 // Reads what follows the `if`.
 fn parse_conditional(items: [Token], at: Size) -> Parsed {
+  require at <= items.size
+  spec reading = grammar.conditional(items[at..])
+  claim if succeeds { agrees(result, items, reading) } else { reading is none }
+
   condition = parse_expression(items, at, loosest)
   if_true = parse_expression(items, skip(items, condition.end, :then_word), loosest)
   if_false = parse_expression(items, skip(items, if_true.end, :else_word), loosest)

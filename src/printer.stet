@@ -6,12 +6,14 @@ import ./tokens { Token }
 pub fn print(expression: Syntax) -> Text { tokens.join(to_tokens(expression)) }
 
 pub fn to_tokens(expression: Syntax) -> List<Token> {
+  claim result == spelled(expression, loosest)
+
   var out = List<Token>()
   write(edit out, expression, loosest)
   out
 }
 
-fn level_of(expression: Syntax) -> Level {
+pub fn level_of(expression: Syntax) -> Level {
   match expression {
     :constant(:number(number)) if number.negative => loosest  // `f -1` would be a subtraction.
     :constant(_) | :name(_) => atom_level
@@ -22,10 +24,14 @@ fn level_of(expression: Syntax) -> Level {
 }
 
 // `(a < b) == c` would read back without its parentheses, but a person would take it for a chain.
-fn left_level(operator: Operator) -> Level { max(operator_level(operator), operator_level(:add)) }
+pub fn left_level(operator: Operator) -> Level {
+  max(operator_level(operator), operator_level(:add))
+}
 
 // The expression is put in parentheses if it's looser than `level`.
 fn write(edit out: List<Token>, expression: Syntax, level: Int) {
+  claim out == old out + spelled(expression, level)
+
   needs_parentheses = level_of(expression) < level
   if needs_parentheses { out.push(:symbol(:open)) }
 
@@ -56,4 +62,27 @@ fn write(edit out: List<Token>, expression: Syntax, level: Int) {
   }
 
   if needs_parentheses { out.push(:symbol(:close)) }
+}
+
+// The tokens of an expression, in a position that needs `level`.
+pub spec fn spelled(expression: Syntax, level: Int) -> [Token] {
+  bare: [Token] = match expression {
+    :constant(constant) => [:constant(constant)]
+    :name(name) => [:name(name)]
+    :lambda(parameter, body) =>
+      [Token.symbol(:lambda), :name(parameter), :symbol(:dot)] + spelled(body, loosest)
+    :apply(function, argument) =>
+      spelled(function, application_level) + spelled(argument, atom_level)
+    :operation(operator, left, right) => spelled(left, left_level(operator))
+      + [:operator(operator)]
+      + spelled(right, operator_level(operator) + 1)
+    :conditional(condition, if_true, if_false) => [Token.symbol(:if_word)]
+      + spelled(condition, loosest)
+      + [:symbol(:then_word)]
+      + spelled(if_true, loosest)
+      + [:symbol(:else_word)]
+      + spelled(if_false, loosest)
+  }
+
+  if level_of(expression) < level { [Token.symbol(:open)] + bare + [:symbol(:close)] } else { bare }
 }
