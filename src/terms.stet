@@ -1,0 +1,103 @@
+// An expression as it's rewritten. A bound variable points at its function by position, so no
+// choice of names can change what it means.
+import ./arithmetic { Constant, Operator }
+
+pub type Term =
+  | constant(Constant)
+  | free(Text)   // a defined name, or an unknown
+  | bound(Size)  // a de Bruijn index: 0 is the parameter of the nearest enclosing function
+  | lambda(preferred_name: Text, body: Frozen<Term>)
+  | apply(function: Frozen<Term>, argument: Frozen<Term>)
+  | operation(operator: Operator, left: Frozen<Term>, right: Frozen<Term>)
+  | conditional(condition: Frozen<Term>, if_true: Frozen<Term>, if_false: Frozen<Term>)
+
+pub fn lambda(take preferred_name: Text, take body: Term) -> Term {
+  :lambda(preferred_name, Frozen.of(body))
+}
+
+pub fn apply(take function: Term, take argument: Term) -> Term {
+  :apply(Frozen.of(function), Frozen.of(argument))
+}
+
+pub fn operation(operator: Operator, take left: Term, take right: Term) -> Term {
+  :operation(operator, Frozen.of(left), Frozen.of(right))
+}
+
+pub fn conditional(take condition: Term, take if_true: Term, take if_false: Term) -> Term {
+  :conditional(Frozen.of(condition), Frozen.of(if_true), Frozen.of(if_false))
+}
+
+// Whether the two differ in nothing but their bound names. `==` compares those too.
+pub fn Term.is_same_as(self, other: Term) -> Bool {
+  claim result == (nameless(self) == nameless(other))
+
+  match self {
+    :constant(_) | :free(_) | :bound(_) => self == other
+    :lambda(_, a) => other is :lambda(_, x) and a.is_same_as(x)
+    :apply(a, b) => other is :apply(x, y) and a.is_same_as(x) and b.is_same_as(y)
+    :operation(operator, a, b) =>
+      other is :operation(its, x, y) and its == operator and a.is_same_as(x) and b.is_same_as(y)
+    :conditional(a, b, c) =>
+      other is :conditional(x, y, z) and a.is_same_as(x) and b.is_same_as(y) and c.is_same_as(z)
+  }
+}
+
+// The term with every parameter's name rubbed out.
+pub spec fn nameless(term: Term) -> Term {
+  match term {
+    :constant(_) | :free(_) | :bound(_) => term
+    :lambda(_, body) => lambda("", nameless(body))
+    :apply(a, b) => apply(nameless(a), nameless(b))
+    :operation(operator, a, b) => operation(operator, nameless(a), nameless(b))
+    :conditional(a, b, c) => conditional(nameless(a), nameless(b), nameless(c))
+  }
+}
+
+// How often the term uses the parameter that's `index` functions outside it.
+pub fn Term.count_bound(self, index: Int) -> Int {
+  claim result == bound_uses(self, index)
+
+  match self {
+    :constant(_) | :free(_) => 0
+    :bound(its) => if its == index { 1 } else { 0 }
+    :lambda(_, body) => body.count_bound(index + 1)
+    :apply(a, b) | :operation(_, a, b) => a.count_bound(index) + b.count_bound(index)
+    :conditional(a, b, c) => a.count_bound(index) + b.count_bound(index) + c.count_bound(index)
+  }
+}
+
+pub spec fn bound_uses(term: Term, index: Int) -> Int {
+  claim result >= 0
+
+  match term {
+    :constant(_) | :free(_) => 0
+    :bound(its) => if its == index { 1 } else { 0 }
+    :lambda(_, body) => bound_uses(body, index + 1)
+    :apply(a, b) | :operation(_, a, b) => bound_uses(a, index) + bound_uses(b, index)
+    :conditional(a, b, c) => bound_uses(a, index) + bound_uses(b, index) + bound_uses(c, index)
+  }
+}
+
+pub fn Term.has_free(self, name: Str) -> Bool {
+  claim result == (free_uses(self, name) > 0)
+
+  match self {
+    :constant(_) | :bound(_) => false
+    :free(its) => its == name
+    :lambda(_, body) => body.has_free(name)
+    :apply(a, b) | :operation(_, a, b) => a.has_free(name) or b.has_free(name)
+    :conditional(a, b, c) => a.has_free(name) or b.has_free(name) or c.has_free(name)
+  }
+}
+
+pub spec fn free_uses(term: Term, name: Str) -> Int {
+  claim result >= 0
+
+  match term {
+    :constant(_) | :bound(_) => 0
+    :free(its) => if its == name { 1 } else { 0 }
+    :lambda(_, body) => free_uses(body, name)
+    :apply(a, b) | :operation(_, a, b) => free_uses(a, name) + free_uses(b, name)
+    :conditional(a, b, c) => free_uses(a, name) + free_uses(b, name) + free_uses(c, name)
+  }
+}
