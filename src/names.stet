@@ -1,6 +1,6 @@
 // Goes between an expression as it's written and the term that it means.
 import ./syntax { Syntax }
-import ./terms { Term }
+import ./terms { Term, bound_uses, free_uses, nameless }
 
 // The parameters of the enclosing functions, nearest first.
 type Scope = top | inside(parameter: Text, outer: Frozen<Scope>)
@@ -58,5 +58,101 @@ fn resolve_in(written: Syntax, scope: Scope) -> Term {
       terms.operation(operator, resolve_in(a, scope), resolve_in(b, scope))
     :conditional(a, b, c) =>
       terms.conditional(resolve_in(a, scope), resolve_in(b, scope), resolve_in(c, scope))
+  }
+}
+
+// Each parameter keeps its preferred name, unless that would capture a variable in its body.
+pub fn to_syntax(term: Term) -> Syntax {
+  claim means(result, :top, term)
+
+  to_syntax_in(term, :top)
+}
+
+// The names that are printed mean just what the term did.
+pub proof fn names_read_back(term: Term) {
+  claim if to_syntax(term) returns written and resolve(written) returns reread {
+    reread.is_same_as(term)
+  }
+
+  if to_syntax(term) returns written and resolve(written) returns reread {
+    has_one_meaning(written, :top, term, reread)
+  }
+}
+
+proof fn has_one_meaning(written: Syntax, scope: Scope, a: Term, b: Term) {
+  require means(written, scope, a), means(written, scope, b)
+  claim nameless(a) == nameless(b)
+}
+
+fn to_syntax_in(term: Term, scope: Scope) -> Syntax {
+  proved require can_name(scope, term)
+  claim means(result, scope, term)
+
+  match term {
+    :constant(constant) => :constant(constant)
+    :free(name) => {
+      prove free_uses(term, name) > 0
+      :name(name)
+    }
+    :bound(index) => {
+      prove bound_uses(term, index) > 0
+      :name(scope.parameter_at(index))
+    }
+    :lambda(preferred_name, body) => {
+      parameter = safe_name(preferred_name, body, scope)
+      :lambda(parameter, to_syntax_in(body, scope.enter(parameter)))
+    }
+    :apply(a, b) => :apply(to_syntax_in(a, scope), to_syntax_in(b, scope))
+    :operation(operator, a, b) =>
+      :operation(operator, to_syntax_in(a, scope), to_syntax_in(b, scope))
+    :conditional(a, b, c) =>
+      :conditional(to_syntax_in(a, scope), to_syntax_in(b, scope), to_syntax_in(c, scope))
+  }
+}
+
+// No parameter in the scope hides a variable that the term uses.
+spec fn can_name(scope: Scope, term: Term) -> Bool {
+  (every name: Text {
+    if free_uses(term, name) > 0 { distance(scope, name) < 0 }
+  })
+    and every index: Size {
+      if bound_uses(term, index) > 0 { not is_hidden(scope, index) }
+    }
+}
+
+spec fn is_hidden(scope: Scope, index: Int) -> Bool {
+  index > 0
+    and scope is :inside(parameter, outer)
+    and (distance(outer, parameter) == index - 1 or is_hidden(outer, index - 1))
+}
+
+fn Scope.parameter_at(self, index: Size) -> Text {
+  claim is_hidden(self, index) or distance(self, result) == index
+
+  :inside(parameter, outer) = self else panic("a bound variable is outside its function")
+  if index == 0 { parameter } else { outer.parameter_at(index - 1) }
+}
+
+const digits = ascii_set("0123456789")
+
+// Tries x, x1, x2 and so on.
+fn safe_name(preferred_name: Str, body: Term, scope: Scope) -> Text {
+  claim not would_capture(result, body, scope)
+
+  var name = copy preferred_name, suffix = 0
+  while would_capture(name, body, scope) {
+    suffix += 1
+    name = "{preferred_name.trim_chars(digits)}{suffix}"
+  }
+
+  name
+}
+
+// Whether a function's body uses whatever `name` means just outside that function.
+fn would_capture(name: Str, body: Term, scope: Scope) -> Bool {
+  if scope.find(name) is some(index) {
+    body.count_bound(index + 1) > 0
+  } else {
+    body.has_free(name)
   }
 }
