@@ -1,0 +1,74 @@
+// Puts an argument in place of a function's parameter.
+import ./terms { Term, bound_uses, free_uses }
+
+// `body` is a function's body. The result stands outside that function, where the argument did.
+pub fn substitute(body: Term, argument: Term) -> Term {
+  // Nothing is captured: each variable that was free in the body is still free, and so is each one
+  // in every copy of the argument. That goes for names, and for enclosing functions' parameters.
+  spec copies = bound_uses(body, 0)
+  claim every name: Text {
+    free_uses(result, name) == free_uses(body, name) + copies * free_uses(argument, name)
+  }
+
+  claim every index: Size {
+    bound_uses(result, index) == bound_uses(body, index + 1) + copies * bound_uses(argument, index)
+  }
+
+  substitute_under(body, 0, argument)
+}
+
+// `term` is a part of the body that's inside `depth` more functions.
+fn substitute_under(term: Term, depth: Size, argument: Term) -> Term {
+  spec copies = bound_uses(term, depth)
+  claim every name: Text {
+    free_uses(result, name) == free_uses(term, name) + copies * free_uses(argument, name)
+  }
+
+  claim every outer: Size {
+    bound_uses(result, depth + outer)
+      == bound_uses(term, depth + outer + 1) + copies * bound_uses(argument, outer)
+  }
+
+  match term {
+    :constant(_) | :free(_) => term
+    :bound(index) if index < depth => term
+    :bound(index) if index > depth => :bound(index - 1)
+    :bound(_) => if depth == 0 { copy argument } else { move_under(argument, depth, own: 0) }
+    :lambda(name, body) => terms.lambda(name, substitute_under(body, depth + 1, argument))
+    :apply(a, b) =>
+      terms.apply(substitute_under(a, depth, argument), substitute_under(b, depth, argument))
+    :operation(operator, a, b) => terms.operation(
+      operator,
+      substitute_under(a, depth, argument),
+      substitute_under(b, depth, argument),
+    )
+    :conditional(a, b, c) => terms.conditional(
+      substitute_under(a, depth, argument),
+      substitute_under(b, depth, argument),
+      substitute_under(c, depth, argument),
+    )
+  }
+}
+
+// Adjusts a term for standing inside `count` more functions. The nearest `own` functions move with
+// it.
+fn move_under(term: Term, count: Size, own: Size) -> Term {
+  claim every name: Text { free_uses(result, name) == free_uses(term, name) }
+  claim every outer: Size {
+    bound_uses(result, own + count + outer) == bound_uses(term, own + outer)
+  }
+
+  match term {
+    :constant(_) | :free(_) => term
+    :bound(index) => if index < own { term } else { :bound(index + count) }
+    :lambda(name, body) => terms.lambda(name, move_under(body, count, own + 1))
+    :apply(a, b) => terms.apply(move_under(a, count, own), move_under(b, count, own))
+    :operation(operator, a, b) =>
+      terms.operation(operator, move_under(a, count, own), move_under(b, count, own))
+    :conditional(a, b, c) => terms.conditional(
+      move_under(a, count, own),
+      move_under(b, count, own),
+      move_under(c, count, own),
+    )
+  }
+}
