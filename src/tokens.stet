@@ -102,6 +102,11 @@ fn eat_sign(edit input: scan.Scanner) -> Token? {
   none
 }
 
+// Whether the token with this index is in the first column.
+pub fn Tokens.starts_line(self, index: Size) -> Bool {
+  @offsets[index] == 0 or @text[@offsets[index] - 1] == '\n'
+}
+
 // An error at the token with this index, or at the end of the text if the tokens have run out.
 pub fn Tokens.error_at(self, index: Int, message: Str) -> scan.ParseError {
   scan.new(@text).error_at(@offsets.get(index) else @text.trim_end().size, message)
