@@ -1,4 +1,4 @@
-fn term(text: Str) -> Term { names.resolve(parser.parse(text)) }
+import ./samples { term }
 
 fn problem(text: Str) -> Text {
   _ = Definitions.parse(text) catch e { return "{e.line}:{e.column}: {e.message}" }

@@ -1,11 +1,31 @@
-// Random expressions for the other tests.
+// Expressions and definitions for the other tests.
 import big { Integer }
 import random
 import ./arithmetic { Operator }
+import ./definitions { Definitions }
+import ./names
+import ./parser
+import ./printer
 import ./syntax { Syntax }
+import ./terms { Term }
+
+pub const program = """
+  square x = x * x
+  first a b = a
+  two = 1 + 1
+  twice f x = f (f x)
+  loop = loop
+  fact n = if n == 0 then 1 else n * fact (n - 1)
+  """
+
+pub fn defined() -> Definitions { Definitions.parse(program) }
+
+pub fn term(text: Str) -> Term { names.resolve(parser.parse(text)) }
+
+pub fn show(shown: Term) -> Text { printer.print(names.to_syntax(shown)) }
 
 // There are few names, so that they often clash.
-const names: List<Text> = ["x", "y", "x1", "first", "two"]
+const few_names: List<Text> = ["x", "y", "x1", "first", "two"]
 
 // Calls `check` on many expressions, of all sizes up to a few dozen parts.
 pub fn for_each<E>(seed: u64, check: fn(Syntax) fails E) {
@@ -13,7 +33,7 @@ pub fn for_each<E>(seed: u64, check: fn(Syntax) fails E) {
   for round in 0..40 { check(draw(edit rng, depth: 1 + round % 5)) }
 }
 
-fn draw_name(edit rng: random.Rng) -> Text { names[rng.below(names.size)] }
+fn draw_name(edit rng: random.Rng) -> Text { few_names[rng.below(few_names.size)] }
 
 fn draw(edit rng: random.Rng, depth: Int) -> Syntax {
   below = depth - 1

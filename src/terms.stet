@@ -27,6 +27,17 @@ pub fn conditional(take condition: Term, take if_true: Term, take if_false: Term
   :conditional(Frozen.of(condition), Frozen.of(if_true), Frozen.of(if_false))
 }
 
+// A long number counts as one part for every three digits or so.
+pub fn Term.part_count(self) -> Int {
+  match self {
+    :constant(:number(number)) => 1 + number.magnitude.bit_length() / 10
+    :constant(:truth(_)) | :free(_) | :bound(_) => 1
+    :lambda(_, body) => 1 + body.part_count()
+    :apply(a, b) | :operation(_, a, b) => 1 + a.part_count() + b.part_count()
+    :conditional(a, b, c) => 1 + a.part_count() + b.part_count() + c.part_count()
+  }
+}
+
 // Whether the two differ in nothing but their bound names. `==` compares those too.
 pub fn Term.is_same_as(self, other: Term) -> Bool {
   claim result == (nameless(self) == nameless(other))

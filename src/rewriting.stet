@@ -1,0 +1,86 @@
+// The rules that rewrite a term. Which part of a larger term to use them on is up to the order.
+import ./arithmetic { Operator }
+import ./definitions { Definitions }
+import ./substitution { substitute }
+import ./syntax { max_parts }
+import ./terms { Term }
+
+pub type Rule =
+  | substitute  // (\x. x * x) 3   becomes  3 * 3
+  | call        // first 1 2       becomes  1
+  | unfold      // first 1         becomes  \b. 1
+  | calculate   // 1 + 2           becomes  3
+  | choose      // if true then a else b  becomes  a
+
+pub table Fault    | message: Str {
+  division_by_zero | "a number can't be divided by zero"
+  wrong_operands   | "this operator needs two numbers"
+  incomparable     | "only two numbers or two truth values can be compared"
+  not_a_function   | "only a function can be given an argument"
+  not_a_condition  | "a condition has to be true or false"
+}
+
+// The result would have more than `max_parts` parts.
+pub data TooLarge {}
+
+// A term such as `1 / 0` has a rule too, which then fails. So an order meets an error only if it
+// gets that far, and `first 1 (1 / 0)` fails by value but not by name.
+pub fn rule_for(term: Term, definitions: Definitions) -> Rule? {
+  match term {
+    :constant(_) | :bound(_) | :lambda(_, _) => none
+    :apply(:lambda(_, _) | :constant(_), _) => :substitute
+    :apply(_, _) | :free(_) => if (try definitions.missing_arguments(term)) == 0 {
+      :call
+    } else {
+      :unfold
+    }
+    :operation(_, left, right) => if is_value(left, definitions) and is_value(right, definitions) {
+      :calculate
+    } else {
+      none
+    }
+    :conditional(condition, _, _) => if is_value(condition, definitions) { :choose } else { none }
+  }
+}
+
+// Whether the term is plainly a number, a truth value or a function.
+fn is_value(term: Term, definitions: Definitions) -> Bool {
+  term is :constant(_) | :lambda(_, _)
+    or (definitions.missing_arguments(term) is some(missing) and missing > 0)
+}
+
+// `term` has to have a rule.
+pub fn rewrite(term: Term, definitions: Definitions) -> Term fails Fault | TooLarge {
+  match term {
+    :free(_) | :apply(_, _) => make_call(term, definitions)
+    :operation(operator, left, right) => operate(operator, left, right)
+    :conditional(:constant(:truth(true)), if_true, _) => if_true.value
+    :conditional(:constant(:truth(false)), _, if_false) => if_false.value
+    :conditional(_, _, _) => fail Fault.not_a_condition
+    :constant(_) | :bound(_) | :lambda(_, _) => panic("this term has no rule")
+  }
+}
+
+// Finds the function at the head of a call, and passes it each argument in turn.
+fn make_call(call: Term, definitions: Definitions) -> Term fails Fault | TooLarge {
+  if call is :free(name) {
+    return definitions.term_for(name) else panic("an unknown has no rule")
+  }
+
+  :apply(function, argument) = call else return call
+  :lambda(_, body) = make_call(function, definitions) else fail Fault.not_a_function
+
+  // One substitution can square the size, so this is asked before making it.
+  if body.count_bound(0) * argument.part_count() > max_parts { fail TooLarge {} }
+  substitute(body, argument)
+}
+
+fn operate(operator: Operator, left: Term, right: Term) -> Term fails Fault {
+  if left is :constant(a) and right is :constant(b) {
+    if arithmetic.calculate(operator, a, b) is some(answer) { return :constant(answer) }
+    if a is :number(_) and b is :number(_) { fail Fault.division_by_zero }
+  }
+
+  if operator is :equal | :unequal { fail Fault.incomparable }
+  fail Fault.wrong_operands
+}
