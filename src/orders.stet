@@ -1,0 +1,81 @@
+// The three evaluation orders, and the step that each takes.
+import ./definitions { Definitions }
+import ./places { Part, Place, differs_only_at, part_of, subterm }
+import ./rewriting { Rule, rewrite, rule_for }
+import ./terms { Term }
+
+pub table Order | title: Str        | parts_first: Bool {
+  value         | "by value"        | true
+  name          | "by name"         | false
+  normal        | "in normal order" | false
+}
+
+// Whether the order looks for its next step in this part of a term.
+pub table enters(order: Order, part: Part) -> Bool {
+  _       | :function or :left or :right or :condition => true
+  :value  | :argument => true
+  :normal | _         => true
+  _       | _         => false
+}
+
+// A function that's short of arguments is unfolded only in order to work inside its body.
+pub fn uses_rule(order: Order, rule: Rule) -> Bool { rule != :unfold or enters(order, :body) }
+
+pub fn next_place(term: Term, order: Order, definitions: Definitions) -> Place? {
+  // It's the first of all the places that the order may rewrite, and none only if there are none.
+  claim if result is some(place) { may_rewrite(order, term, place, definitions) }
+  claim every other: Place {
+    if may_rewrite(order, term, other, definitions) {
+      result is some(place) and is_no_later(order, place, other)
+    }
+  }
+
+  is_ready = rule_for(term, definitions) is some(rule) and uses_rule(order, rule)
+  if is_ready and not order.parts_first { return :here }
+
+  for at, part in Part.all {
+    invariant every other: Place {
+      if other is :inside(its, _) and Int(its) < at {
+        not may_rewrite(order, term, other, definitions)
+      }
+    }
+
+    if enters(order, part)
+        and part_of(term, part) is some(inner)
+        and next_place(inner, order, definitions) is some(rest) {
+      return places.inside(part, rest)
+    }
+  }
+
+  if is_ready { :here } else { none }
+}
+
+// Normal order may rewrite anywhere. The others leave alone a function's body, a conditional's
+// branches and a call that's short of arguments. By name also leaves every argument alone.
+spec fn may_rewrite(order: Order, term: Term, place: Place, definitions: Definitions) -> Bool {
+  :inside(part, rest) = place
+    else return rule_for(term, definitions) is some(rule) and (order == :normal or rule != :unfold)
+  if part is :body | :if_true | :if_false and order != :normal { return false }
+  if part == :argument and order == :name { return false }
+  part_of(term, part) is some(inner) and may_rewrite(order, inner, rest, definitions)
+}
+
+// Left comes before right. Inner comes before outer by value, and after it in the other orders.
+spec fn is_no_later(order: Order, a: Place, b: Place) -> Bool {
+  :inside(a_part, a_rest) = a else return b is :here or order != :value
+  :inside(b_part, b_rest) = b else return order == :value
+  if a_part == b_part { is_no_later(order, a_rest, b_rest) } else { Int(a_part) < Int(b_part) }
+}
+
+// What's at the place has to have a rule.
+pub fn rewrite_at(term: Term, place: Place, definitions: Definitions) -> Term {
+  // That place is rewritten, and nothing else changes.
+  claim if succeeds {
+    subterm(term, place) is some(redex) and subterm(result, place) == rewrite(redex, definitions)
+  }
+
+  claim if succeeds { differs_only_at(term, result, place) }
+
+  redex = places.get(term, place) else panic("the term has no such place")
+  places.put(term, place, rewrite(redex, definitions))
+}
