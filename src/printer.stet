@@ -1,5 +1,6 @@
 // Writes an expression with the parentheses that it needs.
 import ./arithmetic { Operator }
+import ./places { Part, Place }
 import ./syntax { Level, Syntax, application_level, atom_level, loosest, operator_level }
 import ./tokens { Token }
 
@@ -8,9 +9,34 @@ pub fn print(expression: Syntax) -> Text { tokens.join(to_tokens(expression)) }
 pub fn to_tokens(expression: Syntax) -> List<Token> {
   claim result == spelled(expression, loosest)
 
-  var out = List<Token>()
-  write(edit out, expression, loosest)
-  out
+  var out = Output {}
+  write(edit out, expression, loosest, none)
+  out.items
+}
+
+// A printed expression, of which `text[start..end]` is marked.
+pub data Marked { text: Text, start: Size, end: Size }
+
+pub fn Marked.part(self) -> Str { @text[@start..@end] }
+
+// Marks what's at the place, without any parentheses around it.
+pub fn print_marked(expression: Syntax, place: Place) -> Marked {
+  var out = Output {}
+  write(edit out, expression, loosest, place)
+  (first, after) = out.marked else panic("the expression has no such place")
+  end = tokens.join(out.items[..after]).size
+  Marked {
+    text: tokens.join(out.items),
+    start: end - tokens.join(out.items[first..after]).size,
+    end,
+  }
+}
+
+data Output { items: List<Token> = [], marked: (Size, Size)? = none }
+
+// Where the mark is within this part, if it's there at all.
+fn within(mark: Place?, part: Part) -> Place? {
+  if mark is some(:inside(its, rest)) and its == part { rest.value } else { none }
 }
 
 pub fn level_of(expression: Syntax) -> Level {
@@ -29,39 +55,41 @@ pub fn left_level(operator: Operator) -> Level {
 }
 
 // The expression is put in parentheses if it's looser than `level`.
-fn write(edit out: List<Token>, expression: Syntax, level: Int) {
-  claim out == old out + spelled(expression, level)
+fn write(edit out: Output, expression: Syntax, level: Int, mark: Place?) {
+  claim out.items == old out.items + spelled(expression, level)
 
   needs_parentheses = level_of(expression) < level
-  if needs_parentheses { out.push(:symbol(:open)) }
+  if needs_parentheses { out.items.push(:symbol(:open)) }
+  first = out.items.size
 
   match expression {
-    :constant(constant) => out.push(:constant(constant))
-    :name(name) => out.push(:name(name))
+    :constant(constant) => out.items.push(:constant(constant))
+    :name(name) => out.items.push(:name(name))
     :lambda(parameter, body) => {
-      out.append([:symbol(:lambda), :name(parameter), :symbol(:dot)])
-      write(edit out, body, loosest)
+      out.items.append([:symbol(:lambda), :name(parameter), :symbol(:dot)])
+      write(edit out, body, loosest, within(mark, :body))
     }
     :apply(function, argument) => {
-      write(edit out, function, application_level)
-      write(edit out, argument, atom_level)
+      write(edit out, function, application_level, within(mark, :function))
+      write(edit out, argument, atom_level, within(mark, :argument))
     }
     :operation(operator, left, right) => {
-      write(edit out, left, left_level(operator))
-      out.push(:operator(operator))
-      write(edit out, right, operator_level(operator) + 1)
+      write(edit out, left, left_level(operator), within(mark, :left))
+      out.items.push(:operator(operator))
+      write(edit out, right, operator_level(operator) + 1, within(mark, :right))
     }
     :conditional(condition, if_true, if_false) => {
-      out.push(:symbol(:if_word))
-      write(edit out, condition, loosest)
-      out.push(:symbol(:then_word))
-      write(edit out, if_true, loosest)
-      out.push(:symbol(:else_word))
-      write(edit out, if_false, loosest)
+      out.items.push(:symbol(:if_word))
+      write(edit out, condition, loosest, within(mark, :condition))
+      out.items.push(:symbol(:then_word))
+      write(edit out, if_true, loosest, within(mark, :if_true))
+      out.items.push(:symbol(:else_word))
+      write(edit out, if_false, loosest, within(mark, :if_false))
     }
   }
 
-  if needs_parentheses { out.push(:symbol(:close)) }
+  if mark is some(:here) { out.marked = (first, out.items.size) }
+  if needs_parentheses { out.items.push(:symbol(:close)) }
 }
 
 // The tokens of an expression, in a position that needs `level`.

@@ -1,3 +1,5 @@
+import ./names
+import ./orders { Order, next_place }
 import ./parser { parse }
 import ./samples
 
@@ -21,4 +23,21 @@ test "the others are kept" {
 
 test "a printed expression reads back the same" (seed: u64) {
   samples.for_each(seed, expression => { expect parse(print(expression)) == expression })
+}
+
+test "the mark is on the right one of two equal parts" {
+  marked = print_marked(parse("(1 + 2) * (1 + 2)"), places.inside(:right, :here))
+  expect marked == Marked { text: "(1 + 2) * (1 + 2)", start: 11, end: 16 }
+}
+
+test "replacing the marked text replaces just what's at the place" (seed: u64, order: Order) {
+  definitions = samples.defined()
+  samples.for_each(seed, expression => {
+    term = names.resolve(expression)
+    place = next_place(term, order, definitions) else return
+    Marked { text, start, end } = print_marked(expression, place)
+    expect text == print(expression)
+    expect samples.term("{text[..start]}hole{text[end..]}")
+      == places.put(term, place, :free("hole"))
+  })
 }
