@@ -99,27 +99,38 @@ pub fn lines_after(start: Syntax, order: Order, limit: Int) -> (List<Text>, Bool
   (lines, false)
 }
 
-test "every step, and the ending, match the textbook's" (seed: u64, order: Order) {
+fn expect_same_steps(start: Syntax, order: Order) {
   definitions = samples.defined()
   limit = 8
-  samples.for_each(seed, start => {
-    (lines, is_stuck) = lines_after(start, order, limit)
-    var real = Reduction(names.resolve(start), order, definitions, limit)
-    for line in lines {
-      progress = real.advance()
-      if progress is :ended(:repeats(_)) {
-        expect lines.size == limit
-        return
-      }
-
-      expect progress is :rewrote(_)
-      expect samples.term(samples.show(real.term)).is_same_as(samples.term(line))
+  (lines, is_stuck) = lines_after(start, order, limit)
+  var real = Reduction(names.resolve(start), order, definitions, limit)
+  for line in lines {
+    progress = real.advance()
+    if progress is :ended(:repeats(_)) {
+      expect lines.size == limit
+      return
     }
 
-    if is_stuck {
-      expect real.advance() is :ended(:failed(_, _))
-    } else if lines.size < limit {
-      expect real.advance() == :ended(:finished)
-    }
-  })
+    expect progress is :rewrote(_)
+    expect samples.term(samples.show(real.term)).is_same_as(samples.term(line))
+  }
+
+  if is_stuck {
+    expect real.advance() is :ended(:failed(_, _))
+  } else if lines.size < limit {
+    expect real.advance() == :ended(:finished)
+  }
+}
+
+test "every step, and the ending, match the textbook's" (seed: u64, order: Order) {
+  samples.for_each(seed, start => expect_same_steps(start, order))
+}
+
+test "so do those of self-application, which is seldom drawn" {
+  text = each(
+    `(\x. x x) (\y. y y)`,
+    `(\f. (\x. f (x x)) (\x. f (x x))) (\y. x)`,
+    `(\t. t t) (\f x. f (f x))`,
+  )
+  expect_same_steps(parse(text), each(Order.all))
 }
