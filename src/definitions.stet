@@ -10,6 +10,8 @@ data Definition { parameter_count: Size, term: Term }
 
 pub type Definitions { by_name: Map<Text, Definition> = Map(), most_parameters: Size = 0 }
 
+pub fn Definitions.empty() -> Definitions { Definitions {} }
+
 // A definition starts in the first column, and goes on over any indented lines.
 pub fn Definitions.parse(text: Str) -> Definitions {
   source = tokens.split(text)

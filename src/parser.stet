@@ -16,6 +16,8 @@ spec fn agrees(parsed: Parsed, items: [Token], reading: grammar.Reading?) -> Boo
 
 data Unexpected { at: Size, wanted: Text }
 
+pub const too_large: Text = "this expression has more than {max_parts.with_commas()} parts"
+
 pub fn parse(text: Str) -> Syntax {
   source = tokens.split(text)
   parse_range(source, 0, source.items.size)
@@ -24,9 +26,7 @@ pub fn parse(text: Str) -> Syntax {
 // Reads the tokens from `start` up to `end` as one expression.
 pub fn parse_range(source: Tokens, start: Size, end: Size) -> Syntax fails scan.ParseError {
   items = source.items[start..end]
-  if is_too_large(items) {
-    fail source.error_at(start, "this expression has more than {max_parts.with_commas()} parts")
-  }
+  if is_too_large(items) { fail source.error_at(start, too_large) }
 
   parse_tokens(items) catch e {
     if e.at < items.size or end == 0 { fail source.error_at(start + e.at, "expected {e.wanted}") }

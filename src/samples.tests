@@ -3,9 +3,7 @@ import big { Integer }
 import random
 import ./arithmetic { Operator }
 import ./definitions { Definitions }
-import ./names
-import ./parser
-import ./printer
+import ./expressions
 import ./syntax { Syntax }
 import ./terms { Term }
 
@@ -20,9 +18,9 @@ pub const program = """
 
 pub fn defined() -> Definitions { Definitions.parse(program) }
 
-pub fn term(text: Str) -> Term { names.resolve(parser.parse(text)) }
+pub fn term(text: Str) -> Term { expressions.parse(text) }
 
-pub fn show(shown: Term) -> Text { printer.print(names.to_syntax(shown)) }
+pub fn show(shown: Term) -> Text { expressions.show(shown) }
 
 // There are few names, so that they often clash.
 const few_names: List<Text> = ["x", "y", "x1", "first", "two"]
