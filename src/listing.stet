@@ -6,6 +6,10 @@ import ./wording { action, describe_ending, margin, underline }
 
 pub fn list_steps(take reduction: Reduction, print: fn(Str)) -> Ending {
   loop {
+    for (from, to) in reduction.settle_names() {
+      print("#  (the parameter {from} becomes {to}, or it would capture another {from})")
+    }
+
     before = names.to_syntax(reduction.term)
     print(margin(reduction.steps) + printer.print(before))
     match reduction.advance() {

@@ -37,6 +37,20 @@ test "step marks each step, by value unless another order is named" with scenari
   })
 }
 
+test "step explains a renaming, and keeps the new name" with scenarios {
+  with_tool(() => {
+    expect run_command(`step -o normal '(\x y. (\z. y) x) y'`) == printed(0, [
+      `   (\x. \y. (\z. y) x) y`,
+      "#  ^^^^^^^^^^^^^^^^^^^^^ substitute for x",
+      "#  (the parameter y becomes y1, or it would capture another y)",
+      `-> \y1. (\z. y1) y`,
+      "#       ^^^^^^^^^^ substitute for z",
+      `-> \y1. y1`,
+      "# After 2 steps in normal order: finished.",
+    ])
+  })
+}
+
 test "step says why it didn't finish" with scenarios {
   with_tool(() => {
     expect run_command("step '-1 + 1 / 0'") == printed(1, [

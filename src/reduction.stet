@@ -1,5 +1,6 @@
 // Takes one step after another, and works out why it has to stop.
 import ./definitions { Definitions }
+import ./names
 import ./orders { Order, next_place, rewrite_at }
 import ./places { Place }
 import ./rewriting { Fault, TooLarge }
@@ -76,4 +77,17 @@ pub fn Reduction.finish(edit self) -> Ending {
   loop {
     if @advance() is :ended(ending) { return ending }
   }
+}
+
+// Gives each parameter the name that it's printed with, so that it won't change back on a later
+// line. Returns the old and new names of those that changed.
+pub fn Reduction.settle_names(edit self) -> Set<(Text, Text)> {
+  preferred = @term.parameter_names()
+  @term = names.resolve(names.to_syntax(@term))
+  var renamed = Set<(Text, Text)>()
+  for at, chosen in @term.parameter_names() {
+    if chosen != preferred[at] { renamed.add((preferred[at], chosen)) }
+  }
+
+  renamed
 }

@@ -38,6 +38,23 @@ pub fn Term.part_count(self) -> Int {
   }
 }
 
+// Visits the term and all that's inside it, in the order in which they're written.
+pub fn Term.for_each(self, visit: fn(Term)) {
+  visit(self)
+  match self {
+    :constant(_) | :free(_) | :bound(_) => {}
+    :lambda(_, body) => body.for_each(visit)
+    :apply(a, b) | :operation(_, a, b) => for part in [a, b] { part.for_each(visit) }
+    :conditional(a, b, c) => for part in [a, b, c] { part.for_each(visit) }
+  }
+}
+
+pub fn Term.parameter_names(self) -> List<Text> {
+  var found = List<Text>()
+  @for_each(part => if part is :lambda(name, _) { found.push(name) })
+  found
+}
+
 // Whether the two differ in nothing but their bound names. `==` compares those too.
 pub fn Term.is_same_as(self, other: Term) -> Bool {
   claim result == (nameless(self) == nameless(other))
