@@ -1,6 +1,7 @@
 // The command line: reads the arguments and files, and chooses the exit code.
 import cli
 import io
+import ./comparison
 import ./definitions { Definitions }
 import ./expressions
 import ./listing
@@ -17,10 +18,15 @@ data Options {
 
 type Command =
   | step(expression: Text, StepOptions)  // print each step, and mark the part that it rewrites
+  | compare(expression: Text, CompareOptions)  // count the steps in each order
 
 data StepOptions {
   order: Order = :value,   // the evaluation order
   max_steps: Size = 1000,  // give up after this many steps
+}
+
+data CompareOptions {
+  max_steps: Size = 100_000,  // give up on an order after this many steps
 }
 
 Options is cli.Cli { definitions as "-d --definitions FILE", command as "COMMAND" }
@@ -71,6 +77,10 @@ fn run(options: Options) -> Status {
   definitions = read_definitions(options.definitions)
   match options.command {
     :step(expression, its) => step(read_expression(expression), its, definitions)
+    :compare(expression, its) => {
+      Console.print(comparison.compare(read_expression(expression), definitions, its.max_steps))
+      :success
+    }
   }
 }
 

@@ -1,0 +1,44 @@
+// The `compare` command: reduces one expression in each order, and compares the step counts.
+import unicode
+import ./definitions { Definitions }
+import ./expressions
+import ./orders { Order }
+import ./reduction { Ending, Reduction }
+import ./terms { Term }
+import ./wording
+
+data Run { order: Order, steps: Int, last: Term, ending: Ending }
+
+pub fn compare(start: Term, definitions: Definitions, max_steps: Size) -> Text {
+  runs = Order.all.map(order => {
+    var reduction = Reduction(start, order, definitions, max_steps)
+    ending = reduction.finish()
+    Run { order, steps: reduction.steps, last: reduction.term, ending }
+  })
+
+  var rows: List<List<Text>> = [["order", "steps", "result"]]
+  for run in runs { rows.push([run.order.name, "{run.steps}", run.outcome()]) }
+  "{unicode.format_table(rows, [:left, :right])}\n{conclusion(runs)}"
+}
+
+fn Run.outcome(self) -> Text {
+  if @ending == :finished {
+    expressions.show(@last)
+  } else {
+    "# {wording.describe_ending(@ending)}"
+  }
+}
+
+// An order that didn't finish can't win, however soon it stopped.
+fn conclusion(runs: [Run]) -> Text {
+  finished = runs.filter(run => run.ending == :finished)
+  best = finished.min_by(run => run.steps) else return "No order finished."
+  winners = finished.filter(run => run.steps == best.steps).map(run => run.order.name).join(", ")
+  caveat = if finished.all(run => run.last.is_same_as(best.last)) {
+    ""
+  } else {
+    " The results differ, because the orders stop at different points."
+  }
+
+  "Fewest steps to finish: {winners}.{caveat}"
+}
