@@ -1,6 +1,8 @@
 // The command line: reads the arguments and files, and chooses the exit code.
 import cli
 import io
+import scan
+import ./checking
 import ./comparison
 import ./definitions { Definitions }
 import ./expressions
@@ -19,6 +21,8 @@ data Options {
 type Command =
   | step(expression: Text, StepOptions)  // print each step, and mark the part that it rewrites
   | compare(expression: Text, CompareOptions)  // count the steps in each order
+  // find the first wrong step in a file, or in - for stdin
+  | check(work: cli.FileOrDash, CheckOptions)
 
 data StepOptions {
   order: Order = :value,   // the evaluation order
@@ -29,7 +33,12 @@ data CompareOptions {
   max_steps: Size = 100_000,  // give up on an order after this many steps
 }
 
+data CheckOptions {
+  order: Order,  // the evaluation order that the work should follow
+}
+
 Options is cli.Cli { definitions as "-d --definitions FILE", command as "COMMAND" }
+CheckOptions is cli.Cli { order as "-o --order" }
 StepOptions is cli.Cli { order as "-o --order" }
 
 table Status | exit_code: u8 {
@@ -40,6 +49,10 @@ table Status | exit_code: u8 {
 }
 
 data BadInput { message: Text }
+
+fn unreadable(source: Str, error: scan.ParseError) -> BadInput {
+  BadInput { message: "{source}:{error.line}:{error.column}: {error.message}" }
+}
 
 fn read_text(path: Path?, name: Str) -> Text {
   bytes = io.reader_or_stdin(path).read_all() catch e {
@@ -53,15 +66,11 @@ fn read_text(path: Path?, name: Str) -> Text {
 fn read_definitions(named: cli.File?) -> Definitions {
   file = named else return Definitions.empty()
   text = read_text(file.path(), file.text())
-  Definitions.parse(text) catch e {
-    fail BadInput { message: "{file.text()}:{e.line}:{e.column}: {e.message}" }
-  }
+  Definitions.parse(text) catch e { fail unreadable(file.text(), e) }
 }
 
 fn read_expression(text: Str) -> Term {
-  expressions.parse(text) catch e {
-    fail BadInput { message: "expression:{e.line}:{e.column}: {e.message}" }
-  }
+  expressions.parse(text) catch e { fail unreadable("expression", e) }
 }
 
 fn step(start: Term, options: StepOptions, definitions: Definitions) -> Status {
@@ -73,6 +82,17 @@ fn step(start: Term, options: StepOptions, definitions: Definitions) -> Status {
   }
 }
 
+fn check(work: cli.FileOrDash, order: Order, definitions: Definitions) -> Status {
+  text = read_text(work.path(), work.text())
+  verdict = checking.check(text, order, definitions) catch e { fail unreadable(work.text(), e) }
+  Console.print(verdict.report)
+  match verdict.grade {
+    :complete => :success
+    :wrong => :wrong
+    :unfinished => :unfinished
+  }
+}
+
 fn run(options: Options) -> Status {
   definitions = read_definitions(options.definitions)
   match options.command {
@@ -81,6 +101,7 @@ fn run(options: Options) -> Status {
       Console.print(comparison.compare(read_expression(expression), definitions, its.max_steps))
       :success
     }
+    :check(work, its) => check(work, its.order, definitions)
   }
 }
 

@@ -85,6 +85,25 @@ test "compare counts each order's steps" with scenarios {
   })
 }
 
+test "check reads a file or standard input, and its exit code is the verdict" with scenarios {
+  with_tool(() => {
+    write_file("work", "two * 3\n(1 + 1) * 3\n7\n")
+    expect run_command("check -d defs -o name work") == printed(1, [
+      "Line 3 is the first wrong step by name.",
+      "From",
+      "   (1 + 1) * 3",
+      "#   ^^^^^ calculate",
+      "you wrote",
+      "-> 7",
+      "but the next line is",
+      "-> 2 * 3",
+    ])
+    expect run_command("check -o name -", input: "1 + 1\n2").exit_code == 0
+    expect run_command("check -o name -", input: "1 + 1").exit_code == 3
+    expect run_command("check -o name -", input: "1\n)") == refused("-:2:1: expected an expression")
+  })
+}
+
 test "input that can't be read is refused" with scenarios {
   with_tool(() => {
     write_file("broken", "\u{feff}one = 1\ntwo = (1 +")

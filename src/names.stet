@@ -89,7 +89,7 @@ fn to_syntax_in(term: Term, scope: Scope) -> Syntax {
   claim means(result, scope, term)
 
   match term {
-    :constant(constant) => :constant(constant)
+    :constant(constant) => :constant(copy constant)
     :free(name) => {
       prove free_uses(term, name) > 0
       :name(name)

@@ -21,6 +21,7 @@ pub fn action(term: Term, place: Place) -> Text {
   redex = places.get(term, place) else panic("the term has no such place")
   match redex {
     :apply(:lambda(parameter, _), _) => "substitute for {parameter}"
+    :apply(:constant(_), _) => "make the call"
     :apply(_, _) | :free(_) => "use the definition of {called_name(redex)}"
     :operation(_, _, _) => "calculate"
     :conditional(_, _, _) => "choose a branch"

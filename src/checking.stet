@@ -1,0 +1,117 @@
+// The `check` command: finds the first wrong step in a student's reduction.
+import scan
+import ./definitions { Definitions }
+import ./expressions { show }
+import ./names
+import ./orders { Order, next_place, rewrite_at }
+import ./printer { print_marked }
+import ./reduction { Reduction }
+import ./terms { Term }
+import ./wording { action, describe_ending, margin, underline }
+
+pub type Grade = complete | unfinished | wrong
+pub data Verdict { grade: Grade, report: Text }
+
+// The expressions up to the first line that can't be read, each with the number of its line.
+data Work { terms: List<Term> = [], line_numbers: List<Int> = [], error: scan.ParseError? = none }
+
+const arrows: List<Text> = ["->", "→", "=>", "⇒", "="]
+
+fn read_work(text: Str) -> Work {
+  var work = Work {}
+  for index, line in text.lines() {
+    content = line.trim_start()
+    if content.is_empty() or content.starts_with("#") { continue }
+    arrow = arrows.first_where(each_arrow => content.starts_with(each_arrow))
+    expression = if arrow is some(found) { content.trim_prefix(found) } else { content }
+    work.terms.push(expressions.parse(expression) catch e {
+      column = e.column + line.char_count() - expression.char_count()
+      return Work { ..work, error: scan.ParseError { ..e, line: index + 1, column } }
+    })
+
+    work.line_numbers.push(index + 1)
+  }
+
+  work
+}
+
+// A wrong step is reported even if a later line can't be read.
+pub fn check(text: Str, order: Order, definitions: Definitions) -> Verdict {
+  work = read_work(text)
+  if first_wrong(work.terms, order, definitions) is some(at) {
+    heading = "Line {work.line_numbers[at]} is the first wrong step {order.title}."
+    details = explain(work.terms[at - 1], work.terms[at], order, definitions)
+    return Verdict { grade: :wrong, report: "{heading}\n{details}" }
+  }
+
+  if work.error is some(error) { fail error }
+  last = work.terms.last() else fail scan.new("").error("there's no expression to check")
+  var steps = 0
+  for at in 1..work.terms.size {
+    if is_step(work.terms[at - 1], work.terms[at], order, definitions) { steps += 1 }
+  }
+
+  heading = "No mistakes in {steps.with_noun("step", "steps")} {order.title}"
+  if Reduction(last, order, definitions, max_steps: 0).finish() is :failed(fault, _) {
+    Verdict { grade: :complete, report: "{heading}, and it has to stop here, as {fault.message}." }
+  } else if next_place(last, order, definitions) is none {
+    Verdict { grade: :complete, report: "{heading}, and the reduction is finished." }
+  } else {
+    Verdict { grade: :unfinished, report: "{heading}, but the last line can still be rewritten." }
+  }
+}
+
+// The index of the first line that neither takes the order's step, nor restates the line before it.
+// Restating is allowed, since courses teach renaming a parameter on a line of its own.
+pub fn first_wrong(lines: [Term], order: Order, definitions: Definitions) -> Size? {
+  claim if result is some(at) {
+    1 <= at < lines.size and not follows(lines[at - 1], lines[at], order, definitions)
+  }
+
+  claim every at in 1..(result else lines.size) {
+    follows(lines[at - 1], lines[at], order, definitions)
+  }
+
+  for at in 1..lines.size {
+    if not lines[at].is_same_as(lines[at - 1])
+        and not is_step(lines[at - 1], lines[at], order, definitions) {
+      return at
+    }
+  }
+
+  none
+}
+
+spec fn follows(before: Term, after: Term, order: Order, definitions: Definitions) -> Bool {
+  terms.nameless(after) == terms.nameless(before)
+    or (next_line(before, order, definitions) is some(next)
+      and terms.nameless(after) == terms.nameless(next))
+}
+
+fn is_step(before: Term, after: Term, order: Order, definitions: Definitions) -> Bool {
+  next_line(before, order, definitions) is some(next) and next.is_same_as(after)
+}
+
+fn next_line(before: Term, order: Order, definitions: Definitions) -> Term? {
+  place = try next_place(before, order, definitions)
+
+  // No line can follow a fault, and no line that was read can equal a term that's too large.
+  rewrite_at(before, place, definitions) catch _ { return none }
+}
+
+fn explain(before: Term, written: Term, order: Order, definitions: Definitions) -> Text {
+  var lines: List<Text> = ["From", margin(0) + show(before)]
+  if next_place(before, order, definitions) is some(place) {
+    lines.push(underline(print_marked(names.to_syntax(before), place), action(before, place)))
+  }
+
+  lines.append(["you wrote", margin(1) + show(written)])
+  var reduction = Reduction(before, order, definitions, max_steps: 1)
+  match reduction.advance() {
+    :rewrote(_) => lines.append(["but the next line is", margin(1) + show(reduction.term)])
+    :ended(ending) =>
+      lines.push("but there is no next line: the reduction {describe_ending(ending)}.")
+  }
+
+  lines.join("\n")
+}

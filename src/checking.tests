@@ -1,0 +1,62 @@
+import ./listing
+import ./model
+import ./samples { defined }
+
+fn checked(order: Order, lines: [Str]) -> Verdict { check(lines.join("\n"), order, defined()) }
+
+test "arrows, comments, parentheses and bound names are the student's choice" {
+  lines = ["# Exercise 1", `(\x y. x y) y`, "", ` = (\x z. x z) y  # rename`, "→ λw. (y w)"]
+  expect checked(:name, lines) == Verdict {
+    grade: :complete,
+    report: "No mistakes in 1 step by name, and the reduction is finished.",
+  }
+}
+
+test "work may end at an error, and is unfinished if it stops sooner" {
+  expect checked(:value, ["1 / (1 - 1)"]).grade == :unfinished
+  expect checked(:value, ["1 / (1 - 1)", "1 / 0"]).grade == :complete
+  expect checked(:value, ["loop", "loop"]).report
+    == "No mistakes in 1 step by value, but the last line can still be rewritten."
+}
+
+test "nothing may follow the end, or an error" {
+  expect checked(:value, ["1", "2"]).report.contains("no next line: the reduction finished.")
+  expect checked(:value, [each("1 / 0", "3 4", "if 1 then 2 else 3"), "0"]).report
+    .contains("no next line: the reduction failed")
+}
+
+test "the first wrong step is reported, whatever follows it" {
+  verdict = checked(:value, ["square (1 + 2)", "", "square 3", "3 + 3", "7", "("])
+  expect verdict.grade == :wrong
+  expect verdict.report.starts_with("Line 4 is the first wrong step by value.")
+}
+
+test "an unreadable line is an error at its own position" {
+  expect checked(:value, ["two", " → 1 + ?"]) fails scan.ParseError { line: 2, column: 8, .. }
+  expect checked(:value, ["# nothing"]) fails scan.ParseError { .. }
+}
+
+test "the textbook's steps pass, and a spoiled one is found" (seed: u64, order: Order) {
+  definitions = defined()
+  samples.for_each(seed, start => {
+    var lines = model.lines_after(start, order, limit: 5).0
+    lines.insert(0, printer.print(start))
+    expect check(lines.join("\n"), order, definitions).grade != :wrong
+
+    for at in reverse 1..lines.size {
+      lines[at] += " + stray"
+      expect check(lines.join("\n"), order, definitions).report.starts_with("Line {at + 1} is")
+    }
+  })
+}
+
+test "a printed reduction reads back as right work" (seed: u64, order: Order) {
+  definitions = defined()
+  samples.for_each(seed, start => {
+    var text = ""
+    reduction = Reduction(names.resolve(start), order, definitions, max_steps: 5)
+    ending = listing.list_steps(reduction, line => text.add("{line}\n"))
+    expected: Grade = if ending is :finished | :failed(_, _) { :complete } else { :unfinished }
+    expect check(text, order, definitions).grade == expected
+  })
+}
