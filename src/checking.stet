@@ -2,6 +2,7 @@
 import scan
 import ./definitions { Definitions }
 import ./expressions { show }
+import ./mistakes
 import ./names
 import ./orders { Order, next_place, rewrite_at }
 import ./printer { print_marked }
@@ -111,6 +112,10 @@ fn explain(before: Term, written: Term, order: Order, definitions: Definitions) 
     :rewrote(_) => lines.append(["but the next line is", margin(1) + show(reduction.term)])
     :ended(ending) =>
       lines.push("but there is no next line: the reduction {describe_ending(ending)}.")
+  }
+
+  if mistakes.diagnose(before, written, order, definitions) is some(mistake) {
+    lines.push(mistake.advice())
   }
 
   lines.join("\n")

@@ -1,0 +1,101 @@
+// Works out which common mistake explains a wrong step. It has no say in whether a step is wrong.
+import ./definitions { Definitions }
+import ./orders { Order, enters, next_place, rewrite_at, uses_rule }
+import ./places { Part, Place, part_of }
+import ./reduction { Reduction }
+import ./rewriting { Rule, rewrite, rule_for }
+import ./terms { Term }
+
+pub type Mistake =
+  | inside_function
+  | inside_branch
+  | argument_too_soon
+  | call_too_soon
+  | inner_first
+  | right_first
+  | unfolded
+  | several_steps(Int)
+
+pub fn Mistake.advice(self) -> Text {
+  match self {
+    :inside_function => "You rewrote inside a function's body, which only normal order does."
+    :inside_branch => "You rewrote inside a branch. A branch waits until it has been chosen."
+    :argument_too_soon => "You evaluated an argument. By name, it's passed just as it is."
+    :call_too_soon => "You made a call too soon. By value, its arguments are evaluated first."
+    :inner_first => "You rewrote an inner part. In this order, the outermost goes first."
+    :right_first => "You rewrote a part that's further right. The leftmost goes first."
+    :unfolded => "You wrote a function out. Its call is one step, which takes all of its arguments."
+    :several_steps(count) => "You took {count} steps at once. Write one on each line."
+  }
+}
+
+// How many steps ahead to look for a line that came too early.
+const lookahead = 1000
+
+// `written` is a wrong next line for `before`.
+pub fn diagnose(before: Term, written: Term, order: Order, definitions: Definitions) -> Mistake? {
+  if misplaced_step(before, written, order, definitions) is some(mistake) { return mistake }
+
+  var reduction = Reduction(before, order, definitions, lookahead)
+  while reduction.advance() is :rewrote(_) {
+    if reduction.term.is_same_as(written) { return :several_steps(reduction.steps) }
+  }
+
+  none
+}
+
+// A rule was used properly, but at a place that the order doesn't choose.
+fn misplaced_step(before: Term, written: Term, order: Order, definitions: Definitions) -> Mistake? {
+  (taken, rule) = try first_rewritten(before, written, definitions)
+  rewritten = rewrite_at(before, taken, definitions) catch _ { panic("it was rewritten just now") }
+  if not rewritten.is_same_as(written) { return none }
+
+  match first_closed_part(taken, order) {
+    some(:body) => :inside_function
+    some(:argument) => :argument_too_soon
+    some(_) => :inside_branch
+    none if not uses_rule(order, rule) => :unfolded
+    none => {
+      required = next_place(before, order, definitions) else panic("the order may rewrite `taken`")
+      out_of_turn(taken, required, rule)
+    }
+  }
+}
+
+// Follows the leftmost difference inward, to a place where a rule accounts for it.
+fn first_rewritten(before: Term, after: Term, definitions: Definitions) -> (Place, Rule)? {
+  if rule_for(before, definitions) is some(rule) {
+    fits = rewrite(before, definitions).is_same_as(after) catch _ { false }
+    if fits { return (:here, rule) }
+  }
+
+  for part in Part.all {
+    if part_of(before, part) is some(a)
+        and part_of(after, part) is some(b)
+        and not a.is_same_as(b) {
+      (rest, rule) = try first_rewritten(a, b, definitions)
+      return (places.inside(part, rest), rule)
+    }
+  }
+
+  none
+}
+
+// The first part on the way to the place that the order never enters.
+fn first_closed_part(place: Place, order: Order) -> Part? {
+  :inside(part, rest) = place else return none
+  if enters(order, part) { first_closed_part(rest, order) } else { part }
+}
+
+// The order may rewrite both places, but `required` comes first.
+fn out_of_turn(taken: Place, required: Place, rule: Rule) -> Mistake {
+  :inside(taken_part, taken_rest) = taken else return :call_too_soon
+  match required {
+    :here => if rule == :unfold and taken_part == :function { :unfolded } else { :inner_first }
+    :inside(part, rest) => if part == taken_part {
+      out_of_turn(taken_rest, rest, rule)
+    } else {
+      :right_first
+    }
+  }
+}

@@ -1,0 +1,46 @@
+import ./model
+import ./names
+import ./samples { defined, term }
+
+fn mistake(order: Order, before: Str, written: Str) -> Mistake? {
+  diagnose(term(before), term(written), order, defined())
+}
+
+test "a step where the order never goes" {
+  order = each(Order.value, Order.name)
+  expect mistake(order, `\x. 1 + 2`, `\y. 3`) == :inside_function
+  expect mistake(order, `(\x. 1 + 2) 4`, `(\x. 3) 4`) == :inside_function
+  expect mistake(order, "if true then 1 else 1 + 2", "if true then 1 else 3") == :inside_branch
+  expect mistake(:name, "square (1 + 2)", "square 3") == :argument_too_soon
+}
+
+test "a step out of turn" {
+  expect mistake(:value, "square (1 + 2)", "(1 + 2) * (1 + 2)") == :call_too_soon
+  expect mistake(:value, "first 1 (1 / 0)", "1") == :call_too_soon
+  expect mistake(:normal, "square (1 + 2)", "square 3") == :inner_first
+  expect mistake(each(Order.all), "(1 + 2) * (1 + 2)", "(1 + 2) * 3") == :right_first
+}
+
+test "a function written out in place of its call" {
+  expect mistake(each(Order.all), "square 3", `(\x. x * x) 3`) == :unfolded
+}
+
+test "several steps on one line" {
+  expect mistake(:name, "(1 + 2) * (1 + 2)", "3 * 3") == :several_steps(2)
+  expect mistake(:value, "fact 3", "6") == :several_steps(18)
+}
+
+test "a line that nothing explains gets no guess" {
+  expect mistake(:value, each("square 3", "loop", "fact (-1)"), "banana") is none
+}
+
+test "another order's step always has an explanation" (seed: u64, order: Order, other: Order) {
+  definitions = defined()
+  samples.for_each(seed, start => {
+    [line] = model.lines_after(start, other, limit: 1).0 else return
+    right_lines = model.lines_after(start, order, limit: 1).0
+    if right_lines.any(right => term(right).is_same_as(term(line))) { return }
+    if names.resolve(start).is_same_as(term(line)) { return }
+    expect diagnose(names.resolve(start), term(line), order, definitions) is not none
+  })
+}
