@@ -1,10 +1,15 @@
 // Works out which common mistake explains a wrong step. It has no say in whether a step is wrong.
+part slips
+
 import ./definitions { Definitions }
+import ./names
 import ./orders { Order, enters, next_place, rewrite_at, uses_rule }
 import ./places { Part, Place, part_of }
+import ./printer
 import ./reduction { Reduction }
 import ./rewriting { Rule, rewrite, rule_for }
 import ./terms { Term }
+import ./tokens { Token }
 
 pub type Mistake =
   | inside_function
@@ -15,6 +20,16 @@ pub type Mistake =
   | right_first
   | unfolded
   | several_steps(Int)
+  | captured
+  | replaced_shadowed
+  | missed_parameter
+  | kept_parameter
+  | swapped_arguments
+  | parentheses
+  | miscalculated
+  | wrong_branch
+  | dropped_context
+  | changed_context
 
 pub fn Mistake.advice(self) -> Text {
   match self {
@@ -26,6 +41,18 @@ pub fn Mistake.advice(self) -> Text {
     :right_first => "You rewrote a part that's further right. The leftmost goes first."
     :unfolded => "You wrote a function out. Its call is one step, which takes all of its arguments."
     :several_steps(count) => "You took {count} steps at once. Write one on each line."
+    :captured => "A variable was captured by a parameter of the same name. Rename the parameter."
+    :replaced_shadowed =>
+      "You replaced a variable that belongs to an inner function with the same parameter."
+    :missed_parameter => "You missed a use of a parameter. Every one has to be replaced."
+    :kept_parameter => "You kept the function's parameter. A call leaves only the body."
+    :swapped_arguments => "You passed the arguments in the wrong order."
+    :parentheses =>
+      "The grouping is wrong. What's substituted stays one unit, so check your parentheses."
+    :miscalculated => "You chose the right place, but the calculation is wrong."
+    :wrong_branch => "You chose the wrong branch."
+    :dropped_context => "You wrote only the part that changes. Copy the rest around it."
+    :changed_context => "The marked part is right, but you changed something else too."
   }
 }
 
@@ -34,8 +61,12 @@ const lookahead = 1000
 
 // `written` is a wrong next line for `before`.
 pub fn diagnose(before: Term, written: Term, order: Order, definitions: Definitions) -> Mistake? {
-  if misplaced_step(before, written, order, definitions) is some(mistake) { return mistake }
+  misplaced_step(before, written, order, definitions)
+    else skipped_ahead(before, written, order, definitions)
+    else slip(before, written, order, definitions)
+}
 
+fn skipped_ahead(before: Term, written: Term, order: Order, definitions: Definitions) -> Mistake? {
   var reduction = Reduction(before, order, definitions, lookahead)
   while reduction.advance() is :rewrote(_) {
     if reduction.term.is_same_as(written) { return :several_steps(reduction.steps) }

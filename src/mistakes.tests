@@ -30,6 +30,39 @@ test "several steps on one line" {
   expect mistake(:value, "fact 3", "6") == :several_steps(18)
 }
 
+test "a captured variable, whatever the student calls it" {
+  expect mistake(:name, `(\x y. x y) y`, each(`\y. y y`, `\z. z z`)) == :captured
+  expect mistake(:normal, `\y. (\x y. x + y) y`, `\y y. y + y`) == :captured
+  expect mistake(:normal, "first b", `\b. b`) == :captured
+}
+
+test "other slips in substituting" {
+  expect mistake(:name, `(\x. x + (\x. x) 1) 2`, `2 + (\x. 2) 1`) == :replaced_shadowed
+  expect mistake(:name, "1 + square 3", each("1 + 3 * x", "1 + x * x")) == :missed_parameter
+  expect mistake(:name, `(\x. x + 1) 2`, `\x. 2 + 1`) == :kept_parameter
+  expect mistake(:name, "first 1 2", "2") == :swapped_arguments
+  expect mistake(:name, "square (1 + 2)", "1 + 2 * 1 + 2") == :parentheses
+  expect mistake(:name, "twice square 3", "square square 3") == :parentheses
+  expect mistake(:name, "two * 3", "1 + 1 * 3") == :parentheses
+}
+
+test "slips in calculating, choosing and copying" {
+  expect mistake(:value, "square (1 + 2)", "square 4") == :miscalculated
+  expect mistake(:value, "1 < 2", "false") == :miscalculated
+  expect mistake(:value, "if false then 1 else 2", "1") == :wrong_branch
+  expect mistake(:value, "square (1 + 2)", "3") == :dropped_context
+  expect mistake(:value, "(1 + 2) * 5", "3 * 6") == :changed_context
+}
+
+test "no pair of lines crashes the search" (seed: u64, order: Order) {
+  definitions = defined()
+  var before = term("two")
+  samples.for_each(seed, written => {
+    _ = diagnose(before, names.resolve(written), order, definitions)
+    before = names.resolve(written)
+  })
+}
+
 test "a line that nothing explains gets no guess" {
   expect mistake(:value, each("square 3", "loop", "fact (-1)"), "banana") is none
 }

@@ -1,0 +1,114 @@
+// Mistakes in a step that's at the right place. Most are found by making the same mistake.
+part of mistakes
+
+fn slip(before: Term, written: Term, order: Order, definitions: Definitions) -> Mistake? {
+  place = try next_place(before, order, definitions)
+  expected = rewrite_at(before, place, definitions) catch _ { return none }
+  if rebound(expected, :nearest).is_same_as(written) { return :captured }
+  if without_parentheses(expected) == without_parentheses(written) { return :parentheses }
+
+  (some(redex), some(answer)) = (places.get(before, place), places.get(expected, place))
+    else panic("both have the place that was rewritten")
+  if answer.is_same_as(written) { return :dropped_context }
+  attempt = try places.get(written, place)
+  if attempt.is_same_as(answer) { return :changed_context }
+  if not places.put(before, place, attempt).is_same_as(written) { return none }
+
+  match redex {
+    :operation(_, _, _) if attempt is :constant(_) => :miscalculated
+    :conditional(_, a, b) if attempt.is_same_as(a) or attempt.is_same_as(b) => :wrong_branch
+    :apply(_, _) => slip_in_call(redex, answer, attempt, definitions)
+    else => none
+  }
+}
+
+fn slip_in_call(call: Term, answer: Term, attempt: Term, definitions: Definitions) -> Mistake? {
+  (function, arguments) = take_apart(call, definitions)
+  if leaves_names(answer, attempt, function.parameter_names()[..arguments.size]) {
+    return :missed_parameter
+  }
+
+  if gives(rebound(function, :outermost), arguments, attempt) { return :replaced_shadowed }
+  if gives(function, arguments.reversed(), attempt) { return :swapped_arguments }
+  if attempt is :lambda(_, _) and gives(attempt, arguments[..1], answer) { return :kept_parameter }
+
+  none
+}
+
+// A call's function, with any definition looked up, and its arguments.
+fn take_apart(call: Term, definitions: Definitions) -> (Term, List<Term>) {
+  var head = copy call, arguments = List<Term>()
+  while head is :apply(function, argument) {
+    arguments.push(argument.value)
+    head = copy function.value
+  }
+
+  if head is :free(name) {
+    head = definitions.term_for(name) else panic("an unknown has no rule")
+  }
+
+  (head, arguments.reversed())
+}
+
+fn gives(function: Term, arguments: [Term], wanted: Term) -> Bool {
+  var call = copy function
+  for argument in arguments { call = terms.apply(call, argument) }
+  rewrite(call, Definitions.empty()).is_same_as(wanted) catch _ { false }
+}
+
+// Whether `attempt` is `answer`, but for having some of these names in place of parts of it.
+fn leaves_names(answer: Term, attempt: Term, parameters: [Text]) -> Bool {
+  if attempt is :free(name) and parameters.has(name) { return true }
+  have_same_top = match (answer, attempt) {
+    (:lambda(_, _), :lambda(_, _)) | (:apply(_, _), :apply(_, _)) => true
+    (:conditional(_, _, _), :conditional(_, _, _)) => true
+    (:operation(a, _, _), :operation(b, _, _)) => a == b
+    else => answer == attempt
+  }
+
+  have_same_top and Part.all.all(part => {
+    (some(a), some(b)) = (part_of(answer, part), part_of(attempt, part)) else return true
+    leaves_names(a, b, parameters)
+  })
+}
+
+type Binder = nearest | outermost
+
+// Binds each variable again by its name alone, as if no parameter had been renamed.
+fn rebound(term: Term, binder: Binder) -> Term {
+  var scope = List<Text>()
+  rebound_in(term, binder, edit scope)
+}
+
+// `scope` has the enclosing parameters, outermost first.
+fn rebound_in(term: Term, binder: Binder, edit scope: List<Text>) -> Term {
+  match term {
+    :free(name) => return variable_named(name, binder, scope) else term
+    :bound(index) if index < scope.size =>
+      return variable_named(scope[scope.size - 1 - index], binder, scope) else term
+    :lambda(name, _) => scope.push(name)
+    else => {}
+  }
+
+  var changed = copy term
+  for part in Part.all {
+    inner = part_of(term, part) else continue
+    changed = places.put(changed, places.inside(part, :here), rebound_in(inner, binder, edit scope))
+  }
+
+  if term is :lambda(_, _) { _ = scope.pop() }
+  changed
+}
+
+fn variable_named(name: Str, binder: Binder, scope: [Text]) -> Term? {
+  at = try match binder {
+    :nearest => scope.find_last_where(parameter => parameter == name)
+    :outermost => scope.find_where(parameter => parameter == name)
+  }
+
+  :bound(scope.size - 1 - at)
+}
+
+fn without_parentheses(term: Term) -> List<Token> {
+  printer.to_tokens(names.to_syntax(term)).filter(token => token is not :symbol(:open | :close))
+}
