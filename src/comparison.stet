@@ -18,7 +18,9 @@ pub fn compare(start: Term, definitions: Definitions, max_steps: Size) -> Text {
 
   var rows: List<List<Text>> = [["order", "steps", "result"]]
   for run in runs { rows.push([run.order.name, "{run.steps}", run.outcome()]) }
-  "{unicode.format_table(rows, [:left, :right])}\n{conclusion(runs)}"
+  notes = Set.of(runs.filter_map(run => wording.unknowns_note(run.last, definitions)))
+  lines: List<Text> = [unicode.format_table(rows, [:left, :right]), conclusion(runs)]
+  (lines + notes.keys()).join("\n")
 }
 
 fn Run.outcome(self) -> Text {

@@ -26,3 +26,7 @@ test "different results are pointed out" {
     "Fewest steps to finish: name. The results differ, because the orders stop at different points.",
   ]
 }
+
+test "a name with no definition is pointed out once" {
+  expect compared("sqare two").filter(line => line.starts_with("#")) == ["# Not defined: sqare."]
+}

@@ -52,6 +52,13 @@ fn Definitions.add(edit self, source: Tokens, start: Size, end: Size) {
 
 pub fn Definitions.term_for(self, name: Str) -> Term? { (try @by_name.get(name)).term }
 
+// The term's free names that have no definition.
+pub fn Definitions.unknowns(self, term: Term) -> List<Text> {
+  var found = Set<Text>()
+  term.for_each(part => if part is :free(name) and not @by_name.has(name) { found.add(name) })
+  found.keys()
+}
+
 // How many more arguments a call of a defined name needs. It's none if `call` isn't such a call, or
 // has too many.
 pub fn Definitions.missing_arguments(self, call: Term, given: Size = 0) -> Size? {

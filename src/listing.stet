@@ -2,7 +2,7 @@
 import ./names
 import ./printer { print_marked }
 import ./reduction { Ending, Reduction }
-import ./wording { action, describe_ending, margin, underline }
+import ./wording { action, describe_ending, margin, underline, unknowns_note }
 
 pub fn list_steps(take reduction: Reduction, print: fn(Str)) -> Ending {
   loop {
@@ -19,6 +19,7 @@ pub fn list_steps(take reduction: Reduction, print: fn(Str)) -> Ending {
         if ending is :failed(_, place) { print(underline(print_marked(before, place), "error")) }
         steps = reduction.steps.with_noun("step", "steps")
         print("# After {steps} {reduction.order.title}: {describe_ending(ending)}.")
+        if unknowns_note(reduction.term, reduction.definitions) is some(note) { print(note) }
         return ending
       }
     }

@@ -71,6 +71,16 @@ test "step says why it didn't finish" with scenarios {
   })
 }
 
+test "step points out names that have no definition" with scenarios {
+  with_tool(() => {
+    expect run_command("step -d defs 'sqare n n square'") == printed(0, [
+      "   sqare n n square",
+      "# After 0 steps by value: finished.",
+      "# Not defined: sqare, n.",
+    ])
+  })
+}
+
 test "compare counts each order's steps" with scenarios {
   with_tool(() => {
     expect run_command("compare -d defs 'square (1 + 2)'") == printed(0, [

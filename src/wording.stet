@@ -1,5 +1,6 @@
 // The words and lines that more than one command prints. Every line that isn't an expression is a
 // comment, so that a printed reduction reads back in.
+import ./definitions { Definitions }
 import ./places { Place }
 import ./printer { Marked }
 import ./reduction { Ending }
@@ -46,4 +47,10 @@ pub fn describe_ending(ending: Ending) -> Text {
     :too_large => "gave up, as the next expression has more than {max_parts.with_commas()} parts"
     :out_of_steps => "gave up, at the limit that --max-steps sets"
   }
+}
+
+// A misspelled name is a valid unknown, which stops a reduction early with no error.
+pub fn unknowns_note(term: Term, definitions: Definitions) -> Text? {
+  unknowns = definitions.unknowns(term)
+  if unknowns.is_empty() { none } else { "# Not defined: {unknowns.join(", ")}." }
 }
