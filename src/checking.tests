@@ -55,7 +55,7 @@ test "a printed reduction reads back as right work" (seed: u64, order: Order) {
   samples.for_each(seed, start => {
     var text = ""
     reduction = Reduction(names.resolve(start), order, definitions, max_steps: 5)
-    ending = listing.list_steps(reduction, line => text.add("{line}\n"))
+    ending = listing.list_steps(reduction, :plain, line => text.add("{line}\n"))
     expected: Grade = if ending is :finished | :failed(_, _) { :complete } else { :unfinished }
     expect check(text, order, definitions).grade == expected
   })

@@ -1,27 +1,48 @@
 // The `step` command: prints a reduction, and marks the part that each step rewrites.
 import ./names
-import ./printer { print_marked }
+import ./printer { Marked, print_marked }
 import ./reduction { Ending, Reduction }
 import ./wording { action, describe_ending, margin, underline, unknowns_note }
 
-pub fn list_steps(take reduction: Reduction, print: fn(Str)) -> Ending {
+// Carets no longer line up once a terminal wraps a line, so there the part is highlighted too.
+pub type Style = plain | highlighted
+
+pub fn list_steps(take reduction: Reduction, style: Style, print: fn(Str)) -> Ending {
   loop {
     for (from, to) in reduction.settle_names() {
       print("#  (the parameter {from} becomes {to}, or it would capture another {from})")
     }
 
-    before = names.to_syntax(reduction.term)
-    print(margin(reduction.steps) + printer.print(before))
-    match reduction.advance() {
-      :rewrote(place) =>
-        print(underline(print_marked(before, place), action(names.resolve(before), place)))
-      :ended(ending) => {
-        if ending is :failed(_, place) { print(underline(print_marked(before, place), "error")) }
-        steps = reduction.steps.with_noun("step", "steps")
-        print("# After {steps} {reduction.order.title}: {describe_ending(ending)}.")
-        if unknowns_note(reduction.term, reduction.definitions) is some(note) { print(note) }
-        return ending
-      }
+    before = copy reduction.term
+    written = names.to_syntax(before)
+    steps = reduction.steps
+    progress = reduction.advance()
+    if progress is :rewrote(place) | :ended(:failed(_, place)) {
+      marked = print_marked(written, place)
+      print(margin(steps) + styled(marked, style))
+      print(
+        underline(marked, if progress is :rewrote(_) { action(before, place) } else { "error" })
+      )
+    } else {
+      print(margin(steps) + printer.print(written))
     }
+
+    if progress is :ended(ending) {
+      count = steps.with_noun("step", "steps")
+      print("# After {count} {reduction.order.title}: {describe_ending(ending)}.")
+      if unknowns_note(before, reduction.definitions) is some(note) { print(note) }
+      return ending
+    }
+  }
+}
+
+const bold_underline = "\u{1b}[1;4m"
+const reset = "\u{1b}[0m"
+
+fn styled(marked: Marked, style: Style) -> Text {
+  Marked { text, start, end } = marked
+  match style {
+    :plain => text
+    :highlighted => "{text[..start]}{bold_underline}{text[start..end]}{reset}{text[end..]}"
   }
 }

@@ -2,6 +2,7 @@
 import cli
 import io
 import scan
+import terminal
 import ./checking
 import ./comparison
 import ./definitions { Definitions }
@@ -75,7 +76,8 @@ fn read_expression(text: Str) -> Term {
 
 fn step(start: Term, options: StepOptions, definitions: Definitions) -> Status {
   reduction = Reduction(start, options.order, definitions, options.max_steps)
-  match listing.list_steps(reduction, line => Console.print(line)) {
+  style: listing.Style = if terminal.palette(:output) == :plain { :plain } else { :highlighted }
+  match listing.list_steps(reduction, style, line => Console.print(line)) {
     :finished => :success
     :failed(_, _) => :wrong
     :repeats(_) | :too_large | :out_of_steps => :unfinished

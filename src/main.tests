@@ -1,5 +1,5 @@
 // These tests run the real main on a simulated machine.
-import server/scenarios { CommandResult, run_command, write_file }
+import server/scenarios { CommandResult, run_command, start_command, write_file }
 import ./samples
 
 fn with_tool(scene: fn()) {
@@ -34,6 +34,14 @@ test "step marks each step, by value unless another order is named" with scenari
       "-> 1",
       "# After 2 steps by name: finished.",
     ])
+  })
+}
+
+test "a terminal gets the marked part highlighted" with scenarios {
+  with_tool(() => {
+    process = start_command("step 1+2+3", has_terminal: true)
+    expect process.wait_for_exit(1m) == 0
+    expect process.terminal_output().contains("   \u{1b}[1;4m1 + 2\u{1b}[0m + 3")
   })
 }
 

@@ -17,8 +17,6 @@ pub fn to_tokens(expression: Syntax) -> List<Token> {
 // A printed expression, of which `text[start..end]` is marked.
 pub data Marked { text: Text, start: Size, end: Size }
 
-pub fn Marked.part(self) -> Str { @text[@start..@end] }
-
 // Marks what's at the place, without any parentheses around it.
 pub fn print_marked(expression: Syntax, place: Place) -> Marked {
   var out = Output {}
