@@ -1,0 +1,36 @@
+#!/bin/sh
+# Runs the largest and deepest expressions through each command, on the built program's real stack.
+set -eu
+
+repeat() { awk 'BEGIN { for (i = 0; i < ARGV[2]; i++) printf "%s", ARGV[1] }' "$1" "$2"; }
+
+# Each of these finishes, and has just under 10,000 parts or 10,000 pairs of parentheses.
+for expression in \
+  "$(repeat '\x. ' 9994) 1 + 1" \
+  "$(repeat '(\x. ' 9994) 1 + 1 $(repeat ')' 9994)" \
+  "$(repeat 'f (' 4997) 1 + 1 $(repeat ')' 4997)" \
+  "(\\x. x) $(repeat ' y' 4998)" \
+  "(\\x. $(repeat '\y. ' 9994) x) y" \
+  "$(repeat 'if ' 3330) x + (1 + 1) $(repeat ' then 1 else 2' 3330)" \
+  "$(repeat 9 30000) + 1"
+do
+  "$PROGRAM" step -o normal "$expression" > steps
+  "$PROGRAM" check -o normal steps | grep -q 'No mistakes in 1 step'
+  "$PROGRAM" compare "$expression" > table
+  grep -q 'Fewest steps' table
+
+  code=0
+  printf '%s\n%s + 0\n' "$expression" "$expression" | "$PROGRAM" check -o normal - > out || code=$?
+  [ "$code" = 1 ]
+done
+
+# These grow for ever, and each is stopped by the limit on size.
+cat > defs <<'END'
+double x = double (x + x)
+raise x = raise (x * x)
+END
+echo "deep = $(repeat '\x. ' 9999) deep" >> defs
+for expression in 'double y' 'raise 2' deep; do
+  "$PROGRAM" compare -d defs "$expression" > table
+  grep -q '^normal .*more than 10,000 parts' table
+done
