@@ -133,14 +133,25 @@ fn Scope.parameter_at(self, index: Size) -> Text {
   if index == 0 { parameter } else { outer.parameter_at(index - 1) }
 }
 
+fn Scope.add_parameters_to(self, edit set: Set<Text>) {
+  :inside(parameter, outer) = self else return
+  set.add(parameter)
+  outer.add_parameters_to(edit set)
+}
+
 const digits = ascii_set("0123456789")
 
-// Tries x, x1, x2 and so on.
+// If x would capture, takes the first of x1, x2 and so on that isn't in use around it or inside it.
 fn safe_name(preferred_name: Str, body: Term, scope: Scope) -> Text {
   claim not would_capture(result, body, scope)
 
+  if not would_capture(preferred_name, body, scope) { return preferred_name }
+  var in_use = Set.of(body.parameter_names())
+  body.for_each(part => if part is :free(free) { in_use.add(free) })
+  scope.add_parameters_to(edit in_use)
+
   var name = copy preferred_name, suffix = 0
-  while would_capture(name, body, scope) {
+  while in_use.has(name) or would_capture(name, body, scope) {
     suffix += 1
     name = "{preferred_name.trim_chars(digits)}{suffix}"
   }

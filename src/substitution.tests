@@ -32,6 +32,7 @@ test "an enclosing function's parameter stays that function's" {
 }
 
 test "nothing is renamed without need" {
+  expect called(`(\x y y1. x y y1) y`) == `\y2. \y1. y y2 y1`
   expect called(`(\x y. y) y`) == `\y. y`
   expect called(`(\x y. x) (\y. y)`) == `\y. \y. y`
 }

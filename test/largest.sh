@@ -4,6 +4,8 @@ set -eu
 
 repeat() { awk 'BEGIN { for (i = 0; i < ARGV[2]; i++) printf "%s", ARGV[1] }' "$1" "$2"; }
 
+names=$(seq -f 'x%g' -s ' ' 1999)
+
 # Each of these finishes, and has just under 10,000 parts or 10,000 pairs of parentheses.
 for expression in \
   "$(repeat '\x. ' 9994) 1 + 1" \
@@ -12,6 +14,7 @@ for expression in \
   "(\\x. x) $(repeat ' y' 4998)" \
   "(\\x. $(repeat '\y. ' 9994) x) y" \
   "$(repeat 'if ' 3330) x + (1 + 1) $(repeat ' then 1 else 2' 3330)" \
+  "(\\a $names. a $names) ($names)" \
   "$(repeat 9 30000) + 1"
 do
   "$PROGRAM" step -o normal "$expression" > steps
