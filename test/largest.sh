@@ -12,7 +12,7 @@ for expression in \
   "$(repeat '(\x. ' 9994) 1 + 1 $(repeat ')' 9994)" \
   "$(repeat 'f (' 4997) 1 + 1 $(repeat ')' 4997)" \
   "(\\x. x) $(repeat ' y' 4998)" \
-  "(\\x. $(repeat '\y. ' 9994) x) y" \
+  "(\\x y. $(repeat '\z. ' 9993) x) y" \
   "$(repeat 'if ' 3330) x + (1 + 1) $(repeat ' then 1 else 2' 3330)" \
   "(\\a $names. a $names) ($names)" \
   "$(repeat 9 30000) + 1"
