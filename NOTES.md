@@ -12,3 +12,15 @@
 4. Every printed expression reads back in as the same expression.
 5. A student's right step is never called wrong, and the first wrong one is never passed over.
 6. Orders that finish with a number finish with the same number.
+
+## Other rules that a user would notice
+- By value, an argument that's stuck on an unknown, such as `y + 1`, counts as evaluated.
+- An operator or a conditional fails only once its operands are values, so `true + y` just stops.
+- Normal order fails at an error even inside a function's body, or in a branch that's not chosen.
+- A parameter hides a definition of the same name, and is renamed if a step brings that name in.
+- A parameter is renamed only if it would capture, to the first of x1, x2… that isn't in use there.
+- A cycle may go round a few times before it's noticed. `check` calls right work on one unfinished.
+- `check` reports a wrong step even if a later line can't be read. If several mistakes fit, it names
+  a wrong place first, then skipped steps (up to 1,000), then a slip. If none fits, it names none.
+- A name can't be defined twice, and a definition's parameters have to differ.
+- `True`, `False` and `/=` are read as `true`, `false` and `!=`. Names are ASCII.
