@@ -94,6 +94,15 @@ fn is_step(before: Term, after: Term, order: Order, definitions: Definitions) ->
 }
 
 fn next_line(before: Term, order: Order, definitions: Definitions) -> Term? {
+  spec required = next_place(before, order, definitions)
+  claim if required is some(place) and rewrite_at(before, place, definitions) returns next {
+    result == next
+  }
+
+  claim if result is some(next) {
+    required is some(place) and rewrite_at(before, place, definitions) == next
+  }
+
   place = try next_place(before, order, definitions)
 
   // No line can follow a fault, and no line that was read can equal a term that's too large.

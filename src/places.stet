@@ -10,6 +10,14 @@ pub type Place = here | inside(part: Part, rest: Frozen<Place>)
 pub fn inside(part: Part, take rest: Place) -> Place { :inside(part, Frozen.of(rest)) }
 
 pub fn part_of(term: Term, part: Part) -> read Term? {
+  // No part is left out, so a claim about every place covers the whole term.
+  claim (result is not none) == match part {
+    :body => term is :lambda(_, _)
+    :function | :argument => term is :apply(_, _)
+    :left | :right => term is :operation(_, _, _)
+    :condition | :if_true | :if_false => term is :conditional(_, _, _)
+  }
+
   match term {
     :lambda(_, body) if part == :body => body.value
     :apply(function, _) if part == :function => function.value

@@ -82,7 +82,10 @@ pub fn Reduction.finish(edit self) -> Ending {
 // Gives each parameter the name that it's printed with, so that it won't change back on a later
 // line. Returns the old and new names of those that changed.
 pub fn Reduction.settle_names(edit self) -> Set<(Text, Text)> {
+  claim terms.nameless(@term) == terms.nameless(old @term)
+
   preferred = @term.parameter_names()
+  proof names.names_read_back(@term)
   @term = names.resolve(names.to_syntax(@term))
   var renamed = Set<(Text, Text)>()
   for at, chosen in @term.parameter_names() {
