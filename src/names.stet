@@ -90,14 +90,8 @@ fn to_syntax_in(term: Term, scope: Scope) -> Syntax {
 
   match term {
     :constant(constant) => :constant(copy constant)
-    :free(name) => {
-      prove free_uses(term, name) > 0
-      :name(name)
-    }
-    :bound(index) => {
-      prove bound_uses(term, index) > 0
-      :name(scope.parameter_at(index))
-    }
+    :free(name) => :name(name)
+    :bound(index) => :name(scope.parameter_at(index))
     :lambda(preferred_name, body) => {
       parameter = safe_name(preferred_name, body, scope)
       :lambda(parameter, to_syntax_in(body, scope.enter(parameter)))

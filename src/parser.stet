@@ -59,7 +59,6 @@ fn parse_expression(items: [Token], start: Size, level: Int) -> Parsed {
 
   var left = parse_operand(items, start)
   while items.get(left.end) is some(next) {
-    invariant left.end <= items.size
     invariant reading == grammar.extended(left.expression, items[left.end..], level)
 
     if starts_operand(next) {

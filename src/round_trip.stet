@@ -1,9 +1,9 @@
 // The proof that the printer's parentheses are enough for the parser.
-import ./grammar { Reading, begins_operand, closed_by, expression, extended, operand }
+import ./grammar { Reading, begins_operand, expression, extended, operand }
 import ./parser
 import ./printer { left_level, level_of, spelled }
 import ./syntax { Syntax, application_level, atom_level, loosest, operator_level }
-import ./tokens { Symbol, Token }
+import ./tokens { Token }
 
 pub proof fn tokens_read_back(written: Syntax) {
   claim parser.parse_tokens(printer.to_tokens(written)) == written
@@ -38,36 +38,19 @@ proof fn reads_back(written: Syntax, position: Int, rest: [Token], level: Int) {
     operand(spelled(written, position) + rest) == Reading { expression: written, rest }
   }
 
-  items = spelled(written, position) + rest
   if level_of(written) < position {
     after = [Token.symbol(:close)] + rest
     reads_back(written, loosest, after, loosest)
-    prove items == [Token.symbol(:open)] + (spelled(written, loosest) + after)
-    prove items[1..] == spelled(written, loosest) + after
-    prove closed_by(items[1..], :close) == Reading { expression: written, rest }
-    prove operand(items) == Reading { expression: written, rest }
     return
   }
 
   match written {
-    :constant(_) | :name(_) => {
-      prove operand(items) == Reading { expression: written, rest }
-    }
-    :lambda(parameter, body) => {
-      reads_back(body, loosest, rest, loosest)
-      prove items
-        == [Token.symbol(:lambda), :name(parameter), :symbol(:dot)]
-          + (spelled(body, loosest) + rest)
-      prove items[1..][2..] == spelled(body, loosest) + rest
-      prove grammar.lambda(items[1..]) == Reading { expression: written, rest }
-      prove operand(items) == Reading { expression: written, rest }
-    }
+    :constant(_) | :name(_) => {}
+    :lambda(_, body) => reads_back(body, loosest, rest, loosest)
     :apply(function, argument) => {
       after = spelled(argument, atom_level) + rest
       reads_back(argument, atom_level, rest, level)
-      prove begins_operand(after[0])
       reads_back(function, application_level, after, level)
-      prove items == spelled(function, application_level) + after
       prove extended(function, after, level) == extended(written, rest, level)
     }
     :operation(operator, left, right) => {
@@ -75,23 +58,13 @@ proof fn reads_back(written: Syntax, position: Int, rest: [Token], level: Int) {
       after = [Token.operator(operator)] + (spelled(right, right_level) + rest)
       reads_back(right, right_level, rest, right_level)
       reads_back(left, left_level(operator), after, level)
-      prove items == spelled(left, left_level(operator)) + after
-      prove after[1..] == spelled(right, right_level) + rest
-      prove extended(left, after, level) == extended(written, rest, level)
     }
     :conditional(condition, if_true, if_false) => {
       third = spelled(if_false, loosest) + rest
       second = spelled(if_true, loosest) + ([Token.symbol(:else_word)] + third)
-      first = spelled(condition, loosest) + ([Token.symbol(:then_word)] + second)
       reads_back(if_false, loosest, rest, loosest)
       reads_back(if_true, loosest, [Token.symbol(:else_word)] + third, loosest)
       reads_back(condition, loosest, [Token.symbol(:then_word)] + second, loosest)
-      prove items == [Token.symbol(:if_word)] + first
-      prove items[1..] == first
-      prove closed_by(first, :then_word) == Reading { expression: condition, rest: second }
-      prove closed_by(second, :else_word) == Reading { expression: if_true, rest: third }
-      prove grammar.conditional(first) == Reading { expression: written, rest }
-      prove operand(items) == Reading { expression: written, rest }
     }
   }
 }
