@@ -37,10 +37,10 @@ test "an unreadable line is an error at its own position" {
 }
 
 test "the textbook's steps pass, and a spoiled one is found" (seed: u64, order: Order) {
-  definitions = defined()
-  samples.for_each(seed, start => {
-    var lines = model.lines_after(start, order, limit: 5).0
-    lines.insert(0, printer.print(start))
+  samples.for_each_exercise(seed, exercise => {
+    definitions = exercise.definitions
+    var lines = model.lines_after(exercise, order, limit: 5).0
+    lines.insert(0, printer.print(exercise.start))
     expect check(lines.join("\n"), order, definitions).grade != :wrong
 
     for at in reverse 1..lines.size {
@@ -51,12 +51,11 @@ test "the textbook's steps pass, and a spoiled one is found" (seed: u64, order: 
 }
 
 test "a printed reduction reads back as right work" (seed: u64, order: Order) {
-  definitions = defined()
-  samples.for_each(seed, start => {
+  samples.for_each_exercise(seed, exercise => {
     var text = ""
-    reduction = Reduction(names.resolve(start), order, definitions, max_steps: 5)
+    reduction = Reduction(names.resolve(exercise.start), order, exercise.definitions, max_steps: 5)
     ending = listing.list_steps(reduction, :plain, line => text.add("{line}\n"))
     expected: Grade = if ending is :finished | :failed(_, _) { :complete } else { :unfinished }
-    expect check(text, order, definitions).grade == expected
+    expect check(text, order, exercise.definitions).grade == expected
   })
 }

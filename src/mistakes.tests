@@ -68,12 +68,12 @@ test "a line that nothing explains gets no guess" {
 }
 
 test "another order's step always has an explanation" (seed: u64, order: Order, other: Order) {
-  definitions = defined()
-  samples.for_each(seed, start => {
-    [line] = model.lines_after(start, other, limit: 1).0 else return
-    right_lines = model.lines_after(start, order, limit: 1).0
+  samples.for_each_exercise(seed, exercise => {
+    start = names.resolve(exercise.start)
+    [line] = model.lines_after(exercise, other, limit: 1).0 else return
+    right_lines = model.lines_after(exercise, order, limit: 1).0
     if right_lines.any(right => term(right).is_same_as(term(line))) { return }
-    if names.resolve(start).is_same_as(term(line)) { return }
-    expect diagnose(names.resolve(start), term(line), order, definitions) is not none
+    if start.is_same_as(term(line)) { return }
+    expect diagnose(start, term(line), order, exercise.definitions) is not none
   })
 }

@@ -6,8 +6,8 @@ import ./orders { Order }
 import ./parser { parse }
 import ./printer { print }
 import ./reduction { Reduction }
-import ./samples
-import ./syntax { Syntax }
+import ./samples { Equation, Exercise }
+import ./syntax { Syntax, max_parts }
 
 data Stuck {}
 
@@ -29,85 +29,124 @@ fn replaced(whole: Syntax, name: Str, new: Syntax) -> Syntax {
   }
 }
 
-fn renamed_apart(whole: Syntax, edit count: Int) -> Syntax {
-  :lambda(x, body) = whole else return map_parts(whole, part => renamed_apart(part, edit count))
+fn renamed_apart(whole: Syntax, prefix: Str, edit count: Int) -> Syntax {
+  :lambda(x, body) =
+    whole else return map_parts(whole, part => renamed_apart(part, prefix, edit count))
   count += 1
-  fresh = "v{count}"
-  :lambda(fresh, replaced(renamed_apart(body, edit count), x, :name(fresh)))
+  fresh = "{prefix}{count}"
+  :lambda(fresh, replaced(renamed_apart(body, prefix, edit count), x, :name(fresh)))
 }
 
-// Random expressions use two of the definitions: `first a b = a` and `two = 1 + 1`.
-fn is_value(whole: Syntax) -> Bool {
-  whole is :constant(_) | :lambda(_, _) | :name("first") | :apply(:name("first"), _)
+// A call of a defined name that has no more arguments than the definition has parameters.
+data Call { equation: Equation, arguments: List<Syntax> }
+
+fn call_of(whole: Syntax, equations: [Equation]) -> Call? {
+  if whole is :name(name) {
+    return Call { equation: try equations.first_where(each => each.name == name), arguments: [] }
+  }
+
+  :apply(f, a) = whole else return none
+  var call = try call_of(f, equations)
+  if not call.is_short() { return none }
+  call.arguments.push(a)
+  call
 }
 
-fn step_at_top(whole: Syntax, order: Order) -> Syntax? {
+fn Call.is_short(self) -> Bool { @arguments.size < @equation.parameters.size }
+
+// The definition's own names are renamed from w1 on, apart from the v1, v2… of the arguments.
+fn Call.result(self) -> Syntax {
+  var function = copy @equation.body, count = 0
+  for parameter in reverse @equation.parameters { function = :lambda(parameter, function) }
+  function = renamed_apart(function, "w", edit count)
+  for argument in @arguments {
+    :lambda(x, body) = copy function else panic("there's a function for each parameter")
+    function = replaced(body, x, argument)
+  }
+
+  function
+}
+
+data Rules { order: Order, equations: List<Equation> }
+
+fn Rules.is_value(self, whole: Syntax) -> Bool {
+  whole is :constant(_) | :lambda(_, _)
+    or (call_of(whole, @equations) is some(call) and call.is_short())
+}
+
+fn Rules.step_at_top(self, whole: Syntax) -> Syntax? {
+  if call_of(whole, @equations) is some(call) {
+    return if call.is_short() and @order != :normal { none } else { call.result() }
+  }
+
   match whole {
     :apply(:lambda(x, body), a) => replaced(body, x, a)
     :apply(:constant(_), _) => fail Stuck {}
-    :name("two") => parse("1 + 1")
-    :apply(:apply(:name("first"), a), _) => a
-    :apply(:name("first"), a) if order == :normal => :lambda("b", a)
-    :name("first") if order == :normal => parse(`\a b. a`)
     :operation(operator, :constant(a), :constant(b)) =>
       :constant(arithmetic.calculate(operator, a, b) else fail Stuck {})
-    :operation(_, a, b) if is_value(a) and is_value(b) => fail Stuck {}
+    :operation(_, a, b) if @is_value(a) and @is_value(b) => fail Stuck {}
     :conditional(:constant(:truth(truth)), a, b) => if truth { a } else { b }
-    :conditional(c, _, _) if is_value(c) => fail Stuck {}
+    :conditional(c, _, _) if @is_value(c) => fail Stuck {}
     else => none
   }
 }
 
-fn step_inside(whole: Syntax, order: Order) -> Syntax? {
+fn Rules.step_inside(self, whole: Syntax) -> Syntax? {
   match whole {
     :constant(_) | :name(_) => none
-    :lambda(x, body) => if order == :normal { :lambda(x, try step(body, order)) } else { none }
+    :lambda(x, body) => if @order == :normal { :lambda(x, try @step(body)) } else { none }
     :apply(f, a) => {
-      if step(f, order) is some(next) { return :apply(next, a) }
-      if order == :name { none } else { :apply(f, try step(a, order)) }
+      if @step(f) is some(next) { return :apply(next, a) }
+      if @order == :name { none } else { :apply(f, try @step(a)) }
     }
     :operation(operator, a, b) => {
-      if step(a, order) is some(next) { return :operation(operator, next, b) }
-      :operation(operator, a, try step(b, order))
+      if @step(a) is some(next) { return :operation(operator, next, b) }
+      :operation(operator, a, try @step(b))
     }
     :conditional(c, a, b) => {
-      if step(c, order) is some(next) { return :conditional(next, a, b) }
-      if order != :normal { return none }
-      if step(a, order) is some(next) { return :conditional(c, next, b) }
-      :conditional(c, a, try step(b, order))
+      if @step(c) is some(next) { return :conditional(next, a, b) }
+      if @order != :normal { return none }
+      if @step(a) is some(next) { return :conditional(c, next, b) }
+      :conditional(c, a, try @step(b))
     }
   }
 }
 
-fn step(whole: Syntax, order: Order) -> Syntax? {
-  if order == :value {
-    return step_inside(whole, order) else step_at_top(whole, order)
-  }
+fn Rules.step(self, whole: Syntax) -> Syntax? {
+  if @order == :value { return @step_inside(whole) else @step_at_top(whole) }
 
-  step_at_top(whole, order) else step_inside(whole, order)
+  @step_at_top(whole) else @step_inside(whole)
 }
 
-// The lines after `start`, at most `limit` of them, and whether the last one is an error.
-pub fn lines_after(start: Syntax, order: Order, limit: Int) -> (List<Text>, Bool) {
-  var lines = List<Text>(), current = start, count = 0
+// Why there's no next line.
+pub type Stop = finished | failed | too_large | at_limit
+
+// The lines after the exercise's start, at most `limit` of them.
+pub fn lines_after(exercise: Exercise, order: Order, limit: Int) -> (List<Text>, Stop) {
+  rules = Rules { order, equations: exercise.equations }
+  var lines = List<Text>(), current = copy exercise.start, count = 0
   while lines.size < limit {
-    found = step(renamed_apart(current, edit count), order) catch Stuck {} { return (lines, true) }
-    current = found else break
+    found = rules.step(renamed_apart(current, "v", edit count)) catch Stuck {} {
+      return (lines, :failed)
+    }
+
+    current = found else return (lines, :finished)
+    if names.resolve(current).part_count() > max_parts { return (lines, :too_large) }
     lines.push(print(current))
   }
 
-  (lines, false)
+  (lines, :at_limit)
 }
 
-fn expect_same_steps(start: Syntax, order: Order) {
-  definitions = samples.defined()
+fn expect_same_steps(exercise: Exercise, order: Order) {
   limit = 8
-  (lines, is_stuck) = lines_after(start, order, limit)
-  var real = Reduction(names.resolve(start), order, definitions, limit)
+  (lines, stop) = lines_after(exercise, order, limit)
+  var real = Reduction(names.resolve(exercise.start), order, exercise.definitions, limit)
   for line in lines {
     progress = real.advance()
-    if progress is :ended(:repeats(_)) {
-      expect lines.size == limit
+    if progress is :ended(:repeats(period)) {
+      again = lines_after(exercise, order, real.steps + period).0[real.steps + period - 1]
+      expect stop == :at_limit and samples.term(again).is_same_as(real.term)
       return
     }
 
@@ -115,15 +154,16 @@ fn expect_same_steps(start: Syntax, order: Order) {
     expect samples.term(samples.show(real.term)).is_same_as(samples.term(line))
   }
 
-  if is_stuck {
-    expect real.advance() is :ended(:failed(_, _))
-  } else if lines.size < limit {
-    expect real.advance() == :ended(:finished)
+  match stop {
+    :finished => expect real.advance() == :ended(:finished)
+    :failed => expect real.advance() is :ended(:failed(_, _))
+    :too_large => expect real.advance() == :ended(:too_large)
+    :at_limit => {}
   }
 }
 
 test "every step, and the ending, match the textbook's" (seed: u64, order: Order) {
-  samples.for_each(seed, start => expect_same_steps(start, order))
+  samples.for_each_exercise(seed, exercise => expect_same_steps(exercise, order))
 }
 
 test "so do those of self-application, which is seldom drawn" {
@@ -132,5 +172,18 @@ test "so do those of self-application, which is seldom drawn" {
     `(\f. (\x. f (x x)) (\x. f (x x))) (\y. x)`,
     `(\t. t t) (\f x. f (f x))`,
   )
-  expect_same_steps(parse(text), each(Order.all))
+  expect_same_steps(samples.exercise(parse(text)), each(Order.all))
+}
+
+test "so do those of calls that could capture" {
+  text = each(
+    `\y. addy y`,
+    `(\y. addy y) 1`,
+    `\x. compose x (first x)`,
+    `\x y. flip y x`,
+    `\f x y. flip y f x`,
+    `\fact. twice fact (flip fact)`,
+    `fact 1`,
+  )
+  expect_same_steps(samples.exercise(parse(text)), each(Order.all))
 }

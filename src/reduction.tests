@@ -37,9 +37,9 @@ test "an expression or a number that keeps doubling is stopped" {
 }
 
 test "the final answer is the same, whichever order starts the work" (seed: u64) {
-  definitions = defined()
-  samples.for_each(seed, written => {
-    start = names.resolve(written)
+  samples.for_each_exercise(seed, exercise => {
+    definitions = exercise.definitions
+    start = names.resolve(exercise.start)
     var answers = List<Term>()
     for order in Order.all {
       var first = Reduction(start, order, definitions, max_steps: 100)
