@@ -1,8 +1,11 @@
 // Puts an argument in place of a function's parameter.
-import ./terms { Term, bound_uses, free_uses }
+import ./shapes { moved, substituted }
+import ./terms { Term, bound_uses, free_uses, nameless }
 
 // `body` is a function's body. The result stands outside that function, where the argument did.
 pub fn substitute(body: Term, argument: Term) -> Term {
+  claim nameless(result) == substituted(nameless(body), 0, [nameless(argument)])
+
   // Nothing is captured: each variable that was free in the body is still free, and so is each one
   // in every copy of the argument. That goes for names, and for enclosing functions' parameters.
   spec copies = bound_uses(body, 0)
@@ -19,6 +22,7 @@ pub fn substitute(body: Term, argument: Term) -> Term {
 
 // `term` is a part of the body that's inside `depth` more functions.
 fn substitute_under(term: Term, depth: Size, argument: Term) -> Term {
+  claim nameless(result) == substituted(nameless(term), depth, [nameless(argument)])
   spec copies = bound_uses(term, depth)
   claim every name: Text {
     free_uses(result, name) == free_uses(term, name) + copies * free_uses(argument, name)
@@ -53,6 +57,7 @@ fn substitute_under(term: Term, depth: Size, argument: Term) -> Term {
 // Adjusts a term for standing inside `count` more functions. The nearest `own` functions move with
 // it.
 fn move_under(term: Term, count: Size, own: Size) -> Term {
+  claim nameless(result) == moved(nameless(term), count, own)
   claim every name: Text { free_uses(result, name) == free_uses(term, name) }
   claim every outer: Size {
     bound_uses(result, own + count + outer) == bound_uses(term, own + outer)

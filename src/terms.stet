@@ -1,6 +1,7 @@
 // An expression as it's rewritten. A bound variable points at its function by position, so no
 // choice of names can change what it means.
 import ./arithmetic { Constant, Operator }
+import ./shapes { Shape }
 
 pub type Term =
   | constant(Constant)
@@ -59,6 +60,7 @@ pub fn Term.parameter_names(self) -> List<Text> {
 pub fn Term.is_same_as(self, other: Term) -> Bool {
   claim result == (nameless(self) == nameless(other))
 
+  proof if self is :constant(:number(a)) and other is :constant(:number(b)) { a.equals_by_value(b) }
   match self {
     :constant(_) | :free(_) | :bound(_) => self == other
     :lambda(_, a) => other is :lambda(_, x) and a.is_same_as(x)
@@ -71,13 +73,16 @@ pub fn Term.is_same_as(self, other: Term) -> Bool {
 }
 
 // The term with every parameter's name rubbed out.
-pub spec fn nameless(term: Term) -> Term {
+pub spec fn nameless(term: Term) -> Shape {
   match term {
-    :constant(_) | :free(_) | :bound(_) => term
-    :lambda(_, body) => lambda("", nameless(body))
-    :apply(a, b) => apply(nameless(a), nameless(b))
-    :operation(operator, a, b) => operation(operator, nameless(a), nameless(b))
-    :conditional(a, b, c) => conditional(nameless(a), nameless(b), nameless(c))
+    :constant(:number(number)) => :number(number.value())
+    :constant(:truth(truth)) => :truth(truth)
+    :free(name) => :free(name)
+    :bound(index) => :bound(index)
+    :lambda(_, body) => :lambda(nameless(body))
+    :apply(a, b) => :apply(nameless(a), nameless(b))
+    :operation(operator, a, b) => :operation(operator, nameless(a), nameless(b))
+    :conditional(a, b, c) => :conditional(nameless(a), nameless(b), nameless(c))
   }
 }
 
