@@ -1,14 +1,18 @@
 // A file of definitions, such as `square x = x * x`.
 import ./names
 import ./parser
+import ./shapes { Shape, function_count, is_closed }
 import ./syntax { max_parts }
-import ./terms { Term }
+import ./terms { Term, nameless }
 import ./tokens { Tokens }
 
 // `term` has a function for each parameter, so square's is `\x. x * x`.
-data Definition { parameter_count: Size, term: Term }
+type Definition { parameter_count: Size, term: Term }
+  claim function_count(nameless(@term)) >= @parameter_count
+  claim is_closed(nameless(@term), 0)
 
 pub type Definitions { by_name: Map<Text, Definition> = Map(), most_parameters: Size = 0 }
+  claim every _, definition in @by_name { definition.parameter_count <= @most_parameters }
 
 pub fn Definitions.empty() -> Definitions { Definitions {} }
 
@@ -45,7 +49,12 @@ fn Definitions.add(edit self, source: Tokens, start: Size, end: Size) {
   }
 
   var function = parser.parse_range(source, start + equals + 1, end)
-  for parameter in reverse parameters { function = :lambda(parameter, function) }
+  for at, parameter in reverse parameters {
+    invariant names.leading_parameters(function) >= parameters.size - at
+
+    function = :lambda(parameter, function)
+  }
+
   @by_name[name] = Definition { parameter_count: parameters.size, term: names.resolve(function) }
   @most_parameters = max(@most_parameters, parameters.size)
 }
@@ -59,9 +68,44 @@ pub fn Definitions.unknowns(self, term: Term) -> List<Text> {
   found.keys()
 }
 
+// A call of a defined name that has no argument too many. `arguments` has the last one first, and
+// `body` is what's inside the parameters that they're for.
+pub spec data Call { body: Shape, arguments: List<Shape>, missing: Int }
+
+pub spec fn Definitions.call_of(self, shape: Shape) -> Call? {
+  claim if result is some(call) {
+    0 <= call.missing <= function_count(call.body) and is_closed(call.body, call.arguments.size)
+  }
+
+  match shape {
+    :free(name) => {
+      definition = try @by_name.get(name)
+      Call { body: nameless(definition.term), arguments: [], missing: definition.parameter_count }
+    }
+    :apply(function, argument) => {
+      call = try @call_of(function)
+      if call.missing == 0 { return none }
+      :lambda(body) = call.body else return none
+      Call { body, arguments: [argument] + call.arguments, missing: call.missing - 1 }
+    }
+    else => none
+  }
+}
+
+proof fn Definitions.calls_are_short(self, shape: Shape) {
+  claim if @call_of(shape) is some(call) { call.missing <= @most_parameters }
+}
+
 // How many more arguments a call of a defined name needs. It's none if `call` isn't such a call, or
 // has too many.
 pub fn Definitions.missing_arguments(self, call: Term, given: Size = 0) -> Size? {
+  claim if @call_of(nameless(call)) is some(found) and found.missing >= given {
+    result is some(missing) and missing == found.missing - given
+  } else {
+    result is none
+  }
+
+  proof if call is :apply(function, _) { @calls_are_short(nameless(function)) }
   match call {
     :free(name) => Size.of((try @by_name.get(name)).parameter_count - given)
     // The guard saves walking down a long row of arguments again from each of them.

@@ -1,4 +1,5 @@
 // Goes between an expression as it's written and the term that it means.
+import ./shapes { function_count, is_closed }
 import ./syntax { Syntax }
 import ./terms { Term, bound_uses, free_uses, nameless }
 
@@ -14,8 +15,16 @@ fn Scope.find(self, name: Str) -> Size? {
   if parameter == name { 0 } else { (try outer.find(name)) + 1 }
 }
 
+spec fn depth(scope: Scope) -> Int {
+  claim result >= 0
+
+  if scope is :inside(_, outer) { 1 + depth(outer) } else { 0 }
+}
+
 // How many functions out the nearest parameter with this name is, or -1 if there's none.
 spec fn distance(scope: Scope, name: Str) -> Int {
+  claim result < depth(scope)
+
   :inside(parameter, outer) = scope else return -1
   if parameter == name { return 0 }
   if distance(outer, name) < 0 { -1 } else { distance(outer, name) + 1 }
@@ -40,14 +49,24 @@ spec fn means(written: Syntax, scope: Scope, term: Term) -> Bool {
   }
 }
 
+pub spec fn leading_parameters(written: Syntax) -> Int {
+  claim result >= 0
+
+  if written is :lambda(_, body) { 1 + leading_parameters(body) } else { 0 }
+}
+
 pub fn resolve(written: Syntax) -> Term {
   claim means(written, :top, result)
+  claim is_closed(nameless(result), 0)
+  claim function_count(nameless(result)) == leading_parameters(written)
 
   resolve_in(written, :top)
 }
 
 fn resolve_in(written: Syntax, scope: Scope) -> Term {
   claim means(written, scope, result)
+  claim is_closed(nameless(result), depth(scope))
+  claim function_count(nameless(result)) == leading_parameters(written)
 
   match written {
     :constant(constant) => :constant(constant)

@@ -1,9 +1,13 @@
 // The rules that rewrite a term. Which part of a larger term to use them on is up to the order.
+part proofs/rewriting
+
 import ./arithmetic { Operator }
 import ./definitions { Definitions }
+import ./semantics { calculated, outcome_of, rule_of }
+import ./shapes { Shape, function_count, size_of, substituted }
 import ./substitution { substitute }
 import ./syntax { max_parts }
-import ./terms { Term }
+import ./terms { Term, nameless }
 
 pub type Rule =
   | substitute  // (\x. x * x) 3   becomes  3 * 3
@@ -26,6 +30,8 @@ pub data TooLarge {}
 // A term such as `1 / 0` has a rule too, which then fails. So an order meets an error only if it
 // gets that far, and `first 1 (1 / 0)` fails by value but not by name.
 pub fn rule_for(term: Term, definitions: Definitions) -> Rule? {
+  claim result == rule_of(nameless(term), definitions)
+
   match term {
     :constant(_) | :bound(_) | :lambda(_, _) => none
     :apply(:lambda(_, _) | :constant(_), _) => :substitute
@@ -51,6 +57,13 @@ fn is_value(term: Term, definitions: Definitions) -> Bool {
 
 // `term` has to have a rule.
 pub fn rewrite(term: Term, definitions: Definitions) -> Term fails Fault | TooLarge {
+  spec outcome = outcome_of(nameless(term), definitions)
+  claim if outcome is :gives(shape) {
+    if succeeds { nameless(result) == shape } else { fails TooLarge and size_of(shape) > max_parts }
+  }
+
+  claim if outcome is :goes_wrong(fault) { fails Fault(its) and its == fault }
+
   match term {
     :free(_) | :apply(_, _) => make_call(term, definitions)
     :operation(operator, left, right) => operate(operator, left, right)
@@ -63,6 +76,23 @@ pub fn rewrite(term: Term, definitions: Definitions) -> Term fails Fault | TooLa
 
 // Finds the function at the head of a call, and passes it each argument in turn.
 fn make_call(call: Term, definitions: Definitions) -> Term fails Fault | TooLarge {
+  claim if call is :lambda(_, _) | :constant(_) { succeeds and result == call }
+  claim if call is :apply(:constant(_), _) { fails Fault.not_a_function }
+  claim if call is :apply(:lambda(_, body), argument) {
+    shape = substituted(nameless(body), 0, [nameless(argument)])
+    if succeeds { nameless(result) == shape } else { fails TooLarge and size_of(shape) > max_parts }
+  }
+
+  claim if definitions.call_of(nameless(call)) is some(found) {
+    shape = substituted(found.body, 0, found.arguments)
+    if succeeds {
+      nameless(result) == shape
+    } else {
+      fails TooLarge and size_of(shape) - found.missing > max_parts
+    }
+  }
+
+  proof call_grows(nameless(call), definitions)
   if call is :free(name) {
     return definitions.term_for(name) else panic("an unknown has no rule")
   }
@@ -71,11 +101,16 @@ fn make_call(call: Term, definitions: Definitions) -> Term fails Fault | TooLarg
   :lambda(_, body) = make_call(function, definitions) else fail Fault.not_a_function
 
   // One substitution can square the size, so this is asked before making it.
+  proof copies_count(body, 0, nameless(argument))
   if body.count_bound(0) * argument.part_count() > max_parts { fail TooLarge {} }
   substitute(body, argument)
 }
 
 fn operate(operator: Operator, left: Term, right: Term) -> Term fails Fault {
+  spec outcome = calculated(operator, nameless(left), nameless(right))
+  claim if outcome is :gives(shape) { succeeds and nameless(result) == shape }
+  claim if outcome is :goes_wrong(fault) { fails fault }
+
   if left is :constant(a) and right is :constant(b) {
     if arithmetic.calculate(operator, a, b) is some(answer) { return :constant(answer) }
     if a is :number(_) and b is :number(_) { fail Fault.division_by_zero }

@@ -1,5 +1,6 @@
 // What the claims say about substitution, in terms of expressions whose parameters have no names.
 // Nothing here runs.
+import big { bit_size }
 import ./arithmetic { Operator }
 
 pub spec type Shape =
@@ -12,9 +13,42 @@ pub spec type Shape =
   | operation(operator: Operator, left: Shape, right: Shape)
   | conditional(condition: Shape, if_true: Shape, if_false: Shape)
 
+// How many parts it has. A long number counts as one for every three digits or so.
+pub spec fn size_of(shape: Shape) -> Int {
+  claim result >= 1
+
+  match shape {
+    :number(number) => 1 + bit_size(max(number, -number)) / 10
+    :truth(_) | :free(_) | :bound(_) => 1
+    :lambda(body) => 1 + size_of(body)
+    :apply(a, b) | :operation(_, a, b) => 1 + size_of(a) + size_of(b)
+    :conditional(a, b, c) => 1 + size_of(a) + size_of(b) + size_of(c)
+  }
+}
+
+// How many functions it starts with, as `\x. \y. x` does with two.
+pub spec fn function_count(shape: Shape) -> Int {
+  claim result >= 0
+
+  if shape is :lambda(body) { 1 + function_count(body) } else { 0 }
+}
+
+// It uses no parameter from outside it, but those of the nearest `own` functions.
+pub spec fn is_closed(shape: Shape, own: Int) -> Bool {
+  match shape {
+    :number(_) | :truth(_) | :free(_) => true
+    :bound(index) => index < own
+    :lambda(body) => is_closed(body, own + 1)
+    :apply(a, b) | :operation(_, a, b) => is_closed(a, own) and is_closed(b, own)
+    :conditional(a, b, c) => is_closed(a, own) and is_closed(b, own) and is_closed(c, own)
+  }
+}
+
 // A function's body, with arguments in place of its parameters, all at once. `arguments[0]` is for
 // the innermost parameter. `shape` is a part of the body that's inside `depth` more functions.
 pub spec fn substituted(shape: Shape, depth: Int, arguments: [Shape]) -> Shape {
+  claim if arguments.size == 0 { result == shape }
+
   match shape {
     :number(_) | :truth(_) | :free(_) => shape
     :bound(index) if index < depth => shape
@@ -35,6 +69,7 @@ pub spec fn substituted(shape: Shape, depth: Int, arguments: [Shape]) -> Shape {
 // The same expression inside `count` more functions. The nearest `own` functions move with it.
 pub spec fn moved(shape: Shape, count: Int, own: Int) -> Shape {
   claim if count == 0 { result == shape }
+  claim size_of(result) == size_of(shape)
 
   match shape {
     :number(_) | :truth(_) | :free(_) => shape
@@ -89,4 +124,39 @@ pub proof fn nothing_is_captured(body: Shape, depth: Int, arguments: [Shape], ou
 proof fn moving_keeps_meaning(shape: Shape, count: Int, own: Int, outer: [Shape]) {
   require count >= 0
   claim given(moved(shape, count, own), own + count, outer) == given(shape, own, outer)
+}
+
+pub proof fn never_shrinks(body: Shape, depth: Int, arguments: [Shape]) {
+  claim size_of(substituted(body, depth, arguments)) >= size_of(body)
+  claim function_count(substituted(body, depth, arguments)) >= function_count(body)
+}
+
+// An argument is never substituted into the ones before it.
+pub proof fn one_more_argument(body: Shape, depth: Int, last: Shape, earlier: [Shape]) {
+  require depth >= 0
+  claim substituted(substituted(body, depth + 1, earlier), depth, [last])
+    == substituted(body, depth, [last] + earlier)
+
+  match body {
+    :number(_) | :truth(_) | :free(_) => {}
+    :bound(index) => if depth < index <= depth + earlier.size {
+      moved_is_skipped(earlier[index - depth - 1], depth, 0, last)
+    }
+    :lambda(a) => one_more_argument(a, depth + 1, last, earlier)
+    :apply(a, b) | :operation(_, a, b) => {
+      one_more_argument(a, depth, last, earlier)
+      one_more_argument(b, depth, last, earlier)
+    }
+    :conditional(a, b, c) => {
+      one_more_argument(a, depth, last, earlier)
+      one_more_argument(b, depth, last, earlier)
+      one_more_argument(c, depth, last, earlier)
+    }
+  }
+}
+
+proof fn moved_is_skipped(shape: Shape, count: Int, own: Int, argument: Shape) {
+  require count >= 0
+  claim substituted(moved(shape, count + 1, own), own + count, [argument])
+    == moved(shape, count, own)
 }

@@ -1,7 +1,7 @@
 // An expression as it's rewritten. A bound variable points at its function by position, so no
 // choice of names can change what it means.
 import ./arithmetic { Constant, Operator }
-import ./shapes { Shape }
+import ./shapes { Shape, size_of }
 
 pub type Term =
   | constant(Constant)
@@ -30,6 +30,8 @@ pub fn conditional(take condition: Term, take if_true: Term, take if_false: Term
 
 // A long number counts as one part for every three digits or so.
 pub fn Term.part_count(self) -> Int {
+  claim result == size_of(nameless(self))
+
   match self {
     :constant(:number(number)) => 1 + number.magnitude.bit_length() / 10
     :constant(:truth(_)) | :free(_) | :bound(_) => 1
