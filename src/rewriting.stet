@@ -4,7 +4,7 @@ part proofs/rewriting
 import ./arithmetic { Operator }
 import ./definitions { Definitions }
 import ./semantics { calculated, outcome_of, rule_of }
-import ./shapes { Shape, function_count, size_of, substituted }
+import ./shapes { Shape, function_count, given, size_of, substituted }
 import ./substitution { substitute }
 import ./syntax { max_parts }
 import ./terms { Term, nameless }
@@ -71,6 +71,26 @@ pub fn rewrite(term: Term, definitions: Definitions) -> Term fails Fault | TooLa
     :conditional(:constant(:truth(false)), _, if_false) => if_false.value
     :conditional(_, _, _) => fail Fault.not_a_condition
     :constant(_) | :bound(_) | :lambda(_, _) => panic("this term has no rule")
+  }
+}
+
+// Whatever the parameters around a call stand for, its result stands for the definition's body with
+// each parameter standing for what its argument did. The body itself sees none of those around.
+pub proof fn calls_capture_nothing(call: Term, definitions: Definitions, around: [Shape]) {
+  claim if definitions.call_of(nameless(call)) is some(found)
+      and rewrite(call, definitions) returns answer {
+    given(nameless(answer), 0, around)
+      == given(found.body, 0, found.arguments.map(argument => given(argument, 0, around)))
+  }
+
+  if definitions.call_of(nameless(call)) is some(found) {
+    shapes.nothing_is_captured(found.body, 0, found.arguments, around)
+    shapes.closed_sees_no_further(
+      found.body,
+      0,
+      found.arguments.map(argument => given(argument, 0, around)),
+      around,
+    )
   }
 }
 

@@ -160,3 +160,8 @@ proof fn moved_is_skipped(shape: Shape, count: Int, own: Int, argument: Shape) {
   claim substituted(moved(shape, count + 1, own), own + count, [argument])
     == moved(shape, count, own)
 }
+
+pub proof fn closed_sees_no_further(shape: Shape, own: Int, values: [Shape], further: [Shape]) {
+  require is_closed(shape, own + values.size)
+  claim given(shape, own, values + further) == given(shape, own, values)
+}
