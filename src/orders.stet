@@ -1,8 +1,11 @@
 // The three evaluation orders, and the step that each takes.
 import ./definitions { Definitions }
-import ./places { Part, Place, differs_only_at, part_of, subterm }
-import ./rewriting { Rule, rewrite, rule_for }
-import ./terms { Term }
+import ./places { Part, Place, differs_only_at, part_of, placed, subterm }
+import ./rewriting { Fault, Rule, TooLarge, rewrite, rule_for }
+import ./semantics { Outcome, outcome_of, rule_of, step }
+import ./shapes { size_of }
+import ./syntax { max_parts }
+import ./terms { Term, nameless }
 
 pub table Order | title: Str        | parts_first: Bool {
   value         | "by value"        | true
@@ -30,6 +33,11 @@ pub fn next_place(term: Term, order: Order, definitions: Definitions) -> Place? 
     }
   }
 
+  // Rewriting it is the textbook's step.
+  spec outcome = step(nameless(term), order, definitions)
+  claim (result is none) == (outcome is :no_step)
+  claim if result is some(place) { outcome_at(term, place, definitions) == outcome }
+
   is_ready = rule_for(term, definitions) is some(rule) and uses_rule(order, rule)
   if is_ready and not order.parts_first { return :here }
 
@@ -37,6 +45,12 @@ pub fn next_place(term: Term, order: Order, definitions: Definitions) -> Place? 
     invariant every other: Place {
       if other is :inside(its, _) and Int(its) < at {
         not may_rewrite(order, term, other, definitions)
+      }
+    }
+
+    invariant every earlier: Part {
+      if Int(earlier) < at and enters(order, earlier) and part_of(term, earlier) is some(inner) {
+        step(nameless(inner), order, definitions) is :no_step
       }
     }
 
@@ -54,7 +68,8 @@ pub fn next_place(term: Term, order: Order, definitions: Definitions) -> Place? 
 // branches and a call that's short of arguments. By name also leaves every argument alone.
 spec fn may_rewrite(order: Order, term: Term, place: Place, definitions: Definitions) -> Bool {
   :inside(part, rest) = place
-    else return rule_for(term, definitions) is some(rule) and (order == :normal or rule != :unfold)
+    else return rule_of(nameless(term), definitions) is some(rule)
+      and (order == :normal or rule != :unfold)
   if part is :body | :if_true | :if_false and order != :normal { return false }
   if part == :argument and order == :name { return false }
   part_of(term, part) is some(inner) and may_rewrite(order, inner, rest, definitions)
@@ -67,6 +82,11 @@ spec fn is_no_later(order: Order, a: Place, b: Place) -> Bool {
   if a_part == b_part { is_no_later(order, a_rest, b_rest) } else { Int(a_part) < Int(b_part) }
 }
 
+pub spec fn outcome_at(term: Term, place: Place, definitions: Definitions) -> Outcome {
+  redex = subterm(term, place) else return :no_step
+  placed(term, place, outcome_of(nameless(redex), definitions))
+}
+
 // What's at the place has to have a rule.
 pub fn rewrite_at(term: Term, place: Place, definitions: Definitions) -> Term {
   // That place is rewritten, and nothing else changes.
@@ -75,6 +95,13 @@ pub fn rewrite_at(term: Term, place: Place, definitions: Definitions) -> Term {
   }
 
   claim if succeeds { differs_only_at(term, result, place) }
+
+  spec outcome = outcome_at(term, place, definitions)
+  claim if outcome is :gives(shape) {
+    if succeeds { nameless(result) == shape } else { fails TooLarge and size_of(shape) > max_parts }
+  }
+
+  claim if outcome is :goes_wrong(fault) { fails Fault(its) and its == fault }
 
   redex = places.get(term, place) else panic("the term has no such place")
   places.put(term, place, rewrite(redex, definitions))

@@ -1,5 +1,7 @@
 // Names a place in a term, and reads or replaces what's there.
-import ./terms { Term }
+import ./semantics { Outcome, within }
+import ./shapes { size_of }
+import ./terms { Term, nameless }
 
 // Each kind of term's parts are listed from left to right.
 pub type Part = body | function | argument | left | right | condition | if_true | if_false
@@ -49,6 +51,7 @@ pub spec fn subterm(term: Term, place: Place) -> Term? {
 pub fn put(term: Term, place: Place, take new: Term) -> Term {
   claim subterm(result, place) == old new
   claim differs_only_at(term, result, place)
+  claim placed(term, place, :gives(nameless(old new))) == :gives(nameless(result))
 
   :inside(part, rest) = place else return new
   match term {
@@ -62,6 +65,19 @@ pub fn put(term: Term, place: Place, take new: Term) -> Term {
     :conditional(a, b, c) if part == :if_false => terms.conditional(a, b, put(c, rest, new))
     else => panic("the term has no such place")
   }
+}
+
+// What becomes of the term when what's at the place has this outcome.
+pub spec fn placed(term: Term, place: Place, outcome: Outcome) -> Outcome {
+  claim if outcome is :gives(new) {
+    result is :gives(whole) and size_of(whole) >= size_of(new)
+  } else {
+    result == outcome
+  }
+
+  :inside(part, rest) = place else return outcome
+  inner = part_of(term, part) else return outcome
+  within(nameless(term), part, placed(inner, rest, outcome))
 }
 
 pub spec fn differs_only_at(a: Term, b: Term, place: Place) -> Bool {

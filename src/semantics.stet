@@ -2,10 +2,62 @@
 // Nothing here runs.
 import ./arithmetic { Operator }
 import ./definitions { Definitions }
+import ./orders { Order }
+import ./places { Part }
 import ./rewriting { Fault, Rule }
 import ./shapes { Shape, substituted }
 
 pub spec type Outcome = no_step | gives(Shape) | goes_wrong(Fault)
+
+// The one step that the order takes. By value it's the innermost, and otherwise the outermost.
+pub spec fn step(shape: Shape, order: Order, definitions: Definitions) -> Outcome {
+  inside: Outcome = match shape {
+    :lambda(body) if order == :normal => within(shape, :body, step(body, order, definitions))
+    :apply(function, _) if order == :name =>
+      within(shape, :function, step(function, order, definitions))
+    :apply(function, argument) => either(
+      within(shape, :function, step(function, order, definitions)),
+      within(shape, :argument, step(argument, order, definitions)),
+    )
+    :operation(_, left, right) => either(
+      within(shape, :left, step(left, order, definitions)),
+      within(shape, :right, step(right, order, definitions)),
+    )
+    :conditional(condition, if_true, if_false) if order == :normal => either(
+      within(shape, :condition, step(condition, order, definitions)),
+      either(
+        within(shape, :if_true, step(if_true, order, definitions)),
+        within(shape, :if_false, step(if_false, order, definitions)),
+      ),
+    )
+    :conditional(condition, _, _) => within(shape, :condition, step(condition, order, definitions))
+    else => :no_step
+  }
+
+  if order != :normal and rule_of(shape, definitions) == :unfold { return inside }
+  whole = outcome_of(shape, definitions)
+  if order == :value { either(inside, whole) } else { either(whole, inside) }
+}
+
+spec fn either(first: Outcome, second: Outcome) -> Outcome {
+  if first is :no_step { second } else { first }
+}
+
+// What becomes of an expression when one of its parts has this outcome.
+pub spec fn within(shape: Shape, part: Part, outcome: Outcome) -> Outcome {
+  :gives(new) = outcome else return outcome
+  :gives(match (shape, part) {
+    (:lambda(_), :body) => :lambda(new)
+    (:apply(_, b), :function) => :apply(new, b)
+    (:apply(a, _), :argument) => :apply(a, new)
+    (:operation(operator, _, b), :left) => :operation(operator, new, b)
+    (:operation(operator, a, _), :right) => :operation(operator, a, new)
+    (:conditional(_, b, c), :condition) => :conditional(new, b, c)
+    (:conditional(a, _, c), :if_true) => :conditional(a, new, c)
+    (:conditional(a, b, _), :if_false) => :conditional(a, b, new)
+    else => new
+  })
+}
 
 // A call that's short of arguments is a function.
 pub spec fn is_value(shape: Shape, definitions: Definitions) -> Bool {
@@ -28,6 +80,8 @@ pub spec fn rule_of(shape: Shape, definitions: Definitions) -> Rule? {
 
 // What its rule makes of the whole expression.
 pub spec fn outcome_of(shape: Shape, definitions: Definitions) -> Outcome {
+  claim (result is :no_step) == (rule_of(shape, definitions) is none)
+
   if rule_of(shape, definitions) is none { return :no_step }
   if definitions.call_of(shape) is some(call) {
     return :gives(substituted(call.body, 0, call.arguments))
