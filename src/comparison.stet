@@ -4,18 +4,25 @@ import ./definitions { Definitions }
 import ./expressions
 import ./orders { Order }
 import ./reduction { Ending, Reduction }
-import ./terms { Term }
+import ./semantics { after, never_finishes }
+import ./terms { Term, nameless }
 import ./wording
 
 data Run { order: Order, steps: Int, last: Term, ending: Ending }
 
-pub fn compare(start: Term, definitions: Definitions, max_steps: Size) -> Text {
-  runs = Order.all.map(order => {
-    var reduction = Reduction(start, order, definitions, max_steps)
-    ending = reduction.finish()
-    Run { order, steps: reduction.steps, last: reduction.term, ending }
-  })
+fn Run.new(start: Term, order: Order, definitions: Definitions, max_steps: Size) -> Run {
+  claim result.order == order
+  claim after(result.steps, nameless(start), order, definitions) == nameless(result.last)
+  claim result.ending.is_true(nameless(result.last), order, definitions)
+  claim if result.ending is :repeats(_) { never_finishes(nameless(start), order, definitions) }
 
+  var reduction = Reduction(start, order, definitions, max_steps)
+  ending = reduction.finish()
+  Run { order, steps: reduction.steps, last: reduction.term, ending }
+}
+
+pub fn compare(start: Term, definitions: Definitions, max_steps: Size) -> Text {
+  runs = Order.all.map(order => Run(start, order, definitions, max_steps))
   var rows: List<List<Text>> = [["order", "steps", "result"]]
   for run in runs { rows.push([run.order.name, "{run.steps}", run.outcome()]) }
   notes = Set.of(runs.filter_map(run => wording.unknowns_note(run.last, definitions)))

@@ -2,13 +2,26 @@
 import ./names
 import ./printer { Marked, print_marked }
 import ./reduction { Ending, Reduction }
+import ./semantics { Steps, after, never_finishes }
 import ./wording { action, describe_ending, margin, underline, unknowns_note }
 
 // Carets no longer line up once a terminal wraps a line, so there the part is highlighted too.
 pub type Style = plain | highlighted
 
 pub fn list_steps(take reduction: Reduction, style: Style, print: fn(Str)) -> Ending {
+  spec start = old reduction.start
+  spec order = old reduction.order
+  spec definitions = old reduction.definitions
+  claim any steps: Steps {
+    after(steps.count, start, order, definitions) is some(last)
+      and result.is_true(last, order, definitions)
+  }
+
+  claim if result is :repeats(_) { never_finishes(start, order, definitions) }
+
   loop {
+    invariant reduction.continues(old reduction)
+
     for (from, to) in reduction.settle_names() {
       print("#  (the parameter {from} becomes {to}, or it would capture another {from})")
     }
@@ -31,6 +44,7 @@ pub fn list_steps(take reduction: Reduction, style: Style, print: fn(Str)) -> En
       count = steps.with_noun("step", "steps")
       print("# After {count} {reduction.order.title}: {describe_ending(ending)}.")
       if unknowns_note(before, reduction.definitions) is some(note) { print(note) }
+      prove after(Steps { count: reduction.steps }.count, start, order, definitions) is not none
       return ending
     }
   }

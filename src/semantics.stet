@@ -39,6 +39,21 @@ pub spec fn step(shape: Shape, order: Order, definitions: Definitions) -> Outcom
   if order == :value { either(inside, whole) } else { either(whole, inside) }
 }
 
+// The expression that this many steps lead to, or none if the reduction stops sooner.
+pub spec fn after(count: Int, start: Shape, order: Order, definitions: Definitions) -> Shape? {
+  if count <= 0 { return start }
+  :gives(next) =
+    step(try after(count - 1, start, order, definitions), order, definitions) else return none
+  next
+}
+
+pub spec data Steps { count: Int }
+
+// There's always another step, and never an error.
+pub spec fn never_finishes(start: Shape, order: Order, definitions: Definitions) -> Bool {
+  every steps: Steps { after(steps.count, start, order, definitions) is not none }
+}
+
 spec fn either(first: Outcome, second: Outcome) -> Outcome {
   if first is :no_step { second } else { first }
 }
