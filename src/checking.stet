@@ -1,4 +1,6 @@
 // The `check` command: finds the first wrong step in a student's reduction.
+part proofs/checking
+
 import scan
 import ./definitions { Definitions }
 import ./expressions { show }
@@ -7,7 +9,10 @@ import ./names
 import ./orders { Order, next_place, rewrite_at }
 import ./printer { print_marked }
 import ./reduction { Reduction }
-import ./terms { Term }
+import ./semantics { Steps, after, step }
+import ./shapes { size_of }
+import ./syntax { max_parts }
+import ./terms { Term, nameless }
 import ./wording { action, describe_ending, margin, underline }
 
 pub type Grade = complete | unfinished | wrong
@@ -19,8 +24,12 @@ data Work { terms: List<Term> = [], line_numbers: List<Int> = [], error: scan.Pa
 const arrows: List<Text> = ["->", "→", "=>", "⇒", "="]
 
 fn read_work(text: Str) -> Work {
+  claim every line in result.terms { size_of(nameless(line)) <= max_parts }
+
   var work = Work {}
   for index, line in text.lines() {
+    invariant every term in work.terms { size_of(nameless(term)) <= max_parts }
+
     content = line.trim_start()
     if content.is_empty() or content.starts_with("#") { continue }
     arrow = arrows.first_where(each_arrow => content.starts_with(each_arrow))
@@ -38,6 +47,22 @@ fn read_work(text: Str) -> Work {
 
 // A wrong step is reported even if a later line can't be read.
 pub fn check(text: Str, order: Order, definitions: Definitions) -> Verdict {
+  claim if read_work(text) returns read {
+    if has_wrong_step(read.terms, order, definitions) {
+      succeeds and result.grade == :wrong
+    } else if read.error is none and read.terms.last() is some(last) {
+      succeeds
+        and result.grade
+          == if step(nameless(last), order, definitions) is :gives(_) {
+            :unfinished
+          } else {
+            :complete
+          }
+    } else {
+      fails
+    }
+  }
+
   work = read_work(text)
   if first_wrong(work.terms, order, definitions) is some(at) {
     heading = "Line {work.line_numbers[at]} is the first wrong step {order.title}."
@@ -65,6 +90,7 @@ pub fn check(text: Str, order: Order, definitions: Definitions) -> Verdict {
 // The index of the first line that neither takes the order's step, nor restates the line before it.
 // Restating is allowed, since courses teach renaming a parameter on a line of its own.
 pub fn first_wrong(lines: [Term], order: Order, definitions: Definitions) -> Size? {
+  proved require every line in lines { size_of(nameless(line)) <= max_parts }
   claim if result is some(at) {
     1 <= at < lines.size and not follows(lines[at - 1], lines[at], order, definitions)
   }
@@ -83,25 +109,37 @@ pub fn first_wrong(lines: [Term], order: Order, definitions: Definitions) -> Siz
   none
 }
 
-spec fn follows(before: Term, after: Term, order: Order, definitions: Definitions) -> Bool {
-  terms.nameless(after) == terms.nameless(before)
-    or (next_line(before, order, definitions) is some(next)
-      and terms.nameless(after) == terms.nameless(next))
+spec fn follows(before: Term, line: Term, order: Order, definitions: Definitions) -> Bool {
+  nameless(line) == nameless(before)
+    or step(nameless(before), order, definitions) == :gives(nameless(line))
 }
 
-fn is_step(before: Term, after: Term, order: Order, definitions: Definitions) -> Bool {
-  next_line(before, order, definitions) is some(next) and next.is_same_as(after)
+spec fn has_wrong_step(lines: [Term], order: Order, definitions: Definitions) -> Bool {
+  any at in 1..lines.size { not follows(lines[at - 1], lines[at], order, definitions) }
+}
+
+// Work that passes never ends on a line that the order doesn't reach from the first one.
+pub proof fn right_work_is_reached(lines: [Term], order: Order, definitions: Definitions) {
+  require lines.size > 0,
+    every at in 1..lines.size { follows(lines[at - 1], lines[at], order, definitions) }
+  claim any steps: Steps {
+    after(steps.count, nameless(lines[0]), order, definitions) == nameless(lines[lines.size - 1])
+  }
+
+  prove after(steps_in(lines, lines.size - 1).count, nameless(lines[0]), order, definitions)
+      == nameless(lines[lines.size - 1]) by {
+    is_reached(lines, lines.size - 1, order, definitions)
+  }
+}
+
+fn is_step(before: Term, line: Term, order: Order, definitions: Definitions) -> Bool {
+  next_line(before, order, definitions) is some(next) and next.is_same_as(line)
 }
 
 fn next_line(before: Term, order: Order, definitions: Definitions) -> Term? {
-  spec required = next_place(before, order, definitions)
-  claim if required is some(place) and rewrite_at(before, place, definitions) returns next {
-    result == next
-  }
-
-  claim if result is some(next) {
-    required is some(place) and rewrite_at(before, place, definitions) == next
-  }
+  spec outcome = step(nameless(before), order, definitions)
+  claim if result is some(next) { outcome == :gives(nameless(next)) }
+  claim if outcome is :gives(shape) and size_of(shape) <= max_parts { result is not none }
 
   place = try next_place(before, order, definitions)
 

@@ -31,6 +31,15 @@ test "the first wrong step is reported, whatever follows it" {
   expect verdict.report.starts_with("Line 4 is the first wrong step by value.")
 }
 
+test "a right step to the largest expression is accepted" {
+  definitions = Definitions.parse(`thrice a b = \z w. a a a`)
+  big = `(\y.` + " y".repeat(1666) + ")"
+  next = `\z. \w. ` + big.repeat(3)
+  expect samples.term(next).part_count() == max_parts
+  call = each("(\\x z w. x x x) {big}", "thrice {big} 0")
+  expect check("{call}\n{next}", :name, definitions).grade == :complete
+}
+
 test "an unreadable line is an error at its own position" {
   expect checked(:value, ["two", " → 1 + ?"]) fails scan.ParseError { line: 2, column: 8, .. }
   expect checked(:value, ["# nothing"]) fails scan.ParseError { .. }
