@@ -1,6 +1,6 @@
 // Goes between an expression as it's written and the term that it means.
-import ./shapes { function_count, is_closed }
-import ./syntax { Syntax }
+import ./shapes { function_count, is_closed, size_of }
+import ./syntax { Syntax, node_count }
 import ./terms { Term, bound_uses, free_uses, nameless }
 
 // The parameters of the enclosing functions, nearest first.
@@ -83,6 +83,7 @@ fn resolve_in(written: Syntax, scope: Scope) -> Term {
 // Each parameter keeps its preferred name, unless that would capture a variable in its body.
 pub fn to_syntax(term: Term) -> Syntax {
   claim means(result, :top, term)
+  claim node_count(result) <= size_of(nameless(term))
 
   to_syntax_in(term, :top)
 }
@@ -106,6 +107,7 @@ proof fn has_one_meaning(written: Syntax, scope: Scope, a: Term, b: Term) {
 fn to_syntax_in(term: Term, scope: Scope) -> Syntax {
   proved require can_name(scope, term)
   claim means(result, scope, term)
+  claim node_count(result) <= size_of(nameless(term))
 
   match term {
     :constant(constant) => :constant(copy constant)

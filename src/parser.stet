@@ -36,9 +36,21 @@ pub fn parse_range(source: Tokens, start: Size, end: Size) -> Syntax fails scan.
 
 // This is asked before parsing, to limit how deep the parser goes.
 fn is_too_large(items: [Token]) -> Bool {
+  claim result == not is_short_enough(items)
+
   items.count(token => token is :constant(_) | :name(_) | :symbol(:if_word)) > max_parts
     or items.count(token => token is :symbol(:open)) > max_parts
 }
+
+pub spec fn is_short_enough(items: [Token]) -> Bool {
+  word_count(items) <= max_parts and open_count(items) <= max_parts
+}
+
+pub spec fn word_count(items: [Token]) -> Int {
+  items.count(token => token is :constant(_) | :name(_) | :symbol(:if_word))
+}
+
+pub spec fn open_count(items: [Token]) -> Int { items.count(token => token is :symbol(:open)) }
 
 pub fn parse_tokens(items: [Token]) -> Syntax {
   claim if succeeds { grammar.whole(items) == result } else { grammar.whole(items) is none }

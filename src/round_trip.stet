@@ -1,14 +1,47 @@
 // The proof that the printer's parentheses are enough for the parser.
 import ./grammar { Reading, begins_operand, expression, extended, operand }
-import ./parser
+import ./parser { is_short_enough, open_count, word_count }
 import ./printer { left_level, level_of, spelled }
-import ./syntax { Syntax, application_level, atom_level, loosest, operator_level }
+import ./syntax {
+  Syntax, application_level, atom_level, loosest, max_parts, node_count, operator_level,
+}
 import ./tokens { Token }
 
 pub proof fn tokens_read_back(written: Syntax) {
   claim parser.parse_tokens(printer.to_tokens(written)) == written
 
   reads_back(written, loosest, [], loosest)
+}
+
+// The parser counts tokens and not parts, but it finds no more of them.
+pub proof fn passes_the_limit(written: Syntax) {
+  require node_count(written) <= max_parts
+  claim is_short_enough(spelled(written, loosest))
+
+  has_few_tokens(written, loosest)
+}
+
+proof fn has_few_tokens(written: Syntax, level: Int) {
+  claim word_count(spelled(written, level)) <= node_count(written)
+  claim open_count(spelled(written, level)) <= node_count(written)
+
+  match written {
+    :constant(_) | :name(_) => {}
+    :lambda(_, body) => has_few_tokens(body, loosest)
+    :apply(function, argument) => {
+      has_few_tokens(function, application_level)
+      has_few_tokens(argument, atom_level)
+    }
+    :operation(operator, left, right) => {
+      has_few_tokens(left, left_level(operator))
+      has_few_tokens(right, operator_level(operator) + 1)
+    }
+    :conditional(condition, if_true, if_false) => {
+      has_few_tokens(condition, loosest)
+      has_few_tokens(if_true, loosest)
+      has_few_tokens(if_false, loosest)
+    }
+  }
 }
 
 // How tightly the first of these tokens would hold on to an expression before it.

@@ -14,6 +14,18 @@ pub type Syntax =
 // an expression within the stack.
 pub const max_parts = 10_000
 
+// It counts every number as one part, so it's never more than its term's count.
+pub spec fn node_count(written: Syntax) -> Int {
+  claim result >= 1
+
+  match written {
+    :constant(_) | :name(_) => 1
+    :lambda(_, body) => 1 + node_count(body)
+    :apply(a, b) | :operation(_, a, b) => 1 + node_count(a) + node_count(b)
+    :conditional(a, b, c) => 1 + node_count(a) + node_count(b) + node_count(c)
+  }
+}
+
 // How tightly an expression holds together. The operators lie between these three.
 pub type Level = Int where 0 <= it <= 5
 pub const loosest: Level = 0
