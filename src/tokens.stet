@@ -1,4 +1,6 @@
 // The words of the language: splitting text into tokens, and joining tokens into text.
+part proofs/tokens
+
 import big { Integer }
 import scan
 import system
@@ -22,19 +24,99 @@ pub type Tokens { text: Str, pub readonly items: List<Token>, offsets: List<Size
 
 const name_bytes = ascii_set_where(c => c is 'a'..='z' | 'A'..='Z' | '0'..='9' | '_' | '\'')
 
+pub spec fn is_name(word: [u8]) -> Bool {
+  word.size > 0
+    and not word[0].is_digit()
+    and (every byte in word { name_bytes.has(byte) })
+    and word != "true"
+    and word != "True"
+    and word != "false"
+    and word != "False"
+    and word != "if"
+    and word != "then"
+    and word != "else"
+}
+
+// Whether the token reads back when it's printed after `previous`.
+pub spec fn can_follow(previous: Token?, token: Token) -> Bool {
+  match token {
+    :name(name) => is_name(name)
+    :constant(:number(number)) =>
+      not (number.negative and previous is some(:constant(_) | :name(_) | :symbol(:close)))
+    :symbol(:dot) => previous is not some(:constant(:number(_)))
+    else => true
+  }
+}
+
+pub spec fn is_splittable(tokens: [Token]) -> Bool {
+  every at in 0..tokens.size { can_follow(tokens.get(at - 1), tokens[at]) }
+}
+
 pub fn split(text: Str) -> Tokens {
-  var input = scan.new(text, scan.Comments { line: "#" })
+  claim every tokens: List<Token> {
+    if is_splittable(tokens) and text == joined(tokens, 0) { succeeds and result.items == tokens }
+  }
+
+  var input = scan.new(text)
   var items = List<Token>(), offsets = List<Size>()
-  while input.skip_to_token() is not none {
+  while skip_to_token(edit input) {
+    invariant every tokens: List<Token> {
+      if is_splittable(tokens) and text == joined(tokens, 0) {
+        items.size <= tokens.size
+          and items == tokens[..items.size]
+          and input.rest == joined(tokens, items.size)
+      }
+    }
+
     offsets.push(input.offset())
     follows_operand = items.last() is some(:constant(_) | :name(_) | :symbol(:close))
+    prove every tokens: List<Token> {
+      if is_splittable(tokens) and text == joined(tokens, 0) {
+        items.size < tokens.size
+          and starts_with_token(input.rest, tokens[items.size], follows_operand)
+          and input.rest[spelling_of(tokens[items.size]).size..] == joined(tokens, items.size + 1)
+      }
+    } by {
+      next_token_comes_first(tokens, items.size)
+    }
+
     items.push(read_token(edit input, follows_operand))
+  }
+
+  prove every tokens: List<Token> {
+    if is_splittable(tokens) and text == joined(tokens, 0) { items == tokens }
+  } by {
+    next_token_comes_first(tokens, items.size)
   }
 
   Tokens { text, items, offsets }
 }
 
+const blanks = ascii_set(" \t\n\u{c}\r")
+
+// Skips blanks and comments, and returns whether anything is left.
+fn skip_to_token(edit input: scan.Scanner) -> Bool {
+  claim result == (input.rest.size > 0)
+  claim if past_gap(old input.rest) is some(rest) { input.rest == rest }
+
+  input.skip_while(blanks)
+  while input.eat("#") {
+    invariant if past_gap(old input.rest) is some(rest) { input.rest == rest }
+
+    _ = input.eat_until('\n')
+    input.skip_while(blanks)
+  }
+
+  not input.is_at_end()
+}
+
 fn read_token(edit input: scan.Scanner, follows_operand: Bool) -> Token {
+  claim every token: Token {
+    if starts_with_token(old input.rest, token, follows_operand) {
+      succeeds and result == token and input.rest == (old input.rest)[spelling_of(token).size..]
+    }
+  }
+
   if is_at_digit(input) { return :constant(:number(read_number(edit input))) }
   word = input.eat_while(name_bytes)
   if not word.is_empty() { return word_token(word) }
@@ -113,6 +195,8 @@ pub fn Tokens.error_at(self, index: Int, message: Str) -> scan.ParseError {
 }
 
 pub fn Token.spelling(self) -> Text {
+  claim result == spelling_of(self)
+
   match self {
     :constant(:number(number)) => number.decimal()
     :constant(:truth(truth)) => "{truth}"
@@ -122,9 +206,34 @@ pub fn Token.spelling(self) -> Text {
   }
 }
 
+spec fn spelling_of(token: Token) -> [u8] {
+  match token {
+    :constant(:number(number)) => signed_decimal(number.value())
+    :constant(:truth(truth)) => if truth { "true" } else { "false" }
+    :name(name) => name
+    :operator(operator) => operator.symbol
+    :symbol(symbol) => symbol.spelling
+  }
+}
+
+// The text from the end of the token before the one with this index.
+pub spec fn joined(tokens: [Token], at: Int) -> [u8] {
+  decreases tokens.size - at
+
+  if not 0 <= at < tokens.size { return [] }
+  is_tight =
+    at == 0 or tokens[at - 1] is :symbol(:open | :lambda) or tokens[at] is :symbol(:close | :dot)
+  gap: [u8] = if is_tight { [] } else { [' '] }
+  gap + spelling_of(tokens[at]) + joined(tokens, at + 1)
+}
+
 pub fn join(tokens: [Token]) -> Text {
+  claim result == joined(tokens, 0)
+
   var text = ""
   for at, token in tokens {
+    invariant text + joined(tokens, at) == joined(tokens, 0)
+
     is_tight =
       at == 0 or tokens[at - 1] is :symbol(:open | :lambda) or token is :symbol(:close | :dot)
     if not is_tight { text.push(' ') }

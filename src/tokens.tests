@@ -5,6 +5,11 @@ test "spacing, comments and other spellings make no difference" {
   expect respaced("if a/=b then True else iffy") == "if a != b then true else iffy"
 }
 
+test "a comment runs to the end of its line, and blanks may surround it" {
+  expect respaced("# a\r b\n#\n \t\u{c}\r\nf # c # d\n\n  # λ\nx#e") == "f x"
+  expect split(each("a\u{b}b", "a\u{a0}b")) fails scan.ParseError { column: 2, .. }
+}
+
 test "a minus is a sign only where it can't subtract" {
   expect respaced("n -1") == "n - 1"
   expect respaced("(n)-1") == "(n) - 1"
