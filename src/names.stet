@@ -1,7 +1,8 @@
 // Goes between an expression as it's written and the term that it means.
 import ./shapes { function_count, is_closed, size_of }
-import ./syntax { Syntax, node_count }
-import ./terms { Term, bound_uses, free_uses, nameless }
+import ./syntax { Syntax, has_good_names, node_count }
+import ./terms { Term, bound_uses, free_uses, is_well_named, nameless }
+import ./tokens { is_name }
 
 // The parameters of the enclosing functions, nearest first.
 type Scope = top | inside(parameter: Text, outer: Frozen<Scope>)
@@ -83,6 +84,7 @@ fn resolve_in(written: Syntax, scope: Scope) -> Term {
 // Each parameter keeps its preferred name, unless that would capture a variable in its body.
 pub fn to_syntax(term: Term) -> Syntax {
   claim means(result, :top, term)
+  claim if is_well_named(term) { has_good_names(result) }
   claim node_count(result) <= size_of(nameless(term))
 
   to_syntax_in(term, :top)
@@ -107,6 +109,7 @@ proof fn has_one_meaning(written: Syntax, scope: Scope, a: Term, b: Term) {
 fn to_syntax_in(term: Term, scope: Scope) -> Syntax {
   proved require can_name(scope, term)
   claim means(result, scope, term)
+  claim if is_well_named(term) and has_good_parameters(scope) { has_good_names(result) }
   claim node_count(result) <= size_of(nameless(term))
 
   match term {
@@ -122,6 +125,14 @@ fn to_syntax_in(term: Term, scope: Scope) -> Syntax {
       :operation(operator, to_syntax_in(a, scope), to_syntax_in(b, scope))
     :conditional(a, b, c) =>
       :conditional(to_syntax_in(a, scope), to_syntax_in(b, scope), to_syntax_in(c, scope))
+  }
+}
+
+spec fn has_good_parameters(scope: Scope) -> Bool {
+  if scope is :inside(parameter, outer) {
+    is_name(parameter) and has_good_parameters(outer)
+  } else {
+    true
   }
 }
 
@@ -143,6 +154,7 @@ spec fn is_hidden(scope: Scope, index: Int) -> Bool {
 
 fn Scope.parameter_at(self, index: Size) -> Text {
   claim is_hidden(self, index) or distance(self, result) == index
+  claim if has_good_parameters(self) { is_name(result) }
 
   :inside(parameter, outer) = self else panic("a bound variable is outside its function")
   if index == 0 { parameter } else { outer.parameter_at(index - 1) }
@@ -159,6 +171,7 @@ const digits = ascii_set("0123456789")
 // If x would capture, takes the first of x1, x2 and so on that isn't in use around it or inside it.
 fn safe_name(preferred_name: Str, body: Term, scope: Scope) -> Text {
   claim not would_capture(result, body, scope)
+  claim if is_name(preferred_name) { is_name(result) }
 
   if not would_capture(preferred_name, body, scope) { return preferred_name }
   var in_use = Set.of(body.parameter_names())
@@ -167,6 +180,8 @@ fn safe_name(preferred_name: Str, body: Term, scope: Scope) -> Text {
 
   var name = copy preferred_name, suffix = 0
   while in_use.has(name) or would_capture(name, body, scope) {
+    invariant suffix >= 0 and if is_name(preferred_name) { is_name(name) }
+
     suffix += 1
     name = "{preferred_name.trim_chars(digits)}{suffix}"
   }

@@ -1,12 +1,64 @@
-// The proof that the printer's parentheses are enough for the parser.
+// The proof that what's printed reads back in as the same expression.
+import ./expressions
 import ./grammar { Reading, begins_operand, expression, extended, operand }
+import ./names
 import ./parser { is_short_enough, open_count, word_count }
 import ./printer { left_level, level_of, spelled }
 import ./syntax {
-  Syntax, application_level, atom_level, loosest, max_parts, node_count, operator_level,
+  Syntax, application_level, atom_level, has_good_names, loosest, max_parts, node_count,
+  operator_level,
 }
-import ./tokens { Token }
+import ./terms { Term }
+import ./tokens { Token, can_follow, is_splittable }
 
+// It's a function and not a lemma, so that the proof can follow its calls. No command runs it.
+pub fn term_reads_back(term: Term) -> Bool {
+  proved require term.is_printable()
+  claim succeeds and result
+
+  text = expressions.show(term)
+  proof if names.to_syntax(term) returns written { text_reads_back(written) }
+  proof names.names_read_back(term)
+  expressions.parse(text).is_same_as(term)
+}
+
+pub proof fn text_reads_back(written: Syntax) {
+  require written.is_printable()
+  claim parser.parse(printer.print(written)) == written
+
+  tokens_stay_apart(written, loosest)
+  passes_the_limit(written)
+  tokens_read_back(written)
+}
+
+// No name is a keyword, no minus sign follows an operand, and no dot follows a number.
+proof fn tokens_stay_apart(written: Syntax, level: Int) {
+  require has_good_names(written)
+
+  spec items = spelled(written, level)
+  claim items.size > 0 and is_splittable(items) and items[0] != :symbol(:dot)
+  claim if level > loosest and items[0] is :constant(:number(number)) { not number.negative }
+
+  match written {
+    :constant(_) | :name(_) => {}
+    :lambda(_, body) => tokens_stay_apart(body, loosest)
+    :apply(function, argument) => {
+      tokens_stay_apart(function, application_level)
+      tokens_stay_apart(argument, atom_level)
+    }
+    :operation(operator, left, right) => {
+      tokens_stay_apart(left, left_level(operator))
+      tokens_stay_apart(right, operator_level(operator) + 1)
+    }
+    :conditional(condition, if_true, if_false) => {
+      tokens_stay_apart(condition, loosest)
+      tokens_stay_apart(if_true, loosest)
+      tokens_stay_apart(if_false, loosest)
+    }
+  }
+}
+
+// The printer's parentheses are enough for the parser.
 pub proof fn tokens_read_back(written: Syntax) {
   claim parser.parse_tokens(printer.to_tokens(written)) == written
 

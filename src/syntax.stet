@@ -1,5 +1,6 @@
 // An expression as it's written, in which a variable is only a name.
 import ./arithmetic { Constant, Operator }
+import ./tokens { is_name }
 
 pub type Syntax =
   | constant(Constant)
@@ -24,6 +25,21 @@ pub spec fn node_count(written: Syntax) -> Int {
     :apply(a, b) | :operation(_, a, b) => 1 + node_count(a) + node_count(b)
     :conditional(a, b, c) => 1 + node_count(a) + node_count(b) + node_count(c)
   }
+}
+
+// Each name in it is one that could be typed, and not a keyword.
+pub spec fn has_good_names(written: Syntax) -> Bool {
+  match written {
+    :constant(_) => true
+    :name(name) => is_name(name)
+    :lambda(parameter, body) => is_name(parameter) and has_good_names(body)
+    :apply(a, b) | :operation(_, a, b) => has_good_names(a) and has_good_names(b)
+    :conditional(a, b, c) => has_good_names(a) and has_good_names(b) and has_good_names(c)
+  }
+}
+
+pub spec fn Syntax.is_printable(self) -> Bool {
+  has_good_names(self) and node_count(self) <= max_parts
 }
 
 // How tightly an expression holds together. The operators lie between these three.

@@ -2,6 +2,8 @@
 // choice of names can change what it means.
 import ./arithmetic { Constant, Operator }
 import ./shapes { Shape, size_of }
+import ./syntax { max_parts }
+import ./tokens { is_name }
 
 pub type Term =
   | constant(Constant)
@@ -86,6 +88,21 @@ pub spec fn nameless(term: Term) -> Shape {
     :operation(operator, a, b) => :operation(operator, nameless(a), nameless(b))
     :conditional(a, b, c) => :conditional(nameless(a), nameless(b), nameless(c))
   }
+}
+
+// Each name in it is one that could be typed, and not a keyword.
+pub spec fn is_well_named(term: Term) -> Bool {
+  match term {
+    :constant(_) | :bound(_) => true
+    :free(name) => is_name(name)
+    :lambda(name, body) => is_name(name) and is_well_named(body)
+    :apply(a, b) | :operation(_, a, b) => is_well_named(a) and is_well_named(b)
+    :conditional(a, b, c) => is_well_named(a) and is_well_named(b) and is_well_named(c)
+  }
+}
+
+pub spec fn Term.is_printable(self) -> Bool {
+  is_well_named(self) and size_of(nameless(self)) <= max_parts
 }
 
 // How often the term uses the parameter that's `index` functions outside it.
