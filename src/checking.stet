@@ -24,11 +24,11 @@ data Work { terms: List<Term> = [], line_numbers: List<Int> = [], error: scan.Pa
 const arrows: List<Text> = ["->", "→", "=>", "⇒", "="]
 
 fn read_work(text: Str) -> Work {
-  claim every line in result.terms { size_of(nameless(line)) <= max_parts }
+  claim every line in result.terms { line.is_printable() }
 
   var work = Work {}
   for index, line in text.lines() {
-    invariant every term in work.terms { size_of(nameless(term)) <= max_parts }
+    invariant every term in work.terms { term.is_printable() }
 
     content = line.trim_start()
     if content.is_empty() or content.starts_with("#") { continue }
@@ -148,6 +148,8 @@ fn next_line(before: Term, order: Order, definitions: Definitions) -> Term? {
 }
 
 fn explain(before: Term, written: Term, order: Order, definitions: Definitions) -> Text {
+  proved require before.is_printable(), written.is_printable()
+
   var lines: List<Text> = ["From", margin(0) + show(before)]
   if next_place(before, order, definitions) is some(place) {
     lines.push(underline(print_marked(names.to_syntax(before), place), action(before, place)))

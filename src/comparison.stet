@@ -8,9 +8,11 @@ import ./semantics { after, never_finishes }
 import ./terms { Term, nameless }
 import ./wording
 
-data Run { order: Order, steps: Int, last: Term, ending: Ending }
+type Run { order: Order, steps: Int, last: Term, ending: Ending }
+  claim @last.is_printable()
 
 fn Run.new(start: Term, order: Order, definitions: Definitions, max_steps: Size) -> Run {
+  proved require start.is_printable()
   claim result.order == order
   claim after(result.steps, nameless(start), order, definitions) == nameless(result.last)
   claim result.ending.is_true(nameless(result.last), order, definitions)
@@ -22,6 +24,8 @@ fn Run.new(start: Term, order: Order, definitions: Definitions, max_steps: Size)
 }
 
 pub fn compare(start: Term, definitions: Definitions, max_steps: Size) -> Text {
+  proved require start.is_printable()
+
   runs = Order.all.map(order => Run(start, order, definitions, max_steps))
   var rows: List<List<Text>> = [["order", "steps", "result"]]
   for run in runs { rows.push([run.order.name, "{run.steps}", run.outcome()]) }

@@ -2,14 +2,15 @@
 import ./names
 import ./parser
 import ./shapes { Shape, function_count, is_closed }
-import ./syntax { max_parts }
-import ./terms { Term, nameless }
+import ./syntax { has_good_names, max_parts }
+import ./terms { Term, is_well_named, nameless }
 import ./tokens { Tokens }
 
 // `term` has a function for each parameter, so square's is `\x. x * x`.
 type Definition { parameter_count: Size, term: Term }
   claim function_count(nameless(@term)) >= @parameter_count
   claim is_closed(nameless(@term), 0)
+  claim is_well_named(@term)
 
 pub type Definitions { by_name: Map<Text, Definition> = Map(), most_parameters: Size = 0 }
   claim every _, definition in @by_name { definition.parameter_count <= @most_parameters }
@@ -40,6 +41,8 @@ fn Definitions.add(edit self, source: Tokens, start: Size, end: Size) {
 
   var parameters = List<Text>()
   for at in start + 1..start + equals {
+    invariant every earlier in parameters { tokens.is_name(earlier) }
+
     :name(parameter) = source.items[at] else fail source.error_at(at, "expected a parameter's name")
     if parameters.has(parameter) {
       fail source.error_at(at, "`{parameter}` is already a parameter")
@@ -51,6 +54,7 @@ fn Definitions.add(edit self, source: Tokens, start: Size, end: Size) {
   var function = parser.parse_range(source, start + equals + 1, end)
   for at, parameter in reverse parameters {
     invariant names.leading_parameters(function) >= parameters.size - at
+    invariant has_good_names(function)
 
     function = :lambda(parameter, function)
   }

@@ -75,6 +75,8 @@ fn read_expression(text: Str) -> Term {
 }
 
 fn step(start: Term, options: StepOptions, definitions: Definitions) -> Status {
+  proved require start.is_printable()
+
   reduction = Reduction(start, options.order, definitions, options.max_steps)
   style: listing.Style = if terminal.palette(:output) == :plain { :plain } else { :highlighted }
   match listing.list_steps(reduction, style, line => Console.print(line)) {

@@ -61,12 +61,16 @@ const lookahead = 1000
 
 // `written` is a wrong next line for `before`.
 pub fn diagnose(before: Term, written: Term, order: Order, definitions: Definitions) -> Mistake? {
+  proved require before.is_printable()
+
   misplaced_step(before, written, order, definitions)
     else skipped_ahead(before, written, order, definitions)
     else slip(before, written, order, definitions)
 }
 
 fn skipped_ahead(before: Term, written: Term, order: Order, definitions: Definitions) -> Mistake? {
+  proved require before.is_printable()
+
   var reduction = Reduction(before, order, definitions, lookahead)
   while reduction.advance() is :rewrote(_) {
     if reduction.term.is_same_as(written) { return :several_steps(reduction.steps) }

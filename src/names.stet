@@ -60,6 +60,7 @@ pub fn resolve(written: Syntax) -> Term {
   claim means(written, :top, result)
   claim is_closed(nameless(result), 0)
   claim function_count(nameless(result)) == leading_parameters(written)
+  claim if has_good_names(written) { is_well_named(result) }
 
   resolve_in(written, :top)
 }
@@ -68,6 +69,7 @@ fn resolve_in(written: Syntax, scope: Scope) -> Term {
   claim means(written, scope, result)
   claim is_closed(nameless(result), depth(scope))
   claim function_count(nameless(result)) == leading_parameters(written)
+  claim if has_good_names(written) { is_well_named(result) }
 
   match written {
     :constant(constant) => :constant(constant)

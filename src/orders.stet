@@ -5,7 +5,7 @@ import ./rewriting { Fault, Rule, TooLarge, rewrite, rule_for }
 import ./semantics { Outcome, outcome_of, rule_of, step }
 import ./shapes { size_of }
 import ./syntax { max_parts }
-import ./terms { Term, nameless }
+import ./terms { Term, is_well_named, nameless }
 
 pub table Order | title: Str        | parts_first: Bool {
   value         | "by value"        | true
@@ -95,6 +95,7 @@ pub fn rewrite_at(term: Term, place: Place, definitions: Definitions) -> Term {
   }
 
   claim if succeeds { differs_only_at(term, result, place) }
+  claim if succeeds and is_well_named(term) { is_well_named(result) }
 
   spec outcome = outcome_at(term, place, definitions)
   claim if outcome is :gives(shape) {

@@ -1,8 +1,8 @@
 // Reads tokens as an expression.
 import scan
 import ./grammar
-import ./syntax { Syntax, loosest, max_parts, operator_level }
-import ./tokens { Symbol, Token, Tokens }
+import ./syntax { Syntax, has_good_names, loosest, max_parts, operator_level }
+import ./tokens { Symbol, Token, Tokens, has_only_good_names }
 
 // An expression, and the index of the token after it.
 data Parsed { expression: Syntax, end: Size }
@@ -12,6 +12,7 @@ spec fn agrees(parsed: Parsed, items: [Token], reading: grammar.Reading?) -> Boo
     and reading is some(found)
     and found.expression == parsed.expression
     and found.rest == items[parsed.end..]
+    and if has_only_good_names(items) { has_good_names(parsed.expression) }
 }
 
 data Unexpected { at: Size, wanted: Text }
@@ -25,6 +26,8 @@ pub fn parse(text: Str) -> Syntax {
 
 // Reads the tokens from `start` up to `end` as one expression.
 pub fn parse_range(source: Tokens, start: Size, end: Size) -> Syntax fails scan.ParseError {
+  claim if succeeds { has_good_names(result) }
+
   items = source.items[start..end]
   if is_too_large(items) { fail source.error_at(start, too_large) }
 
@@ -72,6 +75,7 @@ fn parse_expression(items: [Token], start: Size, level: Int) -> Parsed {
   var left = parse_operand(items, start)
   while items.get(left.end) is some(next) {
     invariant reading == grammar.extended(left.expression, items[left.end..], level)
+    invariant if has_only_good_names(items) { has_good_names(left.expression) }
 
     if starts_operand(next) {
       argument = parse_operand(items, left.end)

@@ -1,7 +1,7 @@
 // Names a place in a term, and reads or replaces what's there.
 import ./semantics { Outcome, within }
 import ./shapes { size_of }
-import ./terms { Term, nameless }
+import ./terms { Term, is_well_named, nameless }
 
 // Each kind of term's parts are listed from left to right.
 pub type Part = body | function | argument | left | right | condition | if_true | if_false
@@ -35,6 +35,7 @@ pub fn part_of(term: Term, part: Part) -> read Term? {
 
 pub fn get(term: Term, place: Place) -> Term? {
   claim result == subterm(term, place)
+  claim if is_well_named(term) and result is some(found) { is_well_named(found) }
 
   :inside(part, rest) = place else return term
   get(try part_of(term, part), rest)
@@ -52,6 +53,7 @@ pub fn put(term: Term, place: Place, take new: Term) -> Term {
   claim subterm(result, place) == old new
   claim differs_only_at(term, result, place)
   claim placed(term, place, :gives(nameless(old new))) == :gives(nameless(result))
+  claim if is_well_named(term) and is_well_named(old new) { is_well_named(result) }
 
   :inside(part, rest) = place else return new
   match term {

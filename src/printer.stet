@@ -4,7 +4,12 @@ import ./places { Part, Place }
 import ./syntax { Level, Syntax, application_level, atom_level, loosest, operator_level }
 import ./tokens { Token }
 
-pub fn print(expression: Syntax) -> Text { tokens.join(to_tokens(expression)) }
+// Only what's proved to read back in may be printed.
+pub fn print(expression: Syntax) -> Text {
+  proved require expression.is_printable()
+
+  tokens.join(to_tokens(expression))
+}
 
 pub fn to_tokens(expression: Syntax) -> List<Token> {
   claim result == spelled(expression, loosest)
@@ -19,6 +24,9 @@ pub data Marked { text: Text, start: Size, end: Size }
 
 // Marks what's at the place, without any parentheses around it.
 pub fn print_marked(expression: Syntax, place: Place) -> Marked {
+  proved require expression.is_printable()
+  claim result.text == print(expression)
+
   var out = Output {}
   write(edit out, expression, loosest, place)
   (first, after) = out.marked else panic("the expression has no such place")

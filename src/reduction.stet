@@ -48,6 +48,7 @@ pub type Reduction {
   claim after(@steps, @start, @order, @definitions) == nameless(@term)
   claim after(@landmark_steps, @start, @order, @definitions) == nameless(@landmark)
   claim @landmark_steps <= @steps <= @max_steps
+  claim @term.is_printable()
 
 // It's the same reduction, perhaps further on.
 pub spec fn Reduction.continues(self, earlier: Reduction) -> Bool {
@@ -69,6 +70,8 @@ pub fn Reduction.new(
   definitions: Definitions,
   max_steps: Size,
 ) -> Reduction {
+  proved require start.is_printable()
+
   Reduction {
     order,
     definitions,

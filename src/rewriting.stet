@@ -7,7 +7,7 @@ import ./semantics { calculated, outcome_of, rule_of }
 import ./shapes { Shape, function_count, given, size_of, substituted }
 import ./substitution { substitute }
 import ./syntax { max_parts }
-import ./terms { Term, nameless }
+import ./terms { Term, is_well_named, nameless }
 
 pub type Rule =
   | substitute  // (\x. x * x) 3   becomes  3 * 3
@@ -96,6 +96,7 @@ pub proof fn calls_capture_nothing(call: Term, definitions: Definitions, around:
 
 // Finds the function at the head of a call, and passes it each argument in turn.
 fn make_call(call: Term, definitions: Definitions) -> Term fails Fault | TooLarge {
+  claim if succeeds and is_well_named(call) { is_well_named(result) }
   claim if call is :lambda(_, _) | :constant(_) { succeeds and result == call }
   claim if call is :apply(:constant(_), _) { fails Fault.not_a_function }
   claim if call is :apply(:lambda(_, body), argument) {

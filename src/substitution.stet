@@ -1,6 +1,6 @@
 // Puts an argument in place of a function's parameter.
 import ./shapes { moved, substituted }
-import ./terms { Term, bound_uses, free_uses, nameless }
+import ./terms { Term, bound_uses, free_uses, is_well_named, nameless }
 
 // `body` is a function's body. The result stands outside that function, where the argument did.
 pub fn substitute(body: Term, argument: Term) -> Term {
@@ -23,6 +23,7 @@ pub fn substitute(body: Term, argument: Term) -> Term {
 // `term` is a part of the body that's inside `depth` more functions.
 fn substitute_under(term: Term, depth: Size, argument: Term) -> Term {
   claim nameless(result) == substituted(nameless(term), depth, [nameless(argument)])
+  claim if is_well_named(term) and is_well_named(argument) { is_well_named(result) }
   spec copies = bound_uses(term, depth)
   claim every name: Text {
     free_uses(result, name) == free_uses(term, name) + copies * free_uses(argument, name)
@@ -58,6 +59,7 @@ fn substitute_under(term: Term, depth: Size, argument: Term) -> Term {
 // it.
 fn move_under(term: Term, count: Size, own: Size) -> Term {
   claim nameless(result) == moved(nameless(term), count, own)
+  claim if is_well_named(term) { is_well_named(result) }
   claim every name: Text { free_uses(result, name) == free_uses(term, name) }
   claim every outer: Size {
     bound_uses(result, own + count + outer) == bound_uses(term, own + outer)

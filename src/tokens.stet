@@ -21,6 +21,7 @@ pub table Symbol | spelling: Str {
 
 // `offsets` says where each token starts in `text`, so that an error can point at it.
 pub type Tokens { text: Str, pub readonly items: List<Token>, offsets: List<Size> }
+  claim has_only_good_names(@items)
 
 const name_bytes = ascii_set_where(c => c is 'a'..='z' | 'A'..='Z' | '0'..='9' | '_' | '\'')
 
@@ -52,6 +53,12 @@ pub spec fn is_splittable(tokens: [Token]) -> Bool {
   every at in 0..tokens.size { can_follow(tokens.get(at - 1), tokens[at]) }
 }
 
+pub spec fn has_only_good_names(tokens: [Token]) -> Bool {
+  every token in tokens {
+    if token is :name(name) { is_name(name) }
+  }
+}
+
 pub fn split(text: Str) -> Tokens {
   claim every tokens: List<Token> {
     if is_splittable(tokens) and text == joined(tokens, 0) { succeeds and result.items == tokens }
@@ -60,6 +67,7 @@ pub fn split(text: Str) -> Tokens {
   var input = scan.new(text)
   var items = List<Token>(), offsets = List<Size>()
   while skip_to_token(edit input) {
+    invariant has_only_good_names(items)
     invariant every tokens: List<Token> {
       if is_splittable(tokens) and text == joined(tokens, 0) {
         items.size <= tokens.size
@@ -111,6 +119,7 @@ fn skip_to_token(edit input: scan.Scanner) -> Bool {
 }
 
 fn read_token(edit input: scan.Scanner, follows_operand: Bool) -> Token {
+  claim if succeeds and result is :name(name) { is_name(name) }
   claim every token: Token {
     if starts_with_token(old input.rest, token, follows_operand) {
       succeeds and result == token and input.rest == (old input.rest)[spelling_of(token).size..]
