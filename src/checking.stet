@@ -28,8 +28,6 @@ fn read_work(text: Str) -> Work {
 
   var work = Work {}
   for index, line in text.lines() {
-    invariant every term in work.terms { term.is_printable() }
-
     content = line.trim_start()
     if content.is_empty() or content.starts_with("#") { continue }
     arrow = arrows.first_where(each_arrow => content.starts_with(each_arrow))

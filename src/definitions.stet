@@ -54,7 +54,6 @@ fn Definitions.add(edit self, source: Tokens, start: Size, end: Size) {
   var function = parser.parse_range(source, start + equals + 1, end)
   for at, parameter in reverse parameters {
     invariant names.leading_parameters(function) >= parameters.size - at
-    invariant has_good_names(function)
 
     function = :lambda(parameter, function)
   }

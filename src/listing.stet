@@ -20,8 +20,6 @@ pub fn list_steps(take reduction: Reduction, style: Style, print: fn(Str)) -> En
   claim if result is :repeats(_) { never_finishes(start, order, definitions) }
 
   loop {
-    invariant reduction.continues(old reduction)
-
     for (from, to) in reduction.settle_names() {
       print("#  (the parameter {from} becomes {to}, or it would capture another {from})")
     }

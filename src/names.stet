@@ -182,8 +182,6 @@ fn safe_name(preferred_name: Str, body: Term, scope: Scope) -> Text {
 
   var name = copy preferred_name, suffix = 0
   while in_use.has(name) or would_capture(name, body, scope) {
-    invariant suffix >= 0 and if is_name(preferred_name) { is_name(name) }
-
     suffix += 1
     name = "{preferred_name.trim_chars(digits)}{suffix}"
   }

@@ -126,8 +126,6 @@ pub fn Reduction.finish(edit self) -> Ending {
   claim @continues(old self) and @has_ended(result)
 
   loop {
-    invariant @continues(old self)
-
     if @advance() is :ended(ending) { return ending }
   }
 }

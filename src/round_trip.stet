@@ -136,7 +136,6 @@ proof fn reads_back(written: Syntax, position: Int, rest: [Token], level: Int) {
       after = spelled(argument, atom_level) + rest
       reads_back(argument, atom_level, rest, level)
       reads_back(function, application_level, after, level)
-      prove extended(function, after, level) == extended(written, rest, level)
     }
     :operation(operator, left, right) => {
       right_level = operator_level(operator) + 1

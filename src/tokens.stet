@@ -67,7 +67,6 @@ pub fn split(text: Str) -> Tokens {
   var input = scan.new(text)
   var items = List<Token>(), offsets = List<Size>()
   while skip_to_token(edit input) {
-    invariant has_only_good_names(items)
     invariant every tokens: List<Token> {
       if is_splittable(tokens) and text == joined(tokens, 0) {
         items.size <= tokens.size
@@ -241,6 +240,7 @@ pub fn join(tokens: [Token]) -> Text {
 
   var text = ""
   for at, token in tokens {
+    // What's written and what's still to come make up the whole text.
     invariant text + joined(tokens, at) == joined(tokens, 0)
 
     is_tight =

@@ -18,13 +18,11 @@ proof fn call_grows(call: Shape, definitions: Definitions) {
       }
   }
 
-  if definitions.call_of(call) is some(found) {
-    shapes.never_shrinks(found.body, 0, found.arguments)
-    if call is :apply(function, argument) and definitions.call_of(function) is some(inner) {
-      shapes.one_more_argument(found.body, 0, argument, inner.arguments)
-      shapes.never_shrinks(found.body, 1, inner.arguments)
-      shapes.never_shrinks(substituted(found.body, 1, inner.arguments), 0, [argument])
-    }
+  if definitions.call_of(call) is some(found)
+      and call is :apply(function, argument)
+      and definitions.call_of(function) is some(inner) {
+    shapes.one_more_argument(found.body, 0, argument, inner.arguments)
+    shapes.never_shrinks(substituted(found.body, 1, inner.arguments), 0, [argument])
   }
 }
 

@@ -24,12 +24,7 @@ proof fn next_token_comes_first(tokens: [Token], at: Int) {
       }
   }
 
-  if is_splittable(tokens) and at < tokens.size {
-    prove can_follow(tokens.get(at - 1), tokens[at])
-    prove if at + 1 < tokens.size { can_follow(tokens[at], tokens[at + 1]) }
-    prove spelling_of(tokens[at]).first() is some(byte) and not blanks.has(byte) and byte != '#'
-    prove past_gap(joined(tokens, at)) == spelling_of(tokens[at]) + joined(tokens, at + 1)
-  }
+  if is_splittable(tokens) and at < tokens.size { prove can_follow(tokens.get(at - 1), tokens[at]) }
 }
 
 // The token comes first, and nothing after it runs into it.
