@@ -7,7 +7,11 @@ import ./tokens { is_name }
 // The parameters of the enclosing functions, nearest first.
 type Scope = top | inside(parameter: Text, outer: Frozen<Scope>)
 
-fn Scope.enter(self, parameter: Str) -> Scope { :inside(parameter, Frozen.of(self)) }
+fn Scope.enter(self, parameter: Str) -> Scope {
+  claim result is :inside(nearest, outer) and nearest == parameter and outer.value == self
+
+  :inside(parameter, Frozen.of(self))
+}
 
 fn Scope.find(self, name: Str) -> Size? {
   claim if result is some(index) { index == distance(self, name) } else { distance(self, name) < 0 }
