@@ -83,18 +83,19 @@ Every order works from left to right, and evaluates operands and conditions.
 The proofs cover every input on which the code returns. That it doesn't crash or hang is only
 tested, up to the largest expressions.
 
-- **No capture.** It's proved that substitution leaves every free variable free, and that the names
-  chosen for printing mean the same expression. That the argument lands in the right spots is only
-  tested, against a separate textbook stepper.
-- **Equality.** Two expressions are proved to count as equal exactly when they match with their
-  bound names rubbed out.
-- **The right place.** Each step is proved to rewrite the first place that the order allows, and to
-  change nothing else but bound names. A reduction is proved to finish exactly when there's no such
-  place. Which rule fits a place, what it gives, and where the mark is drawn are only tested.
-- **Reading back.** The tokens of a printed expression are proved to parse as the same expression,
-  so no parenthesis is missing. Turning tokens into characters and back, within the limit on size,
-  is only tested.
-- **Checking.** The step that's reported is proved to be the first that neither follows from the
-  line before nor restates it, and one is reported whenever there is one. Reading the lines,
-  numbering them and naming the mistake are only tested.
-- It's only tested that the orders agree on their answers, and that cycles are noticed.
+src/semantics.stet and src/shapes.stet state the rules as a textbook would, and src/grammar.stet the
+syntax. The code is proved to follow them, so a mistake in them would be one in the program too. To
+catch that, tests compare each step with a separate stepper that works on names, using drawn
+expressions and drawn definitions.
+
+| | Proved | Only tested |
+|-|-|-|
+| **No capture** | A substitution, or a call with any number of arguments, gives the body with each parameter standing for what its argument did, and every other variable keeps its meaning. A definition can't see the parameters around its call. The names chosen for printing mean the same expression. | That a definition is stored as its file gives it. Which new name a parameter gets. |
+| **Equality** | Two expressions count as equal exactly when they match with their bound names rubbed out. | |
+| **Each step** | It rewrites the first place that the order allows, gives just what the rule does, and changes nothing else but bound names. Arithmetic is exact. | Where the mark is drawn, and the words beside it. |
+| **How a reduction ends** | Its last expression is the one that its count of steps leads to. It's called finished exactly when there's no step left. An error is the one that the next step meets. "Never finishes" means that the expression comes back after the stated number of steps, and that there's another step for ever. "Too large" means that the next expression is over the limit. | That a cycle is noticed at all. That the orders agree on their answers. The lines, table and exit codes that report all this. |
+| **Checking** | Of the lines that were read, the one reported is the first that neither is the order's step nor restates the line before, and one is reported whenever there is one. Work with no such line is refused if it's empty or has an unreadable line. Otherwise it's complete if its last line has no step or meets an error, and unfinished if not. | Splitting the file into lines, with their arrows and numbers. Naming the mistake. The report's words and the exit code. |
+| **Reading back** | The text of an expression parses as the same expression, and passes the parser's limit on size. That holds if it's within the limit and its names could be typed, which is proved of everything that a command gives the printer. | The margin, comments and highlighting around that text. Reading text that's spelled in other ways, such as `λ` or `007`. How tightly each operator binds, since the printer and the grammar share one table. |
+
+The limit of 10,000 parts is checked at run time, on each expression that's read and each that a
+step gives.
