@@ -46,6 +46,8 @@ test "an unreadable line is an error at its own position" {
 }
 
 test "the textbook's steps pass, and a spoiled one is found" (seed: u64, order: Order) {
+  // Naming each mistake looks 1,000 steps ahead, which is slow on a definition that keeps growing.
+  set_time_limit(120s)
   samples.for_each_exercise(seed, exercise => {
     definitions = exercise.definitions
     var lines = model.lines_after(exercise, order, limit: 5).0
