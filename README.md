@@ -88,14 +88,32 @@ syntax. The code is proved to follow them, so a mistake in them would be one in 
 catch that, tests compare each step with a separate stepper that works on names, using drawn
 expressions and drawn definitions.
 
-| | Proved | Only tested |
-|-|-|-|
-| **No capture** | A substitution, or a call with any number of arguments, gives the body with each parameter standing for what its argument did, and every other variable keeps its meaning. A definition can't see the parameters around its call. The names chosen for printing mean the same expression. | That a definition is stored as its file gives it. Which new name a parameter gets. |
-| **Equality** | Two expressions count as equal exactly when they match with their bound names rubbed out. | |
-| **Each step** | It rewrites the first place that the order allows, gives just what the rule does, and changes nothing else but bound names. Arithmetic is exact. | Where the mark is drawn, and the words beside it. |
-| **How a reduction ends** | Its last expression is the one that its count of steps leads to. It's called finished exactly when there's no step left. An error is the one that the next step meets. "Never finishes" means that the expression comes back after the stated number of steps, and that there's another step for ever. "Too large" means that the next expression is over the limit. | That a cycle is noticed at all. That the orders agree on their answers. The lines, table and exit codes that report all this. |
-| **Checking** | Of the lines that were read, the one reported is the first that neither is the order's step nor restates the line before, and one is reported whenever there is one. Work with no such line is refused if it's empty or has an unreadable line. Otherwise it's complete if its last line has no step or meets an error, and unfinished if not. | Splitting the file into lines, with their arrows and numbers. Naming the mistake. The report's words and the exit code. |
-| **Reading back** | The text of an expression parses as the same expression, and passes the parser's limit on size. That holds if it's within the limit and its names could be typed, which is proved of everything that a command gives the printer. | The margin, comments and highlighting around that text. Reading text that's spelled in other ways, such as `λ` or `007`. How tightly each operator binds, since the printer and the grammar share one table. |
+- **No capture.** It's proved that a substitution, or a call with any number of arguments, gives the
+  body with each parameter standing for what its argument did, and that every other variable keeps
+  its meaning. A definition can't see the parameters around its call, and the names chosen for
+  printing mean the same expression. That a definition is stored as its file gives it, and which new
+  name a parameter gets, are only tested.
+- **Equality.** Two expressions are proved to count as equal exactly when they match with their
+  bound names rubbed out.
+- **Each step** is proved to rewrite the first place that the order allows, to give just what the
+  rule does, with exact arithmetic, and to change nothing else but bound names. Where the mark is
+  drawn, and the words beside it, are only tested.
+- **Endings.** A reduction's last expression is proved to be the one that its count of steps leads
+  to, and its ending to be true. It's "finished" exactly when there's no step left, an error is the
+  one that the next step meets, and it gives up only at a limit. If it "never finishes", the
+  expression comes back after the stated number of steps, and there's always another step. That a
+  cycle is noticed at all is only tested, as are the lines, tables and exit codes that report it.
+- **Checking.** Of the lines that were read, the one that's found wrong is proved to be the first
+  that neither is the order's step nor restates the line before, and one is found whenever there is
+  one. Work with no such line is proved to be refused if it's empty or has an unreadable line, to be
+  complete if its last line has no step or meets an error, and otherwise to be unfinished. Taking
+  the file apart into numbered lines, naming the mistake, the report's words and the exit code are
+  only tested.
+- **Reading back.** The printed text of an expression is proved to be accepted, and to parse as the
+  same expression, if it's within the limit on size and its names could be typed. That's proved of
+  every expression that a command prints. The margin and highlighting around the text, other
+  spellings such as `λ` and `007`, and which operators bind tightest are only tested.
+- It's only tested that the orders agree on their answers.
 
 The limit of 10,000 parts is checked at run time, on each expression that's read and each that a
 step gives.
