@@ -136,3 +136,9 @@ test "input that can't be read is refused" with scenarios {
     expect run_command("step -o need 1").exit_code == 2
   })
 }
+
+test "a wrong step is found in a file whose lines end with CR alone" with scenarios {
+  with_tool(() => {
+    expect run_command("check -o value -", input: "1 + 1\r3\r").stdout.starts_with("Line 2 is")
+  })
+}
