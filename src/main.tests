@@ -142,3 +142,31 @@ test "a wrong step is found in a file whose lines end with CR alone" with scenar
     expect run_command("check -o value -", input: "1 + 1\r3\r").stdout.starts_with("Line 2 is")
   })
 }
+
+table LineEnd | text: Str {
+  lf          | "\n"
+  cr_lf       | "\r\n"
+  cr          | "\r"
+}
+
+fn checked_with(ends: [LineEnd], definitions: [Str], work: [Str]) -> CommandResult {
+  for (name, lines) in [("mine", definitions), ("work", work)] {
+    var text = ""
+    for at, line in lines { text.add(line + ends[at].text) }
+    write_file("{name}", text)
+  }
+
+  run_command("check -d mine -o value work")
+}
+
+test "how a file's lines end makes no difference" (ends: [LineEnd; 4]) with scenarios {
+  definitions = ["# two", "one = 1", "next n =  # of n", "  n + one"]
+  with_tool(() => {
+    for (last, exit_code) in [("-> 1 + one", 3), ("2", 1), ("1 + ?", 2)] {
+      work = ["# mine", "next one  # start", "next 1", last]
+      found = checked_with(ends, definitions, work)
+      expect found.exit_code == exit_code
+      expect found == checked_with([LineEnd.lf; 4], definitions, work)
+    }
+  })
+}
