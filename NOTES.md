@@ -24,3 +24,4 @@
   a wrong place first, then skipped steps (up to 1,000), then a slip. If none fits, it names none.
 - A name can't be defined twice, and a definition's parameters have to differ.
 - `True`, `False` and `/=` are read as `true`, `false` and `!=`. Names are ASCII.
+- A file's lines may end with LF, CR LF or CR.

@@ -55,13 +55,14 @@ fn unreadable(source: Str, error: scan.ParseError) -> BadInput {
   BadInput { message: "{source}:{error.line}:{error.column}: {error.message}" }
 }
 
+// Its lines end with LF, however the file's do.
 fn read_text(path: Path?, name: Str) -> Text {
   bytes = io.reader_or_stdin(path).read_all() catch e {
     fail BadInput { message: "{e.unquoted()}" }
   }
 
   text = bytes.utf8() else fail BadInput { message: "{name}: the text isn't UTF-8" }
-  text.trim_prefix("\u{feff}")
+  text.trim_prefix("\u{feff}").replace("\r\n", "\n").replace("\r", "\n")
 }
 
 fn read_definitions(named: cli.File?) -> Definitions {
