@@ -46,6 +46,11 @@ test "other slips in substituting" {
   expect mistake(:name, "two * 3", "1 + 1 * 3") == :parentheses
 }
 
+test "lost parentheses, with the student's own bound names or around a negative number" {
+  expect mistake(:name, `(\x y. x * y) (y + 2)`, `\z. y + 2 * z`) == :parentheses
+  expect mistake(:value, "square (0 - 1)", "square -1") == :parentheses
+}
+
 test "slips in calculating, choosing and copying" {
   expect mistake(:value, "square (1 + 2)", "square 4") == :miscalculated
   expect mistake(:value, "1 < 2", "false") == :miscalculated
