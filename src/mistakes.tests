@@ -2,8 +2,11 @@ import ./model
 import ./names
 import ./samples { defined, term }
 
+// The student's choice of bound names never changes which mistake is named.
 fn mistake(order: Order, before: Str, written: Str) -> Mistake? {
-  diagnose(term(before), term(written), order, defined())
+  found = diagnose(term(before), term(written), order, defined())
+  expect diagnose(term(before), term(model.renamed(written)), order, defined()) == found
+  found
 }
 
 test "a step where the order never goes" {
@@ -49,6 +52,35 @@ test "other slips in substituting" {
 test "lost parentheses, with the student's own bound names or around a negative number" {
   expect mistake(:name, `(\x y. x * y) (y + 2)`, `\z. y + 2 * z`) == :parentheses
   expect mistake(:value, "square (0 - 1)", "square -1") == :parentheses
+}
+
+// Each way to leave out one pair of parentheses.
+fn with_a_pair_lost(line: Str) -> List<Text> {
+  var found = List<Text>(), opened = List<Size>()
+  for at, byte in line.bytes {
+    if byte == '(' { opened.push(at) }
+    if byte == ')' and opened.pop() is some(start) {
+      found.push("{line[..start]}{line[start + 1..at]}{line[at + 1..]}")
+    }
+  }
+
+  found
+}
+
+test "any lost pair of parentheses is named, with any bound names" (seed: u64, order: Order) {
+  samples.for_each_exercise(seed, exercise => {
+    definitions = exercise.definitions
+    before = names.resolve(exercise.start)
+    var reduction = Reduction(before, order, definitions, max_steps: 1)
+    if reduction.advance() is not :rewrote(_) { return }
+
+    right = samples.show(reduction.term)
+    for line in with_a_pair_lost(right) + with_a_pair_lost(model.renamed(right)) {
+      if term(line).is_same_as(reduction.term) { continue }
+      expect slip(before, term(line), order, definitions) == :parentheses
+      expect slip(before, term(model.renamed(line)), order, definitions) == :parentheses
+    }
+  })
 }
 
 test "slips in calculating, choosing and copying" {

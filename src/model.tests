@@ -37,6 +37,12 @@ fn renamed_apart(whole: Syntax, prefix: Str, edit count: Int) -> Syntax {
   :lambda(fresh, replaced(renamed_apart(body, prefix, edit count), x, :name(fresh)))
 }
 
+// The same expression, with a new name for each parameter.
+pub fn renamed(text: Str) -> Text {
+  var count = 0
+  print(renamed_apart(parse(text), "u", edit count))
+}
+
 // A call of a defined name that has no more arguments than the definition has parameters.
 data Call { equation: Equation, arguments: List<Syntax> }
 
