@@ -8,8 +8,9 @@ import ./places { Part, Place, part_of }
 import ./printer
 import ./reduction { Reduction }
 import ./rewriting { Rule, rewrite, rule_for }
+import ./syntax { Syntax }
 import ./terms { Term }
-import ./tokens { Token }
+import ./tokens
 
 pub type Mistake =
   | inside_function

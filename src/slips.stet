@@ -5,7 +5,7 @@ fn slip(before: Term, written: Term, order: Order, definitions: Definitions) -> 
   place = try next_place(before, order, definitions)
   expected = rewrite_at(before, place, definitions) catch _ { return none }
   if rebound(expected, :nearest).is_same_as(written) { return :captured }
-  if without_parentheses(expected) == without_parentheses(written) { return :parentheses }
+  if differs_in_parentheses(expected, written) { return :parentheses }
 
   (some(redex), some(answer)) = (places.get(before, place), places.get(expected, place))
     else panic("both have the place that was rewritten")
@@ -109,6 +109,38 @@ fn variable_named(name: Str, binder: Binder, scope: [Text]) -> Term? {
   :bound(scope.size - 1 - at)
 }
 
-fn without_parentheses(term: Term) -> List<Token> {
-  printer.to_tokens(names.to_syntax(term)).filter(token => token is not :symbol(:open | :close))
+// Losing parentheses can change what a name refers to, so this compares text. The student's line is
+// spelled with the right line's bound names for that.
+fn differs_in_parentheses(expected: Term, written: Term) -> Bool {
+  right = names.to_syntax(expected)
+  var unused = names.resolve(right).parameter_names().reversed(), scope = List<Text>()
+  theirs = respelled(written, edit unused, edit scope) else return false
+  theirs != right and without_parentheses(theirs) == without_parentheses(right)
+}
+
+// Gives each parameter in turn the last unused name, even one that captures. It's none if they run
+// out.
+fn respelled(term: Term, edit unused: List<Text>, edit scope: List<Text>) -> Syntax? {
+  if term is :lambda(_, _) { scope.push(try unused.pop()) }
+  var parts = List<Syntax>()
+  for part in Part.all {
+    inner = part_of(term, part) else continue
+    parts.push(try respelled(inner, edit unused, edit scope))
+  }
+
+  match term {
+    :constant(constant) => :constant(constant)
+    :free(name) => :name(name)
+    :bound(index) => :name(scope[scope.size - 1 - index])
+    :lambda(_, _) => :lambda(scope.remove(scope.size - 1), parts.remove(0))
+    :apply(_, _) => :apply(parts.remove(0), parts.remove(0))
+    :operation(operator, _, _) => :operation(operator, parts.remove(0), parts.remove(0))
+    :conditional(_, _, _) => :conditional(parts.remove(0), parts.remove(0), parts.remove(0))
+  }
+}
+
+// A minus looks the same whether it's a sign or subtracts, as `f (-1)` turns into `f - 1`.
+fn without_parentheses(written: Syntax) -> Text {
+  kept = printer.to_tokens(written).filter(token => token is not :symbol(:open | :close))
+  tokens.join(kept).replace("- ", "-")
 }
