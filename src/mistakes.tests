@@ -49,6 +49,13 @@ test "other slips in substituting" {
   expect mistake(:name, "two * 3", "1 + 1 * 3") == :parentheses
 }
 
+test "a slip in substituting isn't named unless it was made" {
+  expect mistake(:name, "first 1 b", "b") == :swapped_arguments
+  expect mistake(:name, `(\x. \x. x) x`, `\y. x`) == :replaced_shadowed
+  expect mistake(:name, `(\x. 1 + x) 2`, "x + 2") is none
+  expect mistake(:name, `(\x. \y. \y. y) 2`, `\y. \z. y`) is none
+}
+
 test "lost parentheses, with the student's own bound names or around a negative number" {
   expect mistake(:name, `(\x y. x * y) (y + 2)`, `\z. y + 2 * z`) == :parentheses
   expect mistake(:value, "square (0 - 1)", "square -1") == :parentheses
