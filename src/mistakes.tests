@@ -56,6 +56,34 @@ test "a slip in substituting isn't named unless it was made" {
   expect mistake(:name, `(\x. \y. \y. y) 2`, `\y. \z. y`) is none
 }
 
+// Changes each name in turn in the result of `call a b`, where `call x y = body`. Just two changes
+// are slips in substituting: a use that's left as it was, and a shadowed one that's replaced.
+fn expect_just_real_slips(body: Syntax) {
+  definitions = Definitions.parse("call x y = {printer.print(body)}")
+  before = term("call a b")
+  original = printer.to_tokens(body)
+  right = printer.to_tokens(model.replaced(model.replaced(body, "x", :name("a")), "y", :name("b")))
+  for at, token in original {
+    :name(name) = token else continue
+    for new in ["x", "y", "a", "b"] {
+      var changed = copy right
+      changed[at] = :name(new)
+      written = term(tokens.join(changed))
+      if written.is_same_as(term(tokens.join(right))) { continue }
+
+      is_use = at == 0 or original[at - 1] != :symbol(:lambda)
+      is_argument = (name == "x" and new == "a") or (name == "y" and new == "b")
+      found = slip(before, written, :normal, definitions)
+      expect (found == :missed_parameter) == (new == name)
+      expect (found == :replaced_shadowed) == (is_use and is_argument)
+    }
+  }
+}
+
+test "a missed or shadowed variable is named exactly when that's the slip" (seed: u64) {
+  samples.for_each(seed, body => expect_just_real_slips(body))
+}
+
 test "lost parentheses, with the student's own bound names or around a negative number" {
   expect mistake(:name, `(\x y. x * y) (y + 2)`, `\z. y + 2 * z`) == :parentheses
   expect mistake(:value, "square (0 - 1)", "square -1") == :parentheses

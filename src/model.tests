@@ -21,7 +21,7 @@ fn map_parts(whole: Syntax, change: fn(Syntax) -> Syntax) -> Syntax {
   }
 }
 
-fn replaced(whole: Syntax, name: Str, new: Syntax) -> Syntax {
+pub fn replaced(whole: Syntax, name: Str, new: Syntax) -> Syntax {
   match whole {
     :name(x) if x == name => copy new
     :lambda(x, _) if x == name => whole
