@@ -4,7 +4,7 @@ part of mistakes
 fn slip(before: Term, written: Term, order: Order, definitions: Definitions) -> Mistake? {
   place = try next_place(before, order, definitions)
   expected = rewrite_at(before, place, definitions) catch _ { return none }
-  if rebound(expected, :nearest).is_same_as(written) { return :captured }
+  if rebound(expected).is_same_as(written) { return :captured }
   if differs_in_parentheses(expected, written) { return :parentheses }
 
   (some(redex), some(answer)) = (places.get(before, place), places.get(expected, place))
@@ -24,11 +24,16 @@ fn slip(before: Term, written: Term, order: Order, definitions: Definitions) -> 
 
 fn slip_in_call(call: Term, answer: Term, attempt: Term, definitions: Definitions) -> Mistake? {
   (function, arguments) = take_apart(call, definitions)
-  if leaves_names(answer, attempt, function.parameter_names()[..arguments.size]) {
+  parameters = function.parameter_names()[..arguments.size].map(name => Term.free(name))
+  if called(function, parameters) is some(unreplaced) and is_mix(answer, unreplaced, attempt) {
     return :missed_parameter
   }
 
-  if gives(rebound(function, :outermost), arguments, attempt) { return :replaced_shadowed }
+  if called(rebound(function, unhidden: arguments.size), arguments) is some(all_replaced)
+      and is_mix(answer, all_replaced, attempt) {
+    return :replaced_shadowed
+  }
+
   if gives(function, arguments.reversed(), attempt) { return :swapped_arguments }
   if attempt is :lambda(_, _) and gives(attempt, arguments[..1], answer) { return :kept_parameter }
 
@@ -50,15 +55,24 @@ fn take_apart(call: Term, definitions: Definitions) -> (Term, List<Term>) {
   (head, arguments.reversed())
 }
 
-fn gives(function: Term, arguments: [Term], wanted: Term) -> Bool {
+// It's none if the result is too large.
+fn called(function: Term, arguments: [Term]) -> Term? {
   var call = copy function
   for argument in arguments { call = terms.apply(call, argument) }
-  rewrite(call, Definitions.empty()).is_same_as(wanted) catch _ { false }
+  rewrite(call, Definitions.empty()) catch _ { return none }
 }
 
-// Whether `attempt` is `answer`, but for having some of these names in place of parts of it.
-fn leaves_names(answer: Term, attempt: Term, parameters: [Text]) -> Bool {
-  if attempt is :free(name) and parameters.has(name) { return true }
+fn gives(function: Term, arguments: [Term], wanted: Term) -> Bool {
+  called(function, arguments) is some(found) and found.is_same_as(wanted)
+}
+
+// `answer` and `slipped` differ only where one of them has a variable. This asks whether `attempt`
+// follows one or the other at each of those places, and both everywhere else.
+fn is_mix(answer: Term, slipped: Term, attempt: Term) -> Bool {
+  if answer is :free(_) | :bound(_) or slipped is :free(_) | :bound(_) {
+    return attempt.is_same_as(answer) or attempt.is_same_as(slipped)
+  }
+
   have_same_top = match (answer, attempt) {
     (:lambda(_, _), :lambda(_, _)) | (:apply(_, _), :apply(_, _)) => true
     (:conditional(_, _, _), :conditional(_, _, _)) => true
@@ -67,25 +81,24 @@ fn leaves_names(answer: Term, attempt: Term, parameters: [Text]) -> Bool {
   }
 
   have_same_top and Part.all.all(part => {
-    (some(a), some(b)) = (part_of(answer, part), part_of(attempt, part)) else return true
-    leaves_names(a, b, parameters)
+    a = part_of(answer, part) else return true
+    part_of(slipped, part) is some(b) and part_of(attempt, part) is some(c) and is_mix(a, b, c)
   })
 }
 
-type Binder = nearest | outermost
-
-// Binds each variable again by its name alone, as if no parameter had been renamed.
-fn rebound(term: Term, binder: Binder) -> Term {
+// Binds each variable again by its name alone, as if no parameter had been renamed. The outermost
+// `unhidden` parameters keep their names even inside functions that have the same ones.
+fn rebound(term: Term, unhidden: Size = 0) -> Term {
   var scope = List<Text>()
-  rebound_in(term, binder, edit scope)
+  rebound_in(term, unhidden, edit scope)
 }
 
 // `scope` has the enclosing parameters, outermost first.
-fn rebound_in(term: Term, binder: Binder, edit scope: List<Text>) -> Term {
+fn rebound_in(term: Term, unhidden: Size, edit scope: List<Text>) -> Term {
   match term {
-    :free(name) => return variable_named(name, binder, scope) else term
+    :free(name) => return variable_named(name, unhidden, scope) else term
     :bound(index) if index < scope.size =>
-      return variable_named(scope[scope.size - 1 - index], binder, scope) else term
+      return variable_named(scope[scope.size - 1 - index], unhidden, scope) else term
     :lambda(name, _) => scope.push(name)
     else => {}
   }
@@ -93,19 +106,17 @@ fn rebound_in(term: Term, binder: Binder, edit scope: List<Text>) -> Term {
   var changed = copy term
   for part in Part.all {
     inner = part_of(term, part) else continue
-    changed = places.put(changed, places.inside(part, :here), rebound_in(inner, binder, edit scope))
+    changed =
+      places.put(changed, places.inside(part, :here), rebound_in(inner, unhidden, edit scope))
   }
 
   if term is :lambda(_, _) { _ = scope.pop() }
   changed
 }
 
-fn variable_named(name: Str, binder: Binder, scope: [Text]) -> Term? {
-  at = try match binder {
-    :nearest => scope.find_last_where(parameter => parameter == name)
-    :outermost => scope.find_where(parameter => parameter == name)
-  }
-
+fn variable_named(name: Str, unhidden: Size, scope: [Text]) -> Term? {
+  at = scope.first_items(unhidden).find_where(parameter => parameter == name)
+    else try scope.find_last_where(parameter => parameter == name)
   :bound(scope.size - 1 - at)
 }
 
