@@ -126,6 +126,11 @@ test "slips in calculating, choosing and copying" {
   expect mistake(:value, "(1 + 2) * 5", "3 * 6") == :changed_context
 }
 
+test "slips inside a function's body" {
+  expect mistake(:normal, `\x. square (x + 1)`, `\x. (x + 1) * x`) == :missed_parameter
+  expect mistake(:normal, `\x. square x`, "x * x") == :dropped_context
+}
+
 test "no pair of lines crashes the search" (seed: u64, order: Order) {
   definitions = defined()
   var before = term("two")
