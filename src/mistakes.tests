@@ -58,9 +58,9 @@ test "a slip in substituting isn't named unless it was made" {
 
 // Changes each name in turn in the result of `call a b`, where `call x y = body`. Just two changes
 // are slips in substituting: a use that's left as it was, and a shadowed one that's replaced.
-fn expect_just_real_slips(body: Syntax) {
+fn expect_just_real_slips(body: Syntax, around: Str) {
   definitions = Definitions.parse("call x y = {printer.print(body)}")
-  before = term("call a b")
+  before = term(around + "call a b")
   original = printer.to_tokens(body)
   right = printer.to_tokens(model.replaced(model.replaced(body, "x", :name("a")), "y", :name("b")))
   for at, token in original {
@@ -68,8 +68,8 @@ fn expect_just_real_slips(body: Syntax) {
     for new in ["x", "y", "a", "b"] {
       var changed = copy right
       changed[at] = :name(new)
-      written = term(tokens.join(changed))
-      if written.is_same_as(term(tokens.join(right))) { continue }
+      written = term(around + tokens.join(changed))
+      if written.is_same_as(term(around + tokens.join(right))) { continue }
 
       is_use = at == 0 or original[at - 1] != :symbol(:lambda)
       is_argument = (name == "x" and new == "a") or (name == "y" and new == "b")
@@ -81,7 +81,8 @@ fn expect_just_real_slips(body: Syntax) {
 }
 
 test "a missed or shadowed variable is named exactly when that's the slip" (seed: u64) {
-  samples.for_each(seed, body => expect_just_real_slips(body))
+  around = each("", `\x. `, `\a y x b. `)
+  samples.for_each(seed, body => expect_just_real_slips(body, around))
 }
 
 test "lost parentheses, with the student's own bound names or around a negative number" {
@@ -129,6 +130,14 @@ test "slips in calculating, choosing and copying" {
 test "slips inside a function's body" {
   expect mistake(:normal, `\x. square (x + 1)`, `\x. (x + 1) * x`) == :missed_parameter
   expect mistake(:normal, `\x. square x`, "x * x") == :dropped_context
+}
+
+test "a step's result alone is named, whatever functions were around it" (seed: u64) {
+  around = each(`\x. `, `\y x y. `, `\x1. y \two. `)
+  samples.for_each(seed, body => {
+    before = term("{around}if true then {printer.print(body)} else 0")
+    expect slip(before, names.resolve(body), :normal, Definitions.empty()) == :dropped_context
+  })
 }
 
 test "no pair of lines crashes the search" (seed: u64, order: Order) {
