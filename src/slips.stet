@@ -9,7 +9,11 @@ fn slip(before: Term, written: Term, order: Order, definitions: Definitions) -> 
 
   (some(redex), some(answer)) = (places.get(before, place), places.get(expected, place))
     else panic("both have the place that was rewritten")
-  if answer.is_same_as(written) { return :dropped_context }
+  around = parameters_around(before, place)
+  if answer.is_same_as(written) or answer.is_same_as(rebound(written, around)) {
+    return :dropped_context
+  }
+
   attempt = try places.get(written, place)
   if attempt.is_same_as(answer) { return :changed_context }
   if not places.put(before, place, attempt).is_same_as(written) { return none }
@@ -17,16 +21,35 @@ fn slip(before: Term, written: Term, order: Order, definitions: Definitions) -> 
   match redex {
     :operation(_, _, _) if attempt is :constant(_) => :miscalculated
     :conditional(_, a, b) if attempt.is_same_as(a) or attempt.is_same_as(b) => :wrong_branch
-    :apply(_, _) => slip_in_call(redex, answer, attempt, definitions)
+    :apply(_, _) => slip_in_call(redex, answer, attempt, around, definitions)
     else => none
   }
 }
 
-fn slip_in_call(call: Term, answer: Term, attempt: Term, definitions: Definitions) -> Mistake? {
+// The parameters of the functions that the place is inside, outermost first.
+fn parameters_around(term: Term, place: Place) -> List<Text> {
+  :inside(part, rest) = place else return []
+  var found = parameters_around(part_of(term, part) else panic("the term has no such place"), rest)
+  if term is :lambda(name, _) { found.insert(0, name) }
+  found
+}
+
+fn slip_in_call(
+  call: Term,
+  answer: Term,
+  attempt: Term,
+  around: [Text],
+  definitions: Definitions,
+) -> Mistake? {
   (function, arguments) = take_apart(call, definitions)
-  parameters = function.parameter_names()[..arguments.size].map(name => Term.free(name))
-  if called(function, parameters) is some(unreplaced) and is_mix(answer, unreplaced, attempt) {
-    return :missed_parameter
+  parameters = function.parameter_names()[..arguments.size]
+
+  // A name that's left behind falls to an enclosing function, unless the student renamed that one.
+  for scope in [around, []] {
+    if called(function, parameters.map(name => rebound(:free(name), scope))) is some(unreplaced)
+        and is_mix(answer, unreplaced, attempt) {
+      return :missed_parameter
+    }
   }
 
   if called(rebound(function, unhidden: arguments.size), arguments) is some(all_replaced)
@@ -88,8 +111,8 @@ fn is_mix(answer: Term, slipped: Term, attempt: Term) -> Bool {
 
 // Binds each variable again by its name alone, as if no parameter had been renamed. The outermost
 // `unhidden` parameters keep their names even inside functions that have the same ones.
-fn rebound(term: Term, unhidden: Size = 0) -> Term {
-  var scope = List<Text>()
+fn rebound(term: Term, around: [Text] = [], unhidden: Size = 0) -> Term {
+  var scope = copy around
   rebound_in(term, unhidden, edit scope)
 }
 
