@@ -61,6 +61,32 @@ test "the textbook's steps pass, and a spoiled one is found" (seed: u64, order: 
   })
 }
 
+test "a report gives this order's mark, next line and advice" (seed: u64, order: Order) {
+  samples.for_each_exercise(seed, exercise => {
+    definitions = exercise.definitions
+    start = names.resolve(exercise.start)
+    [right] = model.lines_after(exercise, order, limit: 1).0 else return
+    var listed = List<Text>()
+    _ = listing.list_steps(
+      Reduction(start, order, definitions, 1),
+      :plain,
+      line => listed.push(line),
+    )
+
+    for other in Order.all {
+      [line] = model.lines_after(exercise, other, limit: 1).0 else continue
+      written = samples.term(line)
+      if written.is_same_as(samples.term(right)) or written.is_same_as(start) { continue }
+
+      report = check("{show(start)}\n{line}", order, definitions).report
+      [_, _, from, mark, _, theirs, _, next, advice] = report.lines() else panic("not nine lines")
+      expect from == listed[0] and mark == listed[1] and theirs == "-> {line}"
+      expect samples.term(next.trim_prefix("-> ")).is_same_as(samples.term(right))
+      expect mistakes.diagnose(start, written, order, definitions)?.advice() == advice
+    }
+  })
+}
+
 test "a printed reduction reads back as right work" (seed: u64, order: Order) {
   samples.for_each_exercise(seed, exercise => {
     var text = ""

@@ -76,6 +76,7 @@ test "step says why it didn't finish" with scenarios {
       "   1 + 2",
       "# After 0 steps by value: gave up, at the limit that --max-steps sets.",
     ])
+    expect run_command(`step '(\f. f f y) (\f x. f f (x * x))'`).exit_code == 3
   })
 }
 
