@@ -4,6 +4,17 @@
 - SPEC.md gives no syntax. This one is close to Haskell's, with `\x. body` for a function.
 - Is a call of `f x y = …` one step, or an unfolding and then a step for each argument? It's one
   step here, as most courses write it. A course that wants the other can define `f = \x y. …`.
+- Should a line be allowed to repeat the one before? It is, so that a student can rename or regroup.
+  But then evaluating the argument of `first 1 loop` by name passes, as it gives the same line.
+  The alternative is to call a repeat wrong unless it's the order's step or changes a bound name.
+- Should `check` be given the exercise? It trusts the first line, so `9` alone is complete work.
+- Should `check` list names that have no definition, as the other commands do? It doesn't, so
+  `sqare 3` is complete work, and without `-d` a right call is called wrong with no hint of why.
+- Is right work that shows a cycle complete? It's unfinished here, so it can never exit with 0.
+- Should normal order leave `1 / 0` alone in a body or a branch, and go on? It fails there now.
+- Should `true + y` fail? It just stops, as an operator waits until its operands are values.
+- Should `-d` take several files? Only the last one is read.
+- Should names, nesting or parameters have tighter limits? README.md says what they can cost.
 
 ## Rules that must always hold
 1. Substitution never captures a free variable.

@@ -58,7 +58,9 @@ shadowed variable, swapped arguments, a wrong calculation or branch, and slips i
 
 `compare` exits with 0 or 2. `--max-steps` sets when to give up: after 1,000 steps for `step` and
 100,000 for `compare`, by default. An expression may have up to 10,000 parts, where a long number
-counts as one for every three digits.
+counts as one for every three digits. Those limits don't keep every run small. Functions nested
+thousands deep, or a definition with a thousand parameters, can take over a minute, and 2,000 copies
+of a 100 KB name take 1 GB. So limit time and memory if you check strangers' work unattended.
 
 ## The language
 | | |
@@ -83,10 +85,10 @@ Every order works from left to right, and evaluates operands and conditions.
 The proofs cover every input on which the code returns. That it doesn't crash or hang is only
 tested, up to the largest expressions.
 
-src/semantics.stet and src/shapes.stet state the rules as a textbook would, and src/grammar.stet the
-syntax. The code is proved to follow them, so a mistake in them would be one in the program too. To
-catch that, tests compare each step with a separate stepper that works on names, using drawn
-expressions and drawn definitions.
+src/semantics.stet, src/shapes.stet and `call_of` in src/definitions.stet state the rules as a
+textbook would, and src/grammar.stet the syntax. The code is proved to follow them, so a mistake in
+them would be one in the program too. To catch that, tests compare each step with a separate stepper
+that works on names, using drawn expressions and drawn definitions.
 
 - **No capture.** It's proved that a substitution, or a call with any number of arguments, gives the
   body with each parameter standing for what its argument did, and that every other variable keeps
@@ -107,13 +109,15 @@ expressions and drawn definitions.
   that neither is the order's step nor restates the line before, and one is found whenever there is
   one. Work with no such line is proved to be refused if it's empty or has an unreadable line, to be
   complete if its last line has no step or meets an error, and otherwise to be unfinished. Taking
-  the file apart into numbered lines, naming the mistake, the report's words and the exit code are
-  only tested.
+  the file apart into numbered lines, naming the mistake, the exit code and all that the report
+  shows, including its next line, are only tested. A wrong step that happens to give the same
+  expression again counts as restating it.
 - **Reading back.** The printed text of an expression is proved to be accepted, and to parse as the
   same expression, if it's within the limit on size and its names could be typed. That's proved of
   every expression that a command prints. The margin and highlighting around the text, other
   spellings such as `λ` and `007`, and which operators bind tightest are only tested.
 - It's only tested that the orders agree on their answers.
 
-The limit of 10,000 parts is checked at run time, on each expression that's read and each that a
-step gives.
+The limit of 10,000 parts is checked at run time, on the starting expression, each line of work and
+each expression that a step gives. A definition may be larger, and then a step that uses it gives
+up.
