@@ -171,3 +171,39 @@ test "how a file's lines end makes no difference" (ends: [LineEnd; 4]) with scen
     }
   })
 }
+
+test "a step in the wrong place is found even if it gives the same line" with scenarios {
+  with_tool(() => {
+    work = "first 1 loop\n= first  1 loop  # evaluate loop\n= 1\n"
+    expect run_command("check -d defs -o name -", input: work) == printed(1, [
+      "Line 2 is the first wrong step by name.",
+      "From",
+      "   first 1 loop",
+      "#  ^^^^^^^^^^^^ use the definition of first",
+      "you wrote",
+      "-> first 1 loop",
+      "but the next line is",
+      "-> 1",
+      "You evaluated an argument. By name, it's passed just as it is.",
+    ])
+
+    line = `\y. (\x. x x) (\x. x x)`
+    expect run_command("check -o value -", input: "{line}\n-> {line}\n") == printed(1, [
+      "Line 2 is the first wrong step by value.",
+      "From",
+      "   {line}",
+      "you wrote",
+      "-> {line}",
+      "but there is no next line: the reduction finished.",
+      "You rewrote inside a function's body, which only normal order does.",
+    ])
+  })
+}
+
+test "other parentheses, or a copy that no step would give, only restate a line" with scenarios {
+  with_tool(() => {
+    work = "first 1 loop\n= (first 1) loop\n= 1\n= 1\n"
+    expect run_command("check -d defs -o name -", input: work)
+      == printed(0, ["No mistakes in 1 step by name, and the reduction is finished."])
+  })
+}
