@@ -13,45 +13,60 @@ import ./semantics { Steps, after, step }
 import ./shapes { size_of }
 import ./syntax { max_parts }
 import ./terms { Term, nameless }
+import ./tokens
 import ./wording { action, describe_ending, margin, underline }
 
 pub type Grade = complete | unfinished | wrong
 pub data Verdict { grade: Grade, report: Text }
 
-// The expressions up to the first line that can't be read, each with the number of its line.
-data Work { terms: List<Term> = [], line_numbers: List<Int> = [], error: scan.ParseError? = none }
+pub data Line {
+  number: Int,  // in the file
+  term: Term,
+  is_copy: Bool,  // It repeats the line before word for word.
+}
+
+// The lines that have expressions, up to the first that can't be read.
+data Work { lines: List<Line> = [], error: scan.ParseError? = none }
 
 const arrows: List<Text> = ["->", "→", "=>", "⇒", "="]
 
 fn read_work(text: Str) -> Work {
-  claim every line in result.terms { line.is_printable() }
+  claim every line in result.lines { line.term.is_printable() }
 
-  var work = Work {}
+  var work = Work {}, previous: Str = ""
   for index, line in text.lines() {
     content = line.trim_start()
     if content.is_empty() or content.starts_with("#") { continue }
     arrow = arrows.first_where(each_arrow => content.starts_with(each_arrow))
     expression = if arrow is some(found) { content.trim_prefix(found) } else { content }
-    work.terms.push(expressions.parse(expression) catch e {
+    term = expressions.parse(expression) catch e {
       column = e.column + line.char_count() - expression.char_count()
       return Work { ..work, error: scan.ParseError { ..e, line: index + 1, column } }
-    })
+    }
 
-    work.line_numbers.push(index + 1)
+    is_copy = work.lines.last() is some(before)
+      and before.term.is_same_as(term)
+      and words_of(previous) == words_of(expression)
+    work.lines.push(Line { number: index + 1, term, is_copy })
+    previous = expression
   }
 
   work
 }
 
+fn words_of(expression: Str) -> List<Text> {
+  tokens.split(expression).words() catch _ { panic("it has been parsed already") }
+}
+
 // A wrong step is reported even if a later line can't be read.
 pub fn check(text: Str, order: Order, definitions: Definitions) -> Verdict {
   claim if read_work(text) returns read {
-    if has_wrong_step(read.terms, order, definitions) {
+    if has_wrong_step(read.lines, order, definitions) {
       succeeds and result.grade == :wrong
-    } else if read.error is none and read.terms.last() is some(last) {
+    } else if read.error is none and read.lines.last() is some(last) {
       succeeds
         and result.grade
-          == if step(nameless(last), order, definitions) is :gives(_) {
+          == if step(nameless(last.term), order, definitions) is :gives(_) {
             :unfinished
           } else {
             :complete
@@ -62,17 +77,17 @@ pub fn check(text: Str, order: Order, definitions: Definitions) -> Verdict {
   }
 
   work = read_work(text)
-  if first_wrong(work.terms, order, definitions) is some(at) {
-    heading = "Line {work.line_numbers[at]} is the first wrong step {order.title}."
-    details = explain(work.terms[at - 1], work.terms[at], order, definitions)
+  if first_wrong(work.lines, order, definitions) is some(at) {
+    heading = "Line {work.lines[at].number} is the first wrong step {order.title}."
+    details = explain(work.lines[at - 1].term, work.lines[at].term, order, definitions)
     return Verdict { grade: :wrong, report: "{heading}\n{details}" }
   }
 
   if work.error is some(error) { fail error }
-  last = work.terms.last() else fail scan.new("").error("there's no expression to check")
+  last = work.lines.last()?.term else fail scan.new("").error("there's no expression to check")
   var steps = 0
-  for at in 1..work.terms.size {
-    if is_step(work.terms[at - 1], work.terms[at], order, definitions) { steps += 1 }
+  for at in 1..work.lines.size {
+    if is_step(work.lines[at - 1].term, work.lines[at].term, order, definitions) { steps += 1 }
   }
 
   heading = "No mistakes in {steps.with_noun("step", "steps")} {order.title}"
@@ -87,8 +102,8 @@ pub fn check(text: Str, order: Order, definitions: Definitions) -> Verdict {
 
 // The index of the first line that neither takes the order's step, nor restates the line before it.
 // Restating is allowed, since courses teach renaming a parameter on a line of its own.
-pub fn first_wrong(lines: [Term], order: Order, definitions: Definitions) -> Size? {
-  proved require every line in lines { size_of(nameless(line)) <= max_parts }
+pub fn first_wrong(lines: [Line], order: Order, definitions: Definitions) -> Size? {
+  proved require every line in lines { size_of(nameless(line.term)) <= max_parts }
   claim if result is some(at) {
     1 <= at < lines.size and not follows(lines[at - 1], lines[at], order, definitions)
   }
@@ -98,8 +113,8 @@ pub fn first_wrong(lines: [Term], order: Order, definitions: Definitions) -> Siz
   }
 
   for at in 1..lines.size {
-    if not lines[at].is_same_as(lines[at - 1])
-        and not is_step(lines[at - 1], lines[at], order, definitions) {
+    if not lines[at].term.is_same_as(lines[at - 1].term)
+        and not is_step(lines[at - 1].term, lines[at].term, order, definitions) {
       return at
     }
   }
@@ -107,25 +122,26 @@ pub fn first_wrong(lines: [Term], order: Order, definitions: Definitions) -> Siz
   none
 }
 
-spec fn follows(before: Term, line: Term, order: Order, definitions: Definitions) -> Bool {
-  nameless(line) == nameless(before)
-    or step(nameless(before), order, definitions) == :gives(nameless(line))
+spec fn follows(before: Line, line: Line, order: Order, definitions: Definitions) -> Bool {
+  nameless(line.term) == nameless(before.term)
+    or step(nameless(before.term), order, definitions) == :gives(nameless(line.term))
 }
 
-spec fn has_wrong_step(lines: [Term], order: Order, definitions: Definitions) -> Bool {
+spec fn has_wrong_step(lines: [Line], order: Order, definitions: Definitions) -> Bool {
   any at in 1..lines.size { not follows(lines[at - 1], lines[at], order, definitions) }
 }
 
 // Work that passes never ends on a line that the order doesn't reach from the first one.
-pub proof fn right_work_is_reached(lines: [Term], order: Order, definitions: Definitions) {
+pub proof fn right_work_is_reached(lines: [Line], order: Order, definitions: Definitions) {
   require lines.size > 0,
     every at in 1..lines.size { follows(lines[at - 1], lines[at], order, definitions) }
   claim any steps: Steps {
-    after(steps.count, nameless(lines[0]), order, definitions) == nameless(lines[lines.size - 1])
+    after(steps.count, nameless(lines[0].term), order, definitions)
+      == nameless(lines[lines.size - 1].term)
   }
 
-  prove after(steps_in(lines, lines.size - 1).count, nameless(lines[0]), order, definitions)
-      == nameless(lines[lines.size - 1]) by {
+  prove after(steps_in(lines, lines.size - 1).count, nameless(lines[0].term), order, definitions)
+      == nameless(lines[lines.size - 1].term) by {
     is_reached(lines, lines.size - 1, order, definitions)
   }
 }

@@ -12,6 +12,28 @@ test "arrows, comments, parentheses and bound names are the student's choice" {
   }
 }
 
+fn is_copy(before: Str, line: Str) -> Bool { read_work("{before}\n{line}").lines[1].is_copy }
+
+test "a copy has the same words, whatever its spacing, arrow and comments" {
+  line = `(\x yz. f 7 -1 != true)`
+  expect is_copy(line, each(line, `→ ( \ x  yz .f 7 - 1!=true )# again`, "\n# again\n={line}"))
+  expect is_copy("-> {line} # once", line)
+
+  // Each of these is still the same expression.
+  (from, to) = each(
+    ("x yz", "xy z"),
+    ("x yz", `x. \yz`),
+    ("f 7", "(f 7)"),
+    (`\`, "λ"),
+    (".", " ->"),
+    ("7", "007"),
+    ("!=", "/="),
+    ("true", "True"),
+  )
+  expect samples.term(line.replace(from, to)).is_same_as(samples.term(line))
+  expect not is_copy(line, line.replace(from, to))
+}
+
 test "work may end at an error, and is unfinished if it stops sooner" {
   expect checked(:value, ["1 / (1 - 1)"]).grade == :unfinished
   expect checked(:value, ["1 / (1 - 1)", "1 / 0"]).grade == :complete

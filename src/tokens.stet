@@ -197,6 +197,14 @@ pub fn Tokens.starts_line(self, index: Size) -> Bool {
   @offsets[index] == 0 or @text[@offsets[index] - 1] == '\n'
 }
 
+// Each token as it was typed, so that `λ` isn't `\` and `007` isn't `7`.
+pub fn Tokens.words(self) -> List<Text> {
+  List.filled_by(@offsets.size, at => {
+    up_to_next = @text[@offsets[at]..(@offsets.get(at + 1) else @text.size)]
+    copy up_to_next.cut('#').0.trim_chars(blanks)
+  })
+}
+
 // An error at the token with this index, or at the end of the text if the tokens have run out.
 pub fn Tokens.error_at(self, index: Int, message: Str) -> scan.ParseError {
   scan.new(@text).error_at(@offsets.get(index) else @text.trim_end().size, message)

@@ -10,6 +10,11 @@ test "a comment runs to the end of its line, and blanks may surround it" {
   expect split(each("a\u{b}b", "a\u{a0}b")) fails scan.ParseError { column: 2, .. }
 }
 
+test "words keep their spelling, and lose the blanks and comments between them" {
+  expect split(" λx y->(007\t/=\u{c}-1) # a\n True#b").words()
+    == ["λ", "x", "y", "->", "(", "007", "/=", "-1", ")", "True"]
+}
+
 test "a minus is a sign only where it can't subtract" {
   expect respaced("n -1") == "n - 1"
   expect respaced("(n)-1") == "(n) - 1"
