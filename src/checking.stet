@@ -6,7 +6,8 @@ import ./definitions { Definitions }
 import ./expressions { show }
 import ./mistakes
 import ./names
-import ./orders { Order, next_place, rewrite_at }
+import ./orders { Order, next_place, outcome_at, rewrite_at }
+import ./places { Place }
 import ./printer { print_marked }
 import ./reduction { Reduction }
 import ./semantics { Steps, after, step }
@@ -123,8 +124,18 @@ pub fn first_wrong(lines: [Line], order: Order, definitions: Definitions) -> Siz
 }
 
 spec fn follows(before: Line, line: Line, order: Order, definitions: Definitions) -> Bool {
+  step(nameless(before.term), order, definitions) == :gives(nameless(line.term))
+    or restates(before, line, definitions)
+}
+
+// A plain copy counts as a step, and not as a restatement, if rewriting any part would give it.
+spec fn restates(before: Line, line: Line, definitions: Definitions) -> Bool {
   nameless(line.term) == nameless(before.term)
-    or step(nameless(before.term), order, definitions) == :gives(nameless(line.term))
+    and if line.is_copy {
+      every place: Place {
+        outcome_at(before.term, place, definitions) != :gives(nameless(line.term))
+      }
+    }
 }
 
 spec fn has_wrong_step(lines: [Line], order: Order, definitions: Definitions) -> Bool {

@@ -83,6 +83,32 @@ test "the textbook's steps pass, and a spoiled one is found" (seed: u64, order: 
   })
 }
 
+test "a rewrite of any part passes just if it gives the order's step" (seed: u64, order: Order) {
+  samples.for_each_with_loops(seed, exercise => {
+    first = printer.print(exercise.start)
+    start = samples.term(first)
+    right = model.lines_after(exercise, order, limit: 1).0
+    for possible in model.possible_lines(exercise) {
+      written = samples.term(possible)
+      line = if written.is_same_as(start) { first } else { possible }
+      is_right = right.any(each => samples.term(each).is_same_as(written))
+      expect (check("{first}\n{line}", order, exercise.definitions).grade != :wrong) == is_right
+    }
+  })
+}
+
+test "any restatement passes, but for a copy that a rewrite gives" (seed: u64, order: Order) {
+  samples.for_each_with_loops(seed, exercise => {
+    first = printer.print(exercise.start)
+    start = samples.term(first)
+    may_copy = not model.possible_lines(exercise).any(line => samples.term(line).is_same_as(start))
+    for line in [copy first, "({first})", model.renamed(first), first.replace(`\`, "λ")] {
+      if line == first and not may_copy { continue }
+      expect check("{first}\n{line}", order, exercise.definitions).grade != :wrong
+    }
+  })
+}
+
 test "a report gives this order's mark, next line and advice" (seed: u64, order: Order) {
   samples.for_each_exercise(seed, exercise => {
     definitions = exercise.definitions

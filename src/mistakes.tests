@@ -24,6 +24,35 @@ test "a step out of turn" {
   expect mistake(each(Order.all), "(1 + 2) * (1 + 2)", "(1 + 2) * 3") == :right_first
 }
 
+test "a repeated line gets the advice for the leftmost part that gives it" {
+  for (order, line, expected) in [
+    (Order.name, `first (spin 1) \x. loop`, Mistake.argument_too_soon),
+    (:value, `first (\x. loop) (1 + 2) (spin 1)`, :inside_function),
+    (:value, `spin (1 + 2) (\x. loop)`, :call_too_soon),
+    (:value, `1 / 0 + spin (\x. loop)`, :right_first),
+    (:name, "if true then loop else f loop", :inside_branch),
+    (:normal, "first 1 loop", :inner_first),
+  ] {
+    expect diagnose(term(line), term(line), order, Definitions.parse(samples.loops)) == expected
+  }
+}
+
+test "a step gets the same advice whether or not it changes the line" (seed: u64, order: Order) {
+  definitions = Definitions.parse(samples.loops)
+  samples.for_each(seed, body => {
+    changing = samples.exercise(model.replaced(body, "y", :name("ping")), samples.loops)
+    line = printer.print(changing.start)
+    (left, some(right)) = line.cut_text("ping") else return
+
+    // Some other part gives the same line, so a loop might not be the leftmost.
+    if model.possible_lines(changing).any(next => term(next).is_same_as(term(line))) { return }
+
+    repeated = term(line.replace("ping", "loop"))
+    expect diagnose(repeated, repeated, order, definitions)
+      == diagnose(term(line), term("{left}pong{right}"), order, definitions)
+  })
+}
+
 test "a function written out in place of its call" {
   expect mistake(each(Order.all), "square 3", `(\x. x * x) 3`) == :unfolded
 }

@@ -124,6 +124,38 @@ fn Rules.step(self, whole: Syntax) -> Syntax? {
   @step_at_top(whole) else @step_inside(whole)
 }
 
+// What rewriting each part gives, whether or not any order would choose it.
+fn Rules.rewrites(self, whole: Syntax) -> List<Syntax> {
+  var found = List<Syntax>()
+  if (@step_at_top(whole) catch Stuck {} { none }) is some(next) { found.push(next) }
+  match whole {
+    :constant(_) | :name(_) => {}
+    :lambda(x, body) => for next in @rewrites(body) { found.push(:lambda(x, next)) }
+    :apply(f, a) => {
+      for next in @rewrites(f) { found.push(:apply(next, a)) }
+      for next in @rewrites(a) { found.push(:apply(f, next)) }
+    }
+    :operation(operator, a, b) => {
+      for next in @rewrites(a) { found.push(:operation(operator, next, b)) }
+      for next in @rewrites(b) { found.push(:operation(operator, a, next)) }
+    }
+    :conditional(c, a, b) => {
+      for next in @rewrites(c) { found.push(:conditional(next, a, b)) }
+      for next in @rewrites(a) { found.push(:conditional(c, next, b)) }
+      for next in @rewrites(b) { found.push(:conditional(c, a, next)) }
+    }
+  }
+
+  found
+}
+
+// Every line that a student could get from the exercise's start by rewriting one part.
+pub fn possible_lines(exercise: Exercise) -> List<Text> {
+  rules = Rules { order: :normal, equations: exercise.equations }
+  var count = 0
+  rules.rewrites(renamed_apart(exercise.start, "v", edit count)).map(next => print(next))
+}
+
 // Why there's no next line.
 pub type Stop = finished | failed | too_large | at_limit
 

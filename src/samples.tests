@@ -4,6 +4,7 @@ import random
 import ./arithmetic { Operator }
 import ./definitions { Definitions }
 import ./expressions
+import ./model
 import ./parser
 import ./printer
 import ./syntax { Syntax }
@@ -67,6 +68,26 @@ pub fn for_each_exercise<E>(seed: u64, check: fn(Exercise) fails E) {
   for round in 0..20 {
     text = drawn_names.map(name => draw_definition(edit rng, name)).join("\n")
     check(exercise(draw_call(edit rng, drawn_names, depth: round % 3), text))
+  }
+}
+
+pub const loops = """
+  first a b = a
+  loop = loop
+  spin x = spin x
+  ping = pong
+  pong = ping
+  """
+
+// Calls `check` on expressions that often have parts which come back, after one step or two.
+pub fn for_each_with_loops<E>(seed: u64, check: fn(Exercise) fails E) {
+  fixed = exercise(:name("y"), loops)
+  names: List<Text> = ["x", "y", "first", "loop", "spin", "ping", "omega"]
+  omega = parser.parse(`(\x. x x) (\y. y y)`)
+  var rng = random.new(seed)
+  for round in 0..40 {
+    drawn = draw(edit rng, names, depth: 1 + round % 3)
+    check(Exercise { ..fixed, start: model.replaced(drawn, "omega", omega) })
   }
 }
 
