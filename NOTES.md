@@ -4,9 +4,6 @@
 - SPEC.md gives no syntax. This one is close to Haskell's, with `\x. body` for a function.
 - Is a call of `f x y = …` one step, or an unfolding and then a step for each argument? It's one
   step here, as most courses write it. A course that wants the other can define `f = \x y. …`.
-- Should a line be allowed to repeat the one before? It is, so that a student can rename or regroup.
-  But then evaluating the argument of `first 1 loop` by name passes, as it gives the same line.
-  The alternative is to call a repeat wrong unless it's the order's step or changes a bound name.
 - Should `check` be given the exercise? It trusts the first line, so `9` alone is complete work.
 - Should `check` list names that have no definition, as the other commands do? It doesn't, so
   `sqare 3` is complete work, and without `-d` a right call is called wrong with no hint of why.
@@ -33,6 +30,8 @@
 - A cycle may go round a few times before it's noticed. `check` calls right work on one unfinished.
 - `check` reports a wrong step even if a later line can't be read. If several mistakes fit, it names
   a wrong place first, then skipped steps (up to 1,000), then a slip. If none fits, it names none.
+- A plain copy that's wrong gets the advice for a step at the leftmost part that would give it, with
+  any bound names. Blank lines and comments between a line and its copy make no difference.
 - A name can't be defined twice, and a definition's parameters have to differ.
 - `True`, `False` and `/=` are read as `true`, `false` and `!=`. Names are ASCII.
 - A file's lines may end with LF, CR LF or CR.

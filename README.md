@@ -32,8 +32,7 @@ also compares the three, and checks a reduction that a student has written.
     Fewest steps to finish: name, normal.
 
 `check` reads a file, or standard input for `-`, with an expression on each line. A line may start
-with `->` or `=`, and may just rename the parameters of the line before. What `step` prints is such
-a file.
+with `->` or `=`. What `step` prints is such a file.
 
     $ printf '%s\n' '(\x y. x y) y' '\y. y y' | stepper check -o name -
     Line 2 is the first wrong step by name.
@@ -48,6 +47,13 @@ a file.
 
 It also recognizes a step in the wrong place, several steps at once, lost parentheses, a missed or
 shadowed variable, swapped arguments, a wrong calculation or branch, and slips in copying.
+
+A line may just restate the one before, with other bound names, parentheses or spellings. A plain
+copy, which differs only in its spacing, arrow and comments, passes too, with one exception. It's
+wrong if the order's step doesn't give it, but rewriting some other part would. So by name,
+`first 1 loop` written twice counts as evaluating `loop`. The work can't show whether a student
+copied or rewrote. One who only copied that line is marked wrong, and one who evaluated `loop` but
+wrote `(first 1) loop` passes.
 
 | Exit code | `step` | `check` |
 |-|-|-|
@@ -107,11 +113,11 @@ that works on names, using drawn expressions and drawn definitions.
   cycle is noticed at all is only tested, as are the lines, tables and exit codes that report it.
 - **Checking.** Of the lines that were read, the one that's found wrong is proved to be the first
   that neither is the order's step nor restates the line before, and one is found whenever there is
-  one. Work with no such line is proved to be refused if it's empty or has an unreadable line, to be
-  complete if its last line has no step or meets an error, and otherwise to be unfinished. Taking
-  the file apart into numbered lines, naming the mistake, the exit code and all that the report
-  shows, including its next line, are only tested. A wrong step that happens to give the same
-  expression again counts as restating it.
+  one. A plain copy that rewriting any part would give doesn't count as restating. Work with no such
+  line is proved to be refused if it's empty or has an unreadable line, to be complete if its last
+  line has no step or meets an error, and otherwise to be unfinished. Taking the file apart into
+  numbered lines, telling which are plain copies, naming the mistake, the exit code and all that the
+  report shows, including its next line, are only tested.
 - **Reading back.** The printed text of an expression is proved to be accepted, and to parse as the
   same expression, if it's within the limit on size and its names could be typed. That's proved of
   every expression that a command prints. The margin and highlighting around the text, other

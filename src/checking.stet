@@ -6,7 +6,7 @@ import ./definitions { Definitions }
 import ./expressions { show }
 import ./mistakes
 import ./names
-import ./orders { Order, next_place, outcome_at, rewrite_at }
+import ./orders { Order, idle_place, next_place, outcome_at, rewrite_at }
 import ./places { Place }
 import ./printer { print_marked }
 import ./reduction { Reduction }
@@ -102,7 +102,8 @@ pub fn check(text: Str, order: Order, definitions: Definitions) -> Verdict {
 }
 
 // The index of the first line that neither takes the order's step, nor restates the line before it.
-// Restating is allowed, since courses teach renaming a parameter on a line of its own.
+// Restating is allowed, since courses teach renaming a parameter on a line of its own. But a plain
+// copy is taken for a step if rewriting some part would give it.
 pub fn first_wrong(lines: [Line], order: Order, definitions: Definitions) -> Size? {
   proved require every line in lines { size_of(nameless(line.term)) <= max_parts }
   claim if result is some(at) {
@@ -114,10 +115,11 @@ pub fn first_wrong(lines: [Line], order: Order, definitions: Definitions) -> Siz
   }
 
   for at in 1..lines.size {
-    if not lines[at].term.is_same_as(lines[at - 1].term)
-        and not is_step(lines[at - 1].term, lines[at].term, order, definitions) {
-      return at
-    }
+    before = lines[at - 1].term
+    line = lines[at]
+    if is_step(before, line.term, order, definitions) { continue }
+    if not line.term.is_same_as(before) { return at }
+    if line.is_copy and idle_place(before, definitions) is not none { return at }
   }
 
   none

@@ -3,7 +3,7 @@ part slips
 
 import ./definitions { Definitions }
 import ./names
-import ./orders { Order, enters, next_place, rewrite_at, uses_rule }
+import ./orders { Order, enters, idle_place, next_place, rewrite_at, uses_rule }
 import ./places { Part, Place, part_of }
 import ./printer
 import ./reduction { Reduction }
@@ -82,10 +82,19 @@ fn skipped_ahead(before: Term, written: Term, order: Order, definitions: Definit
 
 // A rule was used properly, but at a place that the order doesn't choose.
 fn misplaced_step(before: Term, written: Term, order: Order, definitions: Definitions) -> Mistake? {
-  (taken, rule) = try first_rewritten(before, written, definitions)
+  proved require before.is_printable()
+
+  taken = try if written.is_same_as(before) {
+    idle_place(before, definitions)
+  } else {
+    first_rewritten(before, written, definitions)
+  }
+
   rewritten = rewrite_at(before, taken, definitions) catch _ { panic("it was rewritten just now") }
   if not rewritten.is_same_as(written) { return none }
 
+  redex = places.get(before, taken) else panic("the term has no such place")
+  rule = rule_for(redex, definitions) else panic("this term has no rule")
   match first_closed_part(taken, order) {
     some(:body) => :inside_function
     some(:argument) => :argument_too_soon
@@ -99,18 +108,17 @@ fn misplaced_step(before: Term, written: Term, order: Order, definitions: Defini
 }
 
 // Follows the leftmost difference inward, to a place where a rule accounts for it.
-fn first_rewritten(before: Term, after: Term, definitions: Definitions) -> (Place, Rule)? {
-  if rule_for(before, definitions) is some(rule) {
+fn first_rewritten(before: Term, after: Term, definitions: Definitions) -> Place? {
+  if rule_for(before, definitions) is not none {
     fits = rewrite(before, definitions).is_same_as(after) catch _ { false }
-    if fits { return (:here, rule) }
+    if fits { return :here }
   }
 
   for part in Part.all {
     if part_of(before, part) is some(a)
         and part_of(after, part) is some(b)
         and not a.is_same_as(b) {
-      (rest, rule) = try first_rewritten(a, b, definitions)
-      return (places.inside(part, rest), rule)
+      return places.inside(part, try first_rewritten(a, b, definitions))
     }
   }
 

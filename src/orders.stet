@@ -107,3 +107,37 @@ pub fn rewrite_at(term: Term, place: Place, definitions: Definitions) -> Term {
   redex = places.get(term, place) else panic("the term has no such place")
   places.put(term, place, rewrite(redex, definitions))
 }
+
+// The leftmost place, anywhere in the term, at which rewriting gives the same expression again.
+pub fn idle_place(term: Term, definitions: Definitions) -> Place? {
+  proved require size_of(nameless(term)) <= max_parts
+  claim if result is some(place) { is_idle(term, place, definitions) }
+  claim every other: Place {
+    if is_idle(term, other, definitions) {
+      result is some(place) and is_no_later(:normal, place, other)
+    }
+  }
+
+  // Unfolding turns a call into a function, and would be slow to try at each of many arguments.
+  if rule_for(term, definitions) is some(rule)
+      and rule != :unfold
+      and (rewrite(term, definitions).is_same_as(term) catch _ { false }) {
+    return :here
+  }
+
+  for at, part in Part.all {
+    invariant every other: Place {
+      if other is :inside(its, _) and Int(its) < at { not is_idle(term, other, definitions) }
+    }
+
+    if part_of(term, part) is some(inner) and idle_place(inner, definitions) is some(rest) {
+      return places.inside(part, rest)
+    }
+  }
+
+  none
+}
+
+pub spec fn is_idle(term: Term, place: Place, definitions: Definitions) -> Bool {
+  outcome_at(term, place, definitions) == :gives(nameless(term))
+}

@@ -25,6 +25,25 @@ do
   code=0
   printf '%s\n%s + 0\n' "$expression" "$expression" | "$PROGRAM" check -o normal - > out || code=$?
   [ "$code" = 1 ]
+
+  code=0
+  printf '%s\n%s\n' "$expression" "$expression" | "$PROGRAM" check -o normal - > out || code=$?
+  [ "$code" = 3 ]
+done
+
+# Every part of a plain copy is tried, and here only the deepest or the last gives the same line.
+echo 'loop = loop' > defs
+echo "wide $names = x1" >> defs
+for expression in \
+  "$(repeat '\x. ' 9999) loop" \
+  "\\y. $(repeat '(\x. x) (' 3332) loop $(repeat ')' 3332)" \
+  "\\y. wide $names loop"
+do
+  printf '%s\n%s\n' "$expression" "$expression" > work
+  code=0
+  "$PROGRAM" check -d defs -o name work > out || code=$?
+  [ "$code" = 1 ]
+  grep -q "You rewrote inside a function's body" out
 done
 
 # These grow for ever, and each is stopped by the limit on size.
