@@ -207,3 +207,25 @@ test "other parentheses, or a copy that no step would give, only restate a line"
       == printed(0, ["No mistakes in 1 step by name, and the reduction is finished."])
   })
 }
+
+test "right work that comes back to an earlier line is complete" with scenarios {
+  with_tool(() => {
+    ending = "and the reduction never finishes"
+    expect run_command("check -d defs -o value -", input: "first 1 loop\nfirst 1 loop\n")
+      == printed(0, ["No mistakes in 1 step by value, {ending}, as it has come back to line 1."])
+
+    write_file("loops", samples.loops)
+    work = "# Exercise 2\nfirst ping 0\n-> ping\n-> pong\n-> ping\n-> pong\n-> ping\n"
+    expect run_command("check -d loops -o name -", input: work)
+      == printed(0, ["No mistakes in 5 steps by name, {ending}, as it has come back to line 3."])
+  })
+}
+
+test "work that only restates, or stops before it comes back, is unfinished" with scenarios {
+  with_tool(() => {
+    write_file("loops", samples.loops)
+    for work in ["loop", "ping\nping", "ping\n(ping)", "ping\npong\npong"] {
+      expect run_command("check -d loops -o name -", input: work).exit_code == 3
+    }
+  })
+}
