@@ -10,7 +10,7 @@ import ./orders { Order, idle_place, next_place, outcome_at, rewrite_at }
 import ./places { Place }
 import ./printer { print_marked }
 import ./reduction { Reduction }
-import ./semantics { Steps, after, step }
+import ./semantics { Steps, after, never_finishes, step }
 import ./shapes { size_of }
 import ./syntax { max_parts }
 import ./terms { Term, nameless }
@@ -65,16 +65,19 @@ pub fn check(text: Str, order: Order, definitions: Definitions) -> Verdict {
     if has_wrong_step(read.lines, order, definitions) {
       succeeds and result.grade == :wrong
     } else if read.error is none and read.lines.last() is some(last) {
-      succeeds
-        and result.grade
-          == if step(nameless(last.term), order, definitions) is :gives(_) {
-            :unfinished
-          } else {
-            :complete
-          }
+      is_complete = step(nameless(last.term), order, definitions) is not :gives(_)
+        or any at in 0..read.lines.size { comes_back_to(read.lines, at, order, definitions) }
+      succeeds and result.grade == if is_complete { :complete } else { :unfinished }
     } else {
       fails
     }
+  }
+
+  // Work that could go on is never complete if its reduction would ever end.
+  claim if read_work(text) returns read and succeeds and result.grade == :complete {
+    read.lines.last() is some(last)
+      and (step(nameless(last.term), order, definitions) is not :gives(_)
+        or never_finishes(nameless(read.lines[0].term), order, definitions))
   }
 
   work = read_work(text)
@@ -126,8 +129,11 @@ pub fn first_wrong(lines: [Line], order: Order, definitions: Definitions) -> Siz
 }
 
 spec fn follows(before: Line, line: Line, order: Order, definitions: Definitions) -> Bool {
+  takes_step(before, line, order, definitions) or restates(before, line, definitions)
+}
+
+spec fn takes_step(before: Line, line: Line, order: Order, definitions: Definitions) -> Bool {
   step(nameless(before.term), order, definitions) == :gives(nameless(line.term))
-    or restates(before, line, definitions)
 }
 
 // A plain copy counts as a step, and not as a restatement, if rewriting any part would give it.
@@ -142,6 +148,15 @@ spec fn restates(before: Line, line: Line, definitions: Definitions) -> Bool {
 
 spec fn has_wrong_step(lines: [Line], order: Order, definitions: Definitions) -> Bool {
   any at in 1..lines.size { not follows(lines[at - 1], lines[at], order, definitions) }
+}
+
+// The last line is the same expression as this one, with at least one step between them.
+spec fn comes_back_to(lines: [Line], earlier: Int, order: Order, definitions: Definitions) -> Bool {
+  0 <= earlier < lines.size
+    and nameless(lines[earlier].term) == nameless(lines[lines.size - 1].term)
+    and any at in earlier + 1..lines.size {
+      takes_step(lines[at - 1], lines[at], order, definitions)
+    }
 }
 
 // Work that passes never ends on a line that the order doesn't reach from the first one.

@@ -37,8 +37,44 @@ test "a copy has the same words, whatever its spacing, arrow and comments" {
 test "work may end at an error, and is unfinished if it stops sooner" {
   expect checked(:value, ["1 / (1 - 1)"]).grade == :unfinished
   expect checked(:value, ["1 / (1 - 1)", "1 / 0"]).grade == :complete
-  expect checked(:value, ["loop", "loop"]).report
+  expect checked(:value, ["square 3", "3 * 3"]).report
     == "No mistakes in 1 step by value, but the last line can still be rewritten."
+}
+
+test "a line that the order's step gives shows a loop, however it's written" {
+  report =
+    checked(:value, each(["loop", "loop"], [`(\x. x x) \x. x x`, `(λy. y y) (λz. z z)`])).report
+  expect report.ends_with("the reduction never finishes, as it has come back to line 1.")
+}
+
+test "restating a line on a loop's way round hides nothing, and adds no step" {
+  lines = ["(ping)", "ping", "pong", "pong", "ping", "ping"]
+  expect check(lines.join("\n"), :name, Definitions.parse(samples.loops)).report
+    == "No mistakes in 2 steps by name, and the reduction never finishes, as it has come back to "
+      + "line 1."
+}
+
+test "work that could go on is complete just if it has come back" (seed: u64, order: Order) {
+  samples.for_each_with_loops(seed, exercise => {
+    var lines = model.lines_after(exercise, order, limit: 6).0
+    lines.insert(0, printer.print(exercise.start))
+
+    // Each earlier line is followed by a comment and a restatement. The model's last may be the
+    // end.
+    var earlier_text = ""
+    for at, line in lines[..lines.size - 1] {
+      verdict = check(earlier_text + line, order, exercise.definitions)
+      last = samples.term(line)
+      if lines[..at].find_where(each => samples.term(each).is_same_as(last)) is some(earliest) {
+        expect verdict.grade == :complete
+        expect verdict.report.contains("finishes, as it has come back to line {3 * earliest + 1}.")
+      } else {
+        expect verdict.grade == :unfinished and not verdict.report.contains("never")
+      }
+
+      earlier_text.add("{line}\n# that is\n({line})\n")
+    }
+  })
 }
 
 test "nothing may follow the end, or an error" {
@@ -140,7 +176,13 @@ test "a printed reduction reads back as right work" (seed: u64, order: Order) {
     var text = ""
     reduction = Reduction(names.resolve(exercise.start), order, exercise.definitions, max_steps: 5)
     ending = listing.list_steps(reduction, :plain, line => text.add("{line}\n"))
-    expected: Grade = if ending is :finished | :failed(_, _) { :complete } else { :unfinished }
+
+    // `step` may reach its limit before it notices that it has come back.
+    var terms = model.lines_after(exercise, order, limit: 5).0.map(line => samples.term(line))
+    terms.insert(0, names.resolve(exercise.start))
+    last = terms.remove(terms.size - 1)
+    is_complete = ending is :finished | :failed(_, _) or terms.any(each => each.is_same_as(last))
+    expected: Grade = if is_complete { :complete } else { :unfinished }
     expect check(text, order, exercise.definitions).grade == expected
   })
 }
