@@ -7,7 +7,6 @@
 - Should `check` be given the exercise? It trusts the first line, so `9` alone is complete work.
 - Should `check` list names that have no definition, as the other commands do? It doesn't, so
   `sqare 3` is complete work, and without `-d` a right call is called wrong with no hint of why.
-- Is right work that shows a cycle complete? It's unfinished here, so it can never exit with 0.
 - Should normal order leave `1 / 0` alone in a body or a branch, and go on? It fails there now.
 - Should `true + y` fail? It just stops, as an operator waits until its operands are values.
 - Should `-d` take several files? Only the last one is read.
@@ -20,6 +19,7 @@
 4. Every printed expression reads back in as the same expression.
 5. A student's right step is never called wrong, and the first wrong one is never passed over.
 6. Orders that finish with a number finish with the same number.
+7. Work is said never to finish only if the reduction from its first line really never does.
 
 ## Other rules that a user would notice
 - By value, an argument that's stuck on an unknown, such as `y + 1`, counts as evaluated.
@@ -27,7 +27,9 @@
 - Normal order fails at an error even inside a function's body, or in a branch that's not chosen.
 - A parameter hides a definition of the same name, and is renamed if a step brings that name in.
 - A parameter is renamed only if it would capture, to the first of x1, x2… that isn't in use there.
-- A cycle may go round a few times before it's noticed. `check` calls right work on one unfinished.
+- A cycle may go round a few times before `step` or `compare` notices it.
+- A line that the order's step gives counts as a step even if it also restates the line before. So
+  `loop` and then `(loop)` shows a loop.
 - `check` reports a wrong step even if a later line can't be read. If several mistakes fit, it names
   a wrong place first, then skipped steps (up to 1,000), then a slip. If none fits, it names none.
 - A plain copy that's wrong gets the advice for a step at the leftmost part that would give it, with

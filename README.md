@@ -55,9 +55,15 @@ wrong if the order's step doesn't give it, but rewriting some other part would. 
 copied or rewrote. One who only copied that line is marked wrong, and one who evaluated `loop` but
 wrote `(first 1) loop` passes.
 
+Right work on a loop is complete once its last line is the same expression as an earlier one, with
+at least one step between them. The report names the earliest such line.
+
+    $ printf '%s\n' 'first 1 loop' 'first 1 loop' | stepper check -d examples/course.txt -o value -
+    No mistakes in 1 step by value, and the reduction never finishes, as it has come back to line 1.
+
 | Exit code | `step` | `check` |
 |-|-|-|
-| 0 | it finished | the work is right, and goes as far as it can |
+| 0 | it finished | the work is right, and goes as far as it can or shows a loop |
 | 1 | it met an error, such as `1 / 0` | a step is wrong |
 | 2 | the input can't be read | the input can't be read |
 | 3 | it repeats, or reached a limit | the work is right, but unfinished |
@@ -115,9 +121,11 @@ that works on names, using drawn expressions and drawn definitions.
   that neither is the order's step nor restates the line before, and one is found whenever there is
   one. A plain copy that rewriting any part would give doesn't count as restating. Work with no such
   line is proved to be refused if it's empty or has an unreadable line, to be complete if its last
-  line has no step or meets an error, and otherwise to be unfinished. Taking the file apart into
-  numbered lines, telling which are plain copies, naming the mistake, the exit code and all that the
-  report shows, including its next line, are only tested.
+  line has no step, meets an error or has come back to an earlier line after a step, and otherwise
+  to be unfinished. If it has come back, the line that's found is proved to be the earliest, and the
+  reduction from the first line is proved never to finish. Taking the file apart into numbered
+  lines, telling which are plain copies, naming the mistake, the exit code and all that the report
+  shows, including its next line, are only tested.
 - **Reading back.** The printed text of an expression is proved to be accepted, and to parse as the
   same expression, if it's within the limit on size and its names could be typed. That's proved of
   every expression that a command prints. The margin and highlighting around the text, other

@@ -99,6 +99,9 @@ pub fn check(text: Str, order: Order, definitions: Definitions) -> Verdict {
     Verdict { grade: :complete, report: "{heading}, and it has to stop here, as {fault.message}." }
   } else if next_place(last, order, definitions) is none {
     Verdict { grade: :complete, report: "{heading}, and the reduction is finished." }
+  } else if loop_start(work.lines, order, definitions) is some(at) {
+    reason = "as it has come back to line {work.lines[at].number}"
+    Verdict { grade: :complete, report: "{heading}, and the reduction never finishes, {reason}." }
   } else {
     Verdict { grade: :unfinished, report: "{heading}, but the last line can still be rewritten." }
   }
@@ -150,6 +153,26 @@ spec fn has_wrong_step(lines: [Line], order: Order, definitions: Definitions) ->
   any at in 1..lines.size { not follows(lines[at - 1], lines[at], order, definitions) }
 }
 
+// The index of the earliest line that right work has come back to.
+fn loop_start(lines: [Line], order: Order, definitions: Definitions) -> Size? {
+  proved require every line in lines { size_of(nameless(line.term)) <= max_parts }
+  proved require not has_wrong_step(lines, order, definitions)
+  claim if result is some(at) { comes_back_to(lines, at, order, definitions) }
+  claim every at in 0..(result else lines.size) { not comes_back_to(lines, at, order, definitions) }
+  claim if result is not none { never_finishes(nameless(lines[0].term), order, definitions) }
+
+  last = try lines.last()
+  earliest = try lines.find_where(line => line.term.is_same_as(last.term))
+  for at in earliest + 1..lines.size {
+    if is_step(lines[at - 1].term, lines[at].term, order, definitions) {
+      proof coming_back_never_finishes(lines, earliest, at, order, definitions)
+      return earliest
+    }
+  }
+
+  none
+}
+
 // The last line is the same expression as this one, with at least one step between them.
 spec fn comes_back_to(lines: [Line], earlier: Int, order: Order, definitions: Definitions) -> Bool {
   0 <= earlier < lines.size
@@ -168,7 +191,8 @@ pub proof fn right_work_is_reached(lines: [Line], order: Order, definitions: Def
       == nameless(lines[lines.size - 1].term)
   }
 
-  prove after(steps_in(lines, lines.size - 1).count, nameless(lines[0].term), order, definitions)
+  spec taken = steps_in(lines, lines.size - 1, order, definitions)
+  prove after(taken.count, nameless(lines[0].term), order, definitions)
       == nameless(lines[lines.size - 1].term) by {
     is_reached(lines, lines.size - 1, order, definitions)
   }

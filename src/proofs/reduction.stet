@@ -1,7 +1,7 @@
 // The proof that a reduction which comes back to an expression goes round for ever.
 part of reduction
 
-proof fn cycle_goes_on(
+pub proof fn cycle_goes_on(
   start: Shape,
   first: Int,
   again: Int,
