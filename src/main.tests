@@ -229,3 +229,22 @@ test "work that only restates, or stops before it comes back, is unfinished" wit
     }
   })
 }
+
+test "check points out names that have no definition" with scenarios {
+  with_tool(() => {
+    expect run_command("check -o value -", input: "square 3\n3 * 3\n9\n") == printed(1, [
+      "Line 2 is the first wrong step by value.",
+      "From",
+      "   square 3",
+      "you wrote",
+      "-> 3 * 3",
+      "but there is no next line: the reduction finished.",
+      "# Not defined: square.",
+    ])
+    expect run_command("check -d defs -o name -", input: "first (sqare 3) y\nsqare 3\n")
+      == printed(0, [
+        "No mistakes in 1 step by name, and the reduction is finished.",
+        "# Not defined: sqare.",
+      ])
+  })
+}
