@@ -8,7 +8,7 @@ test "arrows, comments, parentheses and bound names are the student's choice" {
   lines = ["# Exercise 1", `(\x y. x y) y`, "", ` = (\x z. x z) y  # rename`, "→ λw. (y w)"]
   expect checked(:name, lines) == Verdict {
     grade: :complete,
-    report: "No mistakes in 1 step by name, and the reduction is finished.",
+    report: "No mistakes in 1 step by name, and the reduction is finished.\n# Not defined: y.",
   }
 }
 
@@ -163,10 +163,32 @@ test "a report gives this order's mark, next line and advice" (seed: u64, order:
       if written.is_same_as(samples.term(right)) or written.is_same_as(start) { continue }
 
       report = check("{show(start)}\n{line}", order, definitions).report
-      [_, _, from, mark, _, theirs, _, next, advice] = report.lines() else panic("not nine lines")
+      [_, _, from, mark, _, theirs, _, next, advice, ..] = report.lines() else panic("too short")
+      expect report.lines().size == 9 + notes_of_step(show(start), definitions).size
       expect from == listed[0] and mark == listed[1] and theirs == "-> {line}"
       expect samples.term(next.trim_prefix("-> ")).is_same_as(samples.term(right))
       expect mistakes.diagnose(start, written, order, definitions)?.advice() == advice
+    }
+  })
+}
+
+// What `step` prints below its ending, if it stops at this line.
+fn notes_of_step(line: Str, definitions: Definitions) -> List<Text> {
+  var listed = List<Text>()
+  reduction = Reduction(samples.term(line), :value, definitions, max_steps: 0)
+  _ = listing.list_steps(reduction, :plain, each => listed.push(each))
+  listed.filter(each => each.starts_with("# Not defined"))
+}
+
+test "every report ends as step would at the last right line" (seed: u64, order: Order) {
+  samples.for_each_with_loops(seed, exercise => {
+    var lines = model.lines_after(exercise, order, limit: 2).0
+    lines.insert(0, printer.print(exercise.start))
+    notes = notes_of_step(lines[lines.size - 1], exercise.definitions)
+    for wrong_lines in ["", "\nstray\nanother"] {
+      report = check(lines.join("\n") + wrong_lines, order, exercise.definitions).report.lines()
+      expect report.count(line => line.contains("Not defined")) == notes.size
+      expect report.last_items(notes.size).join("\n") == notes.join("\n")
     }
   })
 }
