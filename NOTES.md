@@ -5,8 +5,6 @@
 - Is a call of `f x y = …` one step, or an unfolding and then a step for each argument? It's one
   step here, as most courses write it. A course that wants the other can define `f = \x y. …`.
 - Should `check` be given the exercise? It trusts the first line, so `9` alone is complete work.
-- Should `check` list names that have no definition, as the other commands do? It doesn't, so
-  `sqare 3` is complete work, and without `-d` a right call is called wrong with no hint of why.
 - Should normal order leave `1 / 0` alone in a body or a branch, and go on? It fails there now.
 - Should `true + y` fail? It just stops, as an operator waits until its operands are values.
 - Should `-d` take several files? Only the last one is read.

@@ -44,9 +44,12 @@ with `->` or `=`. What `step` prints is such a file.
     but the next line is
     -> \y1. y y1
     A variable was captured by a parameter of the same name. Rename the parameter.
+    # Not defined: y.
 
 It also recognizes a step in the wrong place, several steps at once, lost parentheses, a missed or
-shadowed variable, swapped arguments, a wrong calculation or branch, and slips in copying.
+shadowed variable, swapped arguments, a wrong calculation or branch, and slips in copying. A report
+ends with any names that have no definition, in the line before the wrong step or else in the last
+line. That changes no grade, but shows up a misspelling or a forgotten `-d`.
 
 A line may just restate the one before, with other bound names, parentheses or spellings. A plain
 copy, which differs only in its spacing, arrow and comments, passes too, with one exception. It's

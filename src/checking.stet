@@ -15,7 +15,7 @@ import ./shapes { size_of }
 import ./syntax { max_parts }
 import ./terms { Term, nameless }
 import ./tokens
-import ./wording { action, describe_ending, margin, underline }
+import ./wording { action, describe_ending, margin, underline, unknowns_note }
 
 pub type Grade = complete | unfinished | wrong
 pub data Verdict { grade: Grade, report: Text }
@@ -83,8 +83,9 @@ pub fn check(text: Str, order: Order, definitions: Definitions) -> Verdict {
   work = read_work(text)
   if first_wrong(work.lines, order, definitions) is some(at) {
     heading = "Line {work.lines[at].number} is the first wrong step {order.title}."
-    details = explain(work.lines[at - 1].term, work.lines[at].term, order, definitions)
-    return Verdict { grade: :wrong, report: "{heading}\n{details}" }
+    before = work.lines[at - 1].term
+    report = "{heading}\n{explain(before, work.lines[at].term, order, definitions)}"
+    return Verdict { grade: :wrong, report: with_unknowns(report, before, definitions) }
   }
 
   if work.error is some(error) { fail error }
@@ -94,17 +95,24 @@ pub fn check(text: Str, order: Order, definitions: Definitions) -> Verdict {
     if is_step(work.lines[at - 1].term, work.lines[at].term, order, definitions) { steps += 1 }
   }
 
-  heading = "No mistakes in {steps.with_noun("step", "steps")} {order.title}"
-  if Reduction(last, order, definitions, max_steps: 0).finish() is :failed(fault, _) {
-    Verdict { grade: :complete, report: "{heading}, and it has to stop here, as {fault.message}." }
+  ending = Reduction(last, order, definitions, max_steps: 0).finish()
+  (grade, conclusion): (Grade, Text) = if ending is :failed(fault, _) {
+    (:complete, "and it has to stop here, as {fault.message}")
   } else if next_place(last, order, definitions) is none {
-    Verdict { grade: :complete, report: "{heading}, and the reduction is finished." }
+    (:complete, "and the reduction is finished")
   } else if loop_start(work.lines, order, definitions) is some(at) {
-    reason = "as it has come back to line {work.lines[at].number}"
-    Verdict { grade: :complete, report: "{heading}, and the reduction never finishes, {reason}." }
+    number = work.lines[at].number
+    (:complete, "and the reduction never finishes, as it has come back to line {number}")
   } else {
-    Verdict { grade: :unfinished, report: "{heading}, but the last line can still be rewritten." }
+    (:unfinished, "but the last line can still be rewritten")
   }
+
+  report = "No mistakes in {steps.with_noun("step", "steps")} {order.title}, {conclusion}."
+  Verdict { grade, report: with_unknowns(report, last, definitions) }
+}
+
+fn with_unknowns(report: Str, last_right: Term, definitions: Definitions) -> Text {
+  if unknowns_note(last_right, definitions) is some(note) { "{report}\n{note}" } else { report }
 }
 
 // The index of the first line that neither takes the order's step, nor restates the line before it.
