@@ -248,3 +248,46 @@ test "check points out names that have no definition" with scenarios {
       ])
   })
 }
+
+test "every file of definitions is read" with scenarios {
+  with_tool(() => {
+    write_file("sheet", "cube x = x * square x")
+    expect run_command("step {each("-d sheet -d defs", "-d defs -d sheet")} 'cube 2'")
+      == printed(0, [
+        "   cube 2",
+        "#  ^^^^^^ use the definition of cube",
+        "-> 2 * square 2",
+        "#      ^^^^^^^^ use the definition of square",
+        "-> 2 * (2 * 2)",
+        "#       ^^^^^ calculate",
+        "-> 2 * 4",
+        "#  ^^^^^ calculate",
+        "-> 8",
+        "# After 4 steps by value: finished.",
+      ])
+    expect run_command("-d defs step -d sheet 'cube 2'").stdout.contains("-> 8\n")
+  })
+}
+
+test "a name that another file defines is refused" with scenarios {
+  with_tool(() => {
+    write_file("sheet", "three = 3\nsquare y = y + y\n")
+    expect run_command("compare -d defs -d sheet 'square 2'")
+      == refused("sheet:2:1: `square` is already defined")
+    expect run_command("step -d defs -d defs 1") == refused("defs:1:1: `square` is already defined")
+  })
+}
+
+test "a definition ends with its file" with scenarios {
+  with_tool(() => {
+    write_file("whole", "one = 1\n")
+    write_file("rest", "  + 1\n")
+    expect run_command("step -d whole -d rest one")
+      == refused("rest:1:3: expected a definition, such as `square x = x * x`")
+
+    write_file("half", "one =\n")
+    write_file("body", "  1\n")
+    expect run_command("step -d half -d body one")
+      == refused("half:1:5: expected an expression after this")
+  })
+}
