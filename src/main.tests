@@ -291,3 +291,43 @@ test "a definition ends with its file" with scenarios {
       == refused("half:1:5: expected an expression after this")
   })
 }
+
+type Shelf = Int where 0 <= it < 3
+
+// Each uses the next, so the expression `cube one` needs them all.
+const chain: List<Text> = [
+  "cube x =  # of x\n  x * square x",
+  "square x = times x x 0",
+  "times a b c = a * b * one + c  # the last line has no end",
+  "one = 1",
+]
+
+// Writes the files s0, s1 and s2, with each definition in the one that it's shelved in.
+fn write_shelves(shelved: [(Shelf, Text)]) {
+  for shelf in 0..3 {
+    write_file("s{shelf}", shelved.filter(each => each.0 == shelf).map(each => each.1).join("\n"))
+  }
+}
+
+test "splitting definitions among files changes no answer" (shelves: [Shelf; 4]) with scenarios {
+  with_tool(() => {
+    write_file("all", chain.join("\n"))
+    write_shelves(List.filled_by(4, at => (shelves[at], chain[at])))
+    write_file("work", run_command("step -d all -o name 'cube one'").stdout)
+    for command in ["step 'cube one'", "compare 'cube one'", "check -o name work"] {
+      found = run_command("{command} -d s0 -d s1 -d s2")
+      expect found.exit_code == 0 and not found.stdout.contains("Not defined")
+      expect found == run_command("{command} -d all")
+    }
+  })
+}
+
+test "a name that's defined twice is refused at the second, wherever the two are" with scenarios {
+  first = each(0..3)
+  second = each(first..3)
+  with_tool(() => {
+    write_shelves([(first, "twin = 1"), (second, "other = 2"), (second, "twin x = x")])
+    expect run_command("step -d s0 -d s1 -d s2 1")
+      == refused("s{second}:{if first == second { 3 } else { 2 }}:1: `twin` is already defined")
+  })
+}
