@@ -7,7 +7,6 @@
 - Should `check` be given the exercise? It trusts the first line, so `9` alone is complete work.
 - Should normal order leave `1 / 0` alone in a body or a branch, and go on? It fails there now.
 - Should `true + y` fail? It just stops, as an operator waits until its operands are values.
-- Should `-d` take several files? Only the last one is read.
 - Should names, nesting or parameters have tighter limits? README.md says what they can cost.
 
 ## Rules that must always hold
@@ -18,6 +17,7 @@
 5. A student's right step is never called wrong, and the first wrong one is never passed over.
 6. Orders that finish with a number finish with the same number.
 7. Work is said never to finish only if the reduction from its first line really never does.
+8. Splitting definitions among files changes no answer.
 
 ## Other rules that a user would notice
 - By value, an argument that's stuck on an unknown, such as `y + 1`, counts as evaluated.
@@ -32,6 +32,6 @@
   a wrong place first, then skipped steps (up to 1,000), then a slip. If none fits, it names none.
 - A plain copy that's wrong gets the advice for a step at the leftmost part that would give it, with
   any bound names. Blank lines and comments between a line and its copy make no difference.
-- A name can't be defined twice, and a definition's parameters have to differ.
+- A definition's parameters have to differ. A file that's given twice defines its names twice.
 - `True`, `False` and `/=` are read as `true`, `false` and `!=`. Names are ASCII.
 - A file's lines may end with LF, CR LF or CR.

@@ -21,6 +21,10 @@ also compares the three, and checks a reduction that a student has written.
     -> 9
     # After 4 steps by name: finished.
 
+Every command takes `-d` any number of times. A definition may use names from any of the files,
+whatever their order, but it ends with its own file. A name that's defined twice is refused, with
+the file and line of the second.
+
 `compare` counts the steps in each order.
 
     $ stepper compare -d examples/course.txt 'first (fact 3) loop'
@@ -108,8 +112,8 @@ that works on names, using drawn expressions and drawn definitions.
 - **No capture.** It's proved that a substitution, or a call with any number of arguments, gives the
   body with each parameter standing for what its argument did, and that every other variable keeps
   its meaning. A definition can't see the parameters around its call, and the names chosen for
-  printing mean the same expression. That a definition is stored as its file gives it, and which new
-  name a parameter gets, are only tested.
+  printing mean the same expression. That definitions are stored as their files give them, however
+  they're split among files, and which new name a parameter gets, are only tested.
 - **Equality.** Two expressions are proved to count as equal exactly when they match with their
   bound names rubbed out.
 - **Each step** is proved to rewrite the first place that the order allows, to give just what the

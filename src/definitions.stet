@@ -1,4 +1,4 @@
-// A file of definitions, such as `square x = x * x`.
+// Files of definitions, such as `square x = x * x`.
 import ./names
 import ./parser
 import ./shapes { Shape, function_count, is_closed }
@@ -17,10 +17,11 @@ pub type Definitions { by_name: Map<Text, Definition> = Map(), most_parameters: 
 
 pub fn Definitions.empty() -> Definitions { Definitions {} }
 
-// A definition starts in the first column, and goes on over any indented lines.
-pub fn Definitions.parse(text: Str) -> Definitions {
+// A definition starts in the first column, and goes on over any indented lines. The result
+// has this file's definitions, and those of the `earlier` files.
+pub fn Definitions.parse(text: Str, take earlier: Definitions = Definitions {}) -> Definitions {
   source = tokens.split(text)
-  var definitions = Definitions {}, start: Size = 0
+  var definitions = earlier, start: Size = 0
   for end in 1..=source.items.size {
     if end < source.items.size and not source.starts_line(end) { continue }
     definitions.add(source, start, end)

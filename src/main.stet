@@ -15,7 +15,7 @@ import ./terms { Term }
 // Rewrites a functional program one step at a time. An expression looks like
 // '(\x. if x < 0 then 0 else x * x) (1 + 2)', and a definition like 'square x = x * x'.
 data Options {
-  definitions: cli.File?,  // read definitions from this file
+  definitions: List<cli.File>,  // read definitions from this file
   command: Command,
 }
 
@@ -65,10 +65,14 @@ fn read_text(path: Path?, name: Str) -> Text {
   text.trim_prefix("\u{feff}").replace("\r\n", "\n").replace("\r", "\n")
 }
 
-fn read_definitions(named: cli.File?) -> Definitions {
-  file = named else return Definitions.empty()
-  text = read_text(file.path(), file.text())
-  Definitions.parse(text) catch e { fail unreadable(file.text(), e) }
+fn read_definitions(files: [cli.File]) -> Definitions {
+  var definitions = Definitions.empty()
+  for file in files {
+    text = read_text(file.path(), file.text())
+    definitions = Definitions.parse(text, definitions) catch e { fail unreadable(file.text(), e) }
+  }
+
+  definitions
 }
 
 fn read_expression(text: Str) -> Term {
