@@ -1,14 +1,5 @@
 # Notes
 
-## Open questions
-- SPEC.md gives no syntax. This one is close to Haskell's, with `\x. body` for a function.
-- Is a call of `f x y = …` one step, or an unfolding and then a step for each argument? It's one
-  step here, as most courses write it. A course that wants the other can define `f = \x y. …`.
-- Should `check` be given the exercise? It trusts the first line, so `9` alone is complete work.
-- Should normal order leave `1 / 0` alone in a body or a branch, and go on? It fails there now.
-- Should `true + y` fail? It just stops, as an operator waits until its operands are values.
-- Should names, nesting or parameters have tighter limits? README.md says what they can cost.
-
 ## Rules that must always hold
 1. Substitution never captures a free variable.
 2. Expressions that differ only in their bound names count as equal, and no others do.

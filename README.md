@@ -36,7 +36,8 @@ the file and line of the second.
     Fewest steps to finish: name, normal.
 
 `check` reads a file, or standard input for `-`, with an expression on each line. A line may start
-with `->` or `=`. What `step` prints is such a file.
+with `->` or `=`. What `step` prints is such a file. The first line is trusted, so compare it with
+the exercise yourself.
 
     $ printf '%s\n' '(\x y. x y) y' '\y. y y' | stepper check -o name -
     Line 2 is the first wrong step by name.
