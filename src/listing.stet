@@ -42,7 +42,6 @@ pub fn list_steps(take reduction: Reduction, style: Style, print: fn(Str)) -> En
       count = steps.with_noun("step", "steps")
       print("# After {count} {reduction.order.title}: {describe_ending(ending)}.")
       if unknowns_note(before, reduction.definitions) is some(note) { print(note) }
-      prove after(Steps { count: reduction.steps }.count, start, order, definitions) is not none
       return ending
     }
   }

@@ -50,6 +50,8 @@ proof fn coming_back_never_finishes(
   last = lines.size - 1
   is_reached(lines, earlier, order, definitions)
   is_reached(lines, last, order, definitions)
+
+  // The count goes up at `stepped`, and doesn't fall before or after it.
   steps_only_grow(lines, earlier, stepped - 1, order, definitions)
   steps_only_grow(lines, stepped, last, order, definitions)
   reduction.cycle_goes_on(
