@@ -80,7 +80,8 @@ at least one step between them. The report names the earliest such line.
 100,000 for `compare`, by default. An expression may have up to 10,000 parts, where a long number
 counts as one for every three digits. Those limits don't keep every run small. Functions nested
 thousands deep, or a definition with a thousand parameters, can take over a minute, and 2,000 copies
-of a 100 KB name take 1 GB. So limit time and memory if you check strangers' work unattended.
+of a 100 KB name take 1 GB. Each plain copy of a line with thousands of calls can take a few
+seconds. So limit time and memory if you check strangers' work unattended.
 
 ## The language
 | | |
@@ -127,13 +128,13 @@ that works on names, using drawn expressions and drawn definitions.
   cycle is noticed at all is only tested, as are the lines, tables and exit codes that report it.
 - **Checking.** Of the lines that were read, the one that's found wrong is proved to be the first
   that neither is the order's step nor restates the line before, and one is found whenever there is
-  one. A plain copy that rewriting any part would give doesn't count as restating. Work with no such
-  line is proved to be refused if it's empty or has an unreadable line, to be complete if its last
-  line has no step, meets an error or has come back to an earlier line after a step, and otherwise
-  to be unfinished. If it has come back, the line that's found is proved to be the earliest, and the
-  reduction from the first line is proved never to finish. Taking the file apart into numbered
-  lines, telling which are plain copies, naming the mistake, the exit code and all that the report
-  shows, including its next line, are only tested.
+  one. A plain copy that rewriting any part would give doesn't count as restating. Work with no
+  wrong line is proved to be refused if it's empty or has an unreadable line, to be complete if its
+  last line has no step, meets an error or has come back to an earlier line after a step, and
+  otherwise to be unfinished. If it has come back, the line that's found is proved to be the
+  earliest, and the reduction from the first line is proved never to finish. Taking the file apart
+  into numbered lines, telling which are plain copies, naming the mistake, the exit code and all
+  that the report shows, including its next line, are only tested.
 - **Reading back.** The printed text of an expression is proved to be accepted, and to parse as the
   same expression, if it's within the limit on size and its names could be typed. That's proved of
   every expression that a command prints. The margin and highlighting around the text, other
