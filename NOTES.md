@@ -9,6 +9,9 @@
 6. Orders that finish with a number finish with the same number.
 7. Work is said never to finish only if the reduction from its first line really never does.
 8. Splitting definitions among files changes no answer.
+9. Full points go to exactly the work that's right and complete from the exercise that was set.
+10. No other file, and no work under another label, changes an exercise's points.
+11. Making an exercise `brief` never lowers anyone's points.
 
 ## Other rules that a user would notice
 - By value, an argument that's stuck on an unknown, such as `y + 1`, counts as evaluated.
@@ -26,3 +29,15 @@
 - A definition's parameters have to differ. A file that's given twice defines its names twice.
 - `True`, `False` and `/=` are read as `true`, `false` and `!=`. Names are ASCII.
 - A file's lines may end with LF, CR LF or CR.
+- Labels are compared exactly, so `[1A]` and `[ 1a ]` aren't `[1a]`. A label's first use counts even
+  if it has no work.
+- A sheet's line may be indented, spaced freely outside its label, and end with a comment. Points
+  are plain digits. A sheet with no exercise is refused at line 1.
+- `mark` lists the undefined names that an exercise itself has, and not those in the definitions
+  that it uses or in a student's work. It lists none for a sheet that it refuses.
+- Using a definition is a call even if it has no parameters, or is short of arguments in normal
+  order.
+- Brief work on a loop has to come back to a line of the work. Passing one within a line isn't
+  enough.
+- `mark` needs at least one student's file, and marks one that's given twice both times. It doesn't
+  take `-` for standard input.
