@@ -10,6 +10,7 @@ import ./orders { Order, idle_place, next_place, outcome_at, rewrite_at }
 import ./places { Place }
 import ./printer { print_marked }
 import ./reduction { Reduction }
+import ./rewriting { Fault }
 import ./semantics { Steps, after, never_finishes, step }
 import ./shapes { size_of }
 import ./syntax { max_parts }
@@ -27,7 +28,7 @@ pub data Line {
 }
 
 // The lines that have expressions, up to the first that can't be read.
-data Work { lines: List<Line> = [], error: scan.ParseError? = none }
+pub data Work { lines: List<Line> = [], error: scan.ParseError? = none }
 
 const arrows: List<Text> = ["->", "→", "=>", "⇒", "="]
 
@@ -64,10 +65,9 @@ pub fn check(text: Str, order: Order, definitions: Definitions) -> Verdict {
   claim if read_work(text) returns read {
     if has_wrong_step(read.lines, order, definitions) {
       succeeds and result.grade == :wrong
-    } else if read.error is none and read.lines.last() is some(last) {
-      is_complete = step(nameless(last.term), order, definitions) is not :gives(_)
-        or any at in 0..read.lines.size { comes_back_to(read.lines, at, order, definitions) }
-      succeeds and result.grade == if is_complete { :complete } else { :unfinished }
+    } else if read.error is none and not read.lines.is_empty() {
+      has_ended = is_complete(read.lines, order, definitions)
+      succeeds and result.grade == if has_ended { :complete } else { :unfinished }
     } else {
       fails
     }
@@ -81,34 +81,91 @@ pub fn check(text: Str, order: Order, definitions: Definitions) -> Verdict {
   }
 
   work = read_work(text)
-  if first_wrong(work.lines, order, definitions) is some(at) {
-    heading = "Line {work.lines[at].number} is the first wrong step {order.title}."
-    before = work.lines[at - 1].term
-    report = "{heading}\n{explain(before, work.lines[at].term, order, definitions)}"
-    return Verdict { grade: :wrong, report: with_unknowns(report, before, definitions) }
+  (grade, conclusion): (Grade, Text) = match judge(work, order, definitions) {
+    :wrong(at) => {
+      heading = "Line {work.lines[at].number} is the first wrong step {order.title}."
+      before = work.lines[at - 1].term
+      report = "{heading}\n{explain(before, work.lines[at].term, order, definitions)}"
+      return Verdict { grade: :wrong, report: with_unknowns(report, before, definitions) }
+    }
+    :unreadable(error) => fail error
+    :empty => fail scan.new("").error("there's no expression to check")
+    :failed(fault) => (:complete, "and it has to stop here, as {fault.message}")
+    :finished => (:complete, "and the reduction is finished")
+    :came_back(at) => {
+      number = work.lines[at].number
+      (:complete, "and the reduction never finishes, as it has come back to line {number}")
+    }
+    :unfinished => (:unfinished, "but the last line can still be rewritten")
   }
 
-  if work.error is some(error) { fail error }
-  last = work.lines.last()?.term else fail scan.new("").error("there's no expression to check")
-  var steps = 0
-  for at in 1..work.lines.size {
-    if is_step(work.lines[at - 1].term, work.lines[at].term, order, definitions) { steps += 1 }
-  }
-
-  ending = Reduction(last, order, definitions, max_steps: 0).finish()
-  (grade, conclusion): (Grade, Text) = if ending is :failed(fault, _) {
-    (:complete, "and it has to stop here, as {fault.message}")
-  } else if next_place(last, order, definitions) is none {
-    (:complete, "and the reduction is finished")
-  } else if loop_start(work.lines, order, definitions) is some(at) {
-    number = work.lines[at].number
-    (:complete, "and the reduction never finishes, as it has come back to line {number}")
-  } else {
-    (:unfinished, "but the last line can still be rewritten")
-  }
-
+  steps = count_steps(work.lines, work.lines.size - 1, order, definitions)
   report = "No mistakes in {steps.with_noun("step", "steps")} {order.title}, {conclusion}."
+  last = work.lines[work.lines.size - 1].term
   Verdict { grade, report: with_unknowns(report, last, definitions) }
+}
+
+// Each `at` is an index among the work's lines.
+pub type Finding =
+  | wrong(at: Size)
+  | unreadable(scan.ParseError)
+  | empty
+  | failed(Fault)
+  | finished
+  | came_back(at: Size)
+  | unfinished
+
+pub fn judge(work: Work, order: Order, definitions: Definitions) -> Finding {
+  proved require every line in work.lines { line.term.is_printable() }
+  claim if has_wrong_step(work.lines, order, definitions) {
+    result is :wrong(at) and is_first_wrong(work.lines, at, order, definitions)
+  } else if work.error is some(error) {
+    result == :unreadable(error)
+  } else if work.lines.is_empty() {
+    result is :empty
+  } else if is_complete(work.lines, order, definitions) {
+    result is :failed(_) | :finished | :came_back(_)
+  } else {
+    result is :unfinished
+  }
+
+  claim if result is :failed(_) | :finished {
+    work.lines.last() is some(last)
+      and step(nameless(last.term), order, definitions) is not :gives(_)
+  }
+
+  claim if result is :came_back(_) {
+    never_finishes(nameless(work.lines[0].term), order, definitions)
+  }
+
+  if first_wrong(work.lines, order, definitions) is some(at) { return :wrong(at) }
+  if work.error is some(error) { return :unreadable(error) }
+  last = work.lines.last()?.term else return :empty
+  match Reduction(last, order, definitions, max_steps: 0).finish() {
+    :failed(fault, _) => :failed(fault)
+    :finished => :finished
+    else => if loop_start(work.lines, order, definitions) is some(at) {
+      :came_back(at)
+    } else {
+      :unfinished
+    }
+  }
+}
+
+pub spec fn is_complete(lines: [Line], order: Order, definitions: Definitions) -> Bool {
+  lines.last() is some(last)
+    and (step(nameless(last.term), order, definitions) is not :gives(_)
+      or any at in 0..lines.size { comes_back_to(lines, at, order, definitions) })
+}
+
+// How many steps the work has taken by the line with this index.
+pub fn count_steps(lines: [Line], last: Size, order: Order, definitions: Definitions) -> Int {
+  var steps = 0
+  for at in 0..last {
+    if is_step(lines[at].term, lines[at + 1].term, order, definitions) { steps += 1 }
+  }
+
+  steps
 }
 
 fn with_unknowns(report: Str, last_right: Term, definitions: Definitions) -> Text {
@@ -159,6 +216,14 @@ spec fn restates(before: Line, line: Line, definitions: Definitions) -> Bool {
 
 spec fn has_wrong_step(lines: [Line], order: Order, definitions: Definitions) -> Bool {
   any at in 1..lines.size { not follows(lines[at - 1], lines[at], order, definitions) }
+}
+
+pub spec fn is_first_wrong(lines: [Line], at: Int, order: Order, definitions: Definitions) -> Bool {
+  1 <= at < lines.size
+    and not follows(lines[at - 1], lines[at], order, definitions)
+    and every earlier in 1..at {
+      follows(lines[earlier - 1], lines[earlier], order, definitions)
+    }
 }
 
 // The index of the earliest line that right work has come back to.
