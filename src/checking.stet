@@ -4,9 +4,10 @@ part proofs/checking
 import scan
 import ./definitions { Definitions }
 import ./expressions { show }
+import ./methods { Method }
 import ./mistakes
 import ./names
-import ./orders { Order, idle_place, next_place, outcome_at, rewrite_at }
+import ./orders { Order, idle_place, next_place, outcome_at }
 import ./places { Place }
 import ./printer { print_marked }
 import ./reduction { Reduction }
@@ -63,10 +64,10 @@ fn words_of(expression: Str) -> List<Text> {
 // A wrong step is reported even if a later line can't be read.
 pub fn check(text: Str, order: Order, definitions: Definitions) -> Verdict {
   claim if read_work(text) returns read {
-    if has_wrong_step(read.lines, order, definitions) {
+    if has_wrong_step(read.lines, Method { order }, definitions) {
       succeeds and result.grade == :wrong
     } else if read.error is none and not read.lines.is_empty() {
-      has_ended = is_complete(read.lines, order, definitions)
+      has_ended = is_complete(read.lines, Method { order }, definitions)
       succeeds and result.grade == if has_ended { :complete } else { :unfinished }
     } else {
       fails
@@ -81,7 +82,8 @@ pub fn check(text: Str, order: Order, definitions: Definitions) -> Verdict {
   }
 
   work = read_work(text)
-  (grade, conclusion): (Grade, Text) = match judge(work, order, definitions) {
+  method = Method { order }
+  (grade, conclusion): (Grade, Text) = match judge(work, method, definitions) {
     :wrong(at) => {
       heading = "Line {work.lines[at].number} is the first wrong step {order.title}."
       before = work.lines[at - 1].term
@@ -99,7 +101,7 @@ pub fn check(text: Str, order: Order, definitions: Definitions) -> Verdict {
     :unfinished => (:unfinished, "but the last line can still be rewritten")
   }
 
-  steps = count_steps(work.lines, work.lines.size - 1, order, definitions)
+  steps = count_steps(work.lines, work.lines.size - 1, method, definitions)
   report = "No mistakes in {steps.with_noun("step", "steps")} {order.title}, {conclusion}."
   last = work.lines[work.lines.size - 1].term
   Verdict { grade, report: with_unknowns(report, last, definitions) }
@@ -115,15 +117,15 @@ pub type Finding =
   | came_back(at: Size)
   | unfinished
 
-pub fn judge(work: Work, order: Order, definitions: Definitions) -> Finding {
+pub fn judge(work: Work, method: Method, definitions: Definitions) -> Finding {
   proved require every line in work.lines { line.term.is_printable() }
-  claim if has_wrong_step(work.lines, order, definitions) {
-    result is :wrong(at) and is_first_wrong(work.lines, at, order, definitions)
+  claim if has_wrong_step(work.lines, method, definitions) {
+    result is :wrong(at) and is_first_wrong(work.lines, at, method, definitions)
   } else if work.error is some(error) {
     result == :unreadable(error)
   } else if work.lines.is_empty() {
     result is :empty
-  } else if is_complete(work.lines, order, definitions) {
+  } else if is_complete(work.lines, method, definitions) {
     result is :failed(_) | :finished | :came_back(_)
   } else {
     result is :unfinished
@@ -131,20 +133,20 @@ pub fn judge(work: Work, order: Order, definitions: Definitions) -> Finding {
 
   claim if result is :failed(_) | :finished {
     work.lines.last() is some(last)
-      and step(nameless(last.term), order, definitions) is not :gives(_)
+      and step(nameless(last.term), method.order, definitions) is not :gives(_)
   }
 
   claim if result is :came_back(_) {
-    never_finishes(nameless(work.lines[0].term), order, definitions)
+    never_finishes(nameless(work.lines[0].term), method.order, definitions)
   }
 
-  if first_wrong(work.lines, order, definitions) is some(at) { return :wrong(at) }
+  if first_wrong(work.lines, method, definitions) is some(at) { return :wrong(at) }
   if work.error is some(error) { return :unreadable(error) }
   last = work.lines.last()?.term else return :empty
-  match Reduction(last, order, definitions, max_steps: 0).finish() {
+  match Reduction(last, method.order, definitions, max_steps: 0).finish() {
     :failed(fault, _) => :failed(fault)
     :finished => :finished
-    else => if loop_start(work.lines, order, definitions) is some(at) {
+    else => if loop_start(work.lines, method, definitions) is some(at) {
       :came_back(at)
     } else {
       :unfinished
@@ -152,17 +154,20 @@ pub fn judge(work: Work, order: Order, definitions: Definitions) -> Finding {
   }
 }
 
-pub spec fn is_complete(lines: [Line], order: Order, definitions: Definitions) -> Bool {
+pub spec fn is_complete(lines: [Line], method: Method, definitions: Definitions) -> Bool {
   lines.last() is some(last)
-    and (step(nameless(last.term), order, definitions) is not :gives(_)
-      or any at in 0..lines.size { comes_back_to(lines, at, order, definitions) })
+    and (step(nameless(last.term), method.order, definitions) is not :gives(_)
+      or any at in 0..lines.size { comes_back_to(lines, at, method, definitions) })
 }
 
 // How many steps the work has taken by the line with this index.
-pub fn count_steps(lines: [Line], last: Size, order: Order, definitions: Definitions) -> Int {
+pub fn count_steps(lines: [Line], last: Size, method: Method, definitions: Definitions) -> Int {
+  proved require every line in lines { size_of(nameless(line.term)) <= max_parts }
+  claim result == steps_in(lines, last, method, definitions).count
+
   var steps = 0
   for at in 0..last {
-    if is_step(lines[at].term, lines[at + 1].term, order, definitions) { steps += 1 }
+    steps += method.steps_to(lines[at].term, lines[at + 1].term, definitions)
   }
 
   steps
@@ -175,20 +180,20 @@ fn with_unknowns(report: Str, last_right: Term, definitions: Definitions) -> Tex
 // The index of the first line that neither takes the order's step, nor restates the line before it.
 // Restating is allowed, since courses teach renaming a parameter on a line of its own. But a plain
 // copy is taken for a step if rewriting some part would give it.
-pub fn first_wrong(lines: [Line], order: Order, definitions: Definitions) -> Size? {
+pub fn first_wrong(lines: [Line], method: Method, definitions: Definitions) -> Size? {
   proved require every line in lines { size_of(nameless(line.term)) <= max_parts }
   claim if result is some(at) {
-    1 <= at < lines.size and not follows(lines[at - 1], lines[at], order, definitions)
+    1 <= at < lines.size and not follows(lines[at - 1], lines[at], method, definitions)
   }
 
   claim every at in 1..(result else lines.size) {
-    follows(lines[at - 1], lines[at], order, definitions)
+    follows(lines[at - 1], lines[at], method, definitions)
   }
 
   for at in 1..lines.size {
     before = lines[at - 1].term
     line = lines[at]
-    if is_step(before, line.term, order, definitions) { continue }
+    if method.steps_to(before, line.term, definitions) > 0 { continue }
     if not line.term.is_same_as(before) { return at }
     if line.is_copy and idle_place(before, definitions) is not none { return at }
   }
@@ -196,12 +201,17 @@ pub fn first_wrong(lines: [Line], order: Order, definitions: Definitions) -> Siz
   none
 }
 
-spec fn follows(before: Line, line: Line, order: Order, definitions: Definitions) -> Bool {
-  takes_step(before, line, order, definitions) or restates(before, line, definitions)
+spec fn follows(before: Line, line: Line, method: Method, definitions: Definitions) -> Bool {
+  takes_step(before, line, method, definitions) or restates(before, line, definitions)
 }
 
-spec fn takes_step(before: Line, line: Line, order: Order, definitions: Definitions) -> Bool {
-  step(nameless(before.term), order, definitions) == :gives(nameless(line.term))
+spec fn takes_step(before: Line, line: Line, method: Method, definitions: Definitions) -> Bool {
+  claim if not method.is_brief {
+    result
+      == (step(nameless(before.term), method.order, definitions) == :gives(nameless(line.term)))
+  }
+
+  method.steps_between(nameless(before.term), nameless(line.term), definitions) > 0
 }
 
 // A plain copy counts as a step, and not as a restatement, if rewriting any part would give it.
@@ -214,31 +224,41 @@ spec fn restates(before: Line, line: Line, definitions: Definitions) -> Bool {
     }
 }
 
-spec fn has_wrong_step(lines: [Line], order: Order, definitions: Definitions) -> Bool {
-  any at in 1..lines.size { not follows(lines[at - 1], lines[at], order, definitions) }
+spec fn has_wrong_step(lines: [Line], method: Method, definitions: Definitions) -> Bool {
+  any at in 1..lines.size { not follows(lines[at - 1], lines[at], method, definitions) }
 }
 
-pub spec fn is_first_wrong(lines: [Line], at: Int, order: Order, definitions: Definitions) -> Bool {
+pub spec fn is_first_wrong(
+  lines: [Line],
+  at: Int,
+  method: Method,
+  definitions: Definitions,
+) -> Bool {
   1 <= at < lines.size
-    and not follows(lines[at - 1], lines[at], order, definitions)
+    and not follows(lines[at - 1], lines[at], method, definitions)
     and every earlier in 1..at {
-      follows(lines[earlier - 1], lines[earlier], order, definitions)
+      follows(lines[earlier - 1], lines[earlier], method, definitions)
     }
 }
 
 // The index of the earliest line that right work has come back to.
-fn loop_start(lines: [Line], order: Order, definitions: Definitions) -> Size? {
+fn loop_start(lines: [Line], method: Method, definitions: Definitions) -> Size? {
   proved require every line in lines { size_of(nameless(line.term)) <= max_parts }
-  proved require not has_wrong_step(lines, order, definitions)
-  claim if result is some(at) { comes_back_to(lines, at, order, definitions) }
-  claim every at in 0..(result else lines.size) { not comes_back_to(lines, at, order, definitions) }
-  claim if result is not none { never_finishes(nameless(lines[0].term), order, definitions) }
+  proved require not has_wrong_step(lines, method, definitions)
+  claim if result is some(at) { comes_back_to(lines, at, method, definitions) }
+  claim every at in 0..(result else lines.size) {
+    not comes_back_to(lines, at, method, definitions)
+  }
+
+  claim if result is not none {
+    never_finishes(nameless(lines[0].term), method.order, definitions)
+  }
 
   last = try lines.last()
   earliest = try lines.find_where(line => line.term.is_same_as(last.term))
   for at in earliest + 1..lines.size {
-    if is_step(lines[at - 1].term, lines[at].term, order, definitions) {
-      proof coming_back_never_finishes(lines, earliest, at, order, definitions)
+    if method.steps_to(lines[at - 1].term, lines[at].term, definitions) > 0 {
+      proof coming_back_never_finishes(lines, earliest, at, method, definitions)
       return earliest
     }
   }
@@ -247,43 +267,33 @@ fn loop_start(lines: [Line], order: Order, definitions: Definitions) -> Size? {
 }
 
 // The last line is the same expression as this one, with at least one step between them.
-spec fn comes_back_to(lines: [Line], earlier: Int, order: Order, definitions: Definitions) -> Bool {
+spec fn comes_back_to(
+  lines: [Line],
+  earlier: Int,
+  method: Method,
+  definitions: Definitions,
+) -> Bool {
   0 <= earlier < lines.size
     and nameless(lines[earlier].term) == nameless(lines[lines.size - 1].term)
     and any at in earlier + 1..lines.size {
-      takes_step(lines[at - 1], lines[at], order, definitions)
+      takes_step(lines[at - 1], lines[at], method, definitions)
     }
 }
 
 // Work that passes never ends on a line that the order doesn't reach from the first one.
-pub proof fn right_work_is_reached(lines: [Line], order: Order, definitions: Definitions) {
+pub proof fn right_work_is_reached(lines: [Line], method: Method, definitions: Definitions) {
   require lines.size > 0,
-    every at in 1..lines.size { follows(lines[at - 1], lines[at], order, definitions) }
+    every at in 1..lines.size { follows(lines[at - 1], lines[at], method, definitions) }
   claim any steps: Steps {
-    after(steps.count, nameless(lines[0].term), order, definitions)
+    after(steps.count, nameless(lines[0].term), method.order, definitions)
       == nameless(lines[lines.size - 1].term)
   }
 
-  spec taken = steps_in(lines, lines.size - 1, order, definitions)
-  prove after(taken.count, nameless(lines[0].term), order, definitions)
+  spec taken = steps_in(lines, lines.size - 1, method, definitions)
+  prove after(taken.count, nameless(lines[0].term), method.order, definitions)
       == nameless(lines[lines.size - 1].term) by {
-    is_reached(lines, lines.size - 1, order, definitions)
+    is_reached(lines, lines.size - 1, method, definitions)
   }
-}
-
-fn is_step(before: Term, line: Term, order: Order, definitions: Definitions) -> Bool {
-  next_line(before, order, definitions) is some(next) and next.is_same_as(line)
-}
-
-fn next_line(before: Term, order: Order, definitions: Definitions) -> Term? {
-  spec outcome = step(nameless(before), order, definitions)
-  claim if result is some(next) { outcome == :gives(nameless(next)) }
-  claim if outcome is :gives(shape) and size_of(shape) <= max_parts { result is not none }
-
-  place = try next_place(before, order, definitions)
-
-  // No line can follow a fault, and no line that was read can equal a term that's too large.
-  rewrite_at(before, place, definitions) catch _ { return none }
 }
 
 fn explain(before: Term, written: Term, order: Order, definitions: Definitions) -> Text {

@@ -73,7 +73,7 @@ fn Call.result(self) -> Syntax {
   function
 }
 
-data Rules { order: Order, equations: List<Equation> }
+data Rules { order: Order, equations: List<Equation>, may_call: Bool = true }
 
 fn Rules.is_value(self, whole: Syntax) -> Bool {
   whole is :constant(_) | :lambda(_, _)
@@ -82,12 +82,14 @@ fn Rules.is_value(self, whole: Syntax) -> Bool {
 
 fn Rules.step_at_top(self, whole: Syntax) -> Syntax? {
   if call_of(whole, @equations) is some(call) {
-    return if call.is_short() and @order != :normal { none } else { call.result() }
+    if call.is_short() and @order != :normal { return none }
+    if not @may_call { fail Stuck {} }
+    return call.result()
   }
 
   match whole {
-    :apply(:lambda(x, body), a) => replaced(body, x, a)
-    :apply(:constant(_), _) => fail Stuck {}
+    :apply(:lambda(x, body), a) if @may_call => replaced(body, x, a)
+    :apply(:constant(_) | :lambda(_, _), _) => fail Stuck {}
     :operation(operator, :constant(a), :constant(b)) =>
       :constant(arithmetic.calculate(operator, a, b) else fail Stuck {})
     :operation(_, a, b) if @is_value(a) and @is_value(b) => fail Stuck {}
@@ -161,19 +163,27 @@ pub type Stop = finished | failed | too_large | at_limit
 
 // The lines after the exercise's start, at most `limit` of them.
 pub fn lines_after(exercise: Exercise, order: Order, limit: Int) -> (List<Text>, Stop) {
-  rules = Rules { order, equations: exercise.equations }
-  var lines = List<Text>(), current = copy exercise.start, count = 0
-  while lines.size < limit {
-    found = rules.step(renamed_apart(current, "v", edit count)) catch Stuck {} {
-      return (lines, :failed)
-    }
+  (steps, stop) = steps_after(exercise, order, limit)
+  (steps.map(step => step.line), stop)
+}
 
-    current = found else return (lines, :finished)
-    if names.resolve(current).part_count() > max_parts { return (lines, :too_large) }
-    lines.push(print(current))
+// A step is a call if it can't be taken while calls are forbidden.
+pub data Step { line: Text, is_call: Bool }
+
+pub fn steps_after(exercise: Exercise, order: Order, limit: Int) -> (List<Step>, Stop) {
+  rules = Rules { order, equations: exercise.equations }
+  without_calls = Rules { ..rules, may_call: false }
+  var steps = List<Step>(), current = copy exercise.start, count = 0
+  while steps.size < limit {
+    before = renamed_apart(current, "v", edit count)
+    found = rules.step(before) catch Stuck {} { return (steps, :failed) }
+    current = found else return (steps, :finished)
+    if names.resolve(current).part_count() > max_parts { return (steps, :too_large) }
+    is_call = (without_calls.step(before) catch Stuck {} { none }) is none
+    steps.push(Step { line: print(current), is_call })
   }
 
-  (lines, :at_limit)
+  (steps, :at_limit)
 }
 
 fn expect_same_steps(exercise: Exercise, order: Order) {

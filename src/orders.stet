@@ -2,7 +2,7 @@
 import ./definitions { Definitions }
 import ./places { Part, Place, differs_only_at, part_of, placed, subterm }
 import ./rewriting { Fault, Rule, TooLarge, rewrite, rule_for }
-import ./semantics { Outcome, outcome_of, rule_of, step }
+import ./semantics { Outcome, next_rule, outcome_of, rule_of, step }
 import ./shapes { size_of }
 import ./syntax { max_parts }
 import ./terms { Term, is_well_named, nameless }
@@ -37,6 +37,10 @@ pub fn next_place(term: Term, order: Order, definitions: Definitions) -> Place? 
   spec outcome = step(nameless(term), order, definitions)
   claim (result is none) == (outcome is :no_step)
   claim if result is some(place) { outcome_at(term, place, definitions) == outcome }
+  claim if result is some(place) {
+    subterm(term, place) is some(redex)
+      and rule_of(nameless(redex), definitions) == next_rule(nameless(term), order, definitions)
+  }
 
   is_ready = rule_for(term, definitions) is some(rule) and uses_rule(order, rule)
   if is_ready and not order.parts_first { return :here }
@@ -106,6 +110,12 @@ pub fn rewrite_at(term: Term, place: Place, definitions: Definitions) -> Term {
 
   redex = places.get(term, place) else panic("the term has no such place")
   places.put(term, place, rewrite(redex, definitions))
+}
+
+// Whether rewriting the place uses a definition or substitutes.
+pub fn makes_call(term: Term, place: Place, definitions: Definitions) -> Bool {
+  redex = places.get(term, place) else panic("the term has no such place")
+  rule_for(redex, definitions) is some(:substitute | :call | :unfold)
 }
 
 // The leftmost place, anywhere in the term, at which rewriting gives the same expression again.

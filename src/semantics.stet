@@ -47,6 +47,35 @@ pub spec fn after(count: Int, start: Shape, order: Order, definitions: Definitio
   next
 }
 
+// The rule that the order's step uses.
+pub spec fn next_rule(shape: Shape, order: Order, definitions: Definitions) -> Rule? {
+  claim (result is none) == (step(shape, order, definitions) is :no_step)
+
+  inside: Rule? = match shape {
+    :lambda(body) if order == :normal => next_rule(body, order, definitions)
+    :apply(function, _) if order == :name => next_rule(function, order, definitions)
+    :apply(a, b) | :operation(_, a, b) =>
+      next_rule(a, order, definitions) else next_rule(b, order, definitions)
+    :conditional(a, b, c) if order == :normal => next_rule(a, order, definitions)
+      else next_rule(b, order, definitions)
+      else next_rule(c, order, definitions)
+    :conditional(condition, _, _) => next_rule(condition, order, definitions)
+    else => none
+  }
+
+  whole = rule_of(shape, definitions)
+  if order != :normal and whole == :unfold { return inside }
+  if order == :value { inside else whole } else { whole else inside }
+}
+
+// How many of the first `count` steps use a definition or substitute.
+pub spec fn calls_in(count: Int, start: Shape, order: Order, definitions: Definitions) -> Int {
+  if count <= 0 { return 0 }
+  is_call = after(count - 1, start, order, definitions) is some(shape)
+    and next_rule(shape, order, definitions) is some(:substitute | :call | :unfold)
+  calls_in(count - 1, start, order, definitions) + if is_call { 1 } else { 0 }
+}
+
 pub spec data Steps { count: Int }
 
 // There's always another step, and never an error.

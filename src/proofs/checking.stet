@@ -1,37 +1,38 @@
 // The lemmas that checking.stet needs.
 part of checking
 
-spec fn steps_in(lines: [Line], last: Int, order: Order, definitions: Definitions) -> Steps {
-  claim 0 <= result.count <= max(last, 0)
+pub spec fn steps_in(lines: [Line], last: Int, method: Method, definitions: Definitions) -> Steps {
+  claim 0 <= result.count <= max(last, 0) * method.most_steps()
 
   if not 1 <= last < lines.size { return Steps { count: 0 } }
-  added = if takes_step(lines[last - 1], lines[last], order, definitions) { 1 } else { 0 }
-  Steps { count: steps_in(lines, last - 1, order, definitions).count + added }
+  added =
+    method.steps_between(nameless(lines[last - 1].term), nameless(lines[last].term), definitions)
+  Steps { count: steps_in(lines, last - 1, method, definitions).count + added }
 }
 
-proof fn is_reached(lines: [Line], last: Int, order: Order, definitions: Definitions) {
+proof fn is_reached(lines: [Line], last: Int, method: Method, definitions: Definitions) {
   require 0 <= last < lines.size,
-    every at in 1..lines.size { follows(lines[at - 1], lines[at], order, definitions) }
+    every at in 1..lines.size { follows(lines[at - 1], lines[at], method, definitions) }
 
-  spec steps = steps_in(lines, last, order, definitions)
-  claim after(steps.count, nameless(lines[0].term), order, definitions)
+  spec steps = steps_in(lines, last, method, definitions)
+  claim after(steps.count, nameless(lines[0].term), method.order, definitions)
     == nameless(lines[last].term)
 
-  if last > 0 { is_reached(lines, last - 1, order, definitions) }
+  if last > 0 { is_reached(lines, last - 1, method, definitions) }
 }
 
 proof fn steps_only_grow(
   lines: [Line],
   from: Int,
   to: Int,
-  order: Order,
+  method: Method,
   definitions: Definitions,
 ) {
   require 0 <= from <= to < lines.size
-  claim steps_in(lines, from, order, definitions).count
-    <= steps_in(lines, to, order, definitions).count
+  claim steps_in(lines, from, method, definitions).count
+    <= steps_in(lines, to, method, definitions).count
 
-  if from < to { steps_only_grow(lines, from, to - 1, order, definitions) }
+  if from < to { steps_only_grow(lines, from, to - 1, method, definitions) }
 }
 
 // The order reaches the same expression after two different counts of steps.
@@ -39,26 +40,26 @@ proof fn coming_back_never_finishes(
   lines: [Line],
   earlier: Int,
   stepped: Int,
-  order: Order,
+  method: Method,
   definitions: Definitions,
 ) {
-  require 0 <= earlier < stepped < lines.size, not has_wrong_step(lines, order, definitions)
+  require 0 <= earlier < stepped < lines.size, not has_wrong_step(lines, method, definitions)
   require nameless(lines[earlier].term) == nameless(lines[lines.size - 1].term)
-  require takes_step(lines[stepped - 1], lines[stepped], order, definitions)
-  claim never_finishes(nameless(lines[0].term), order, definitions)
+  require takes_step(lines[stepped - 1], lines[stepped], method, definitions)
+  claim never_finishes(nameless(lines[0].term), method.order, definitions)
 
   last = lines.size - 1
-  is_reached(lines, earlier, order, definitions)
-  is_reached(lines, last, order, definitions)
+  is_reached(lines, earlier, method, definitions)
+  is_reached(lines, last, method, definitions)
 
   // The count goes up at `stepped`, and doesn't fall before or after it.
-  steps_only_grow(lines, earlier, stepped - 1, order, definitions)
-  steps_only_grow(lines, stepped, last, order, definitions)
+  steps_only_grow(lines, earlier, stepped - 1, method, definitions)
+  steps_only_grow(lines, stepped, last, method, definitions)
   reduction.cycle_goes_on(
     nameless(lines[0].term),
-    steps_in(lines, earlier, order, definitions).count,
-    steps_in(lines, last, order, definitions).count,
-    order,
+    steps_in(lines, earlier, method, definitions).count,
+    steps_in(lines, last, method, definitions).count,
+    method.order,
     definitions,
   )
 }
