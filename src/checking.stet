@@ -312,7 +312,7 @@ fn explain(before: Term, written: Term, order: Order, definitions: Definitions) 
       lines.push("but there is no next line: the reduction {describe_ending(ending)}.")
   }
 
-  if mistakes.diagnose(before, written, order, definitions) is some(mistake) {
+  if mistakes.diagnose(before, written, Method { order }, definitions) is some(mistake) {
     lines.push(mistake.advice())
   }
 

@@ -183,7 +183,7 @@ test "a report gives this order's mark, next line and advice" (seed: u64, order:
       expect report.lines().size == 9 + notes_of_step(show(start), definitions).size
       expect from == listed[0] and mark == listed[1] and theirs == "-> {line}"
       expect samples.term(next.trim_prefix("-> ")).is_same_as(samples.term(right))
-      expect mistakes.diagnose(start, written, order, definitions)?.advice() == advice
+      expect mistakes.diagnose(start, written, Method { order }, definitions)?.advice() == advice
     }
   })
 }

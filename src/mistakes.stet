@@ -2,8 +2,9 @@
 part slips
 
 import ./definitions { Definitions }
+import ./methods { Method }
 import ./names
-import ./orders { Order, enters, idle_place, next_place, rewrite_at, uses_rule }
+import ./orders { Order, enters, idle_place, makes_call, next_place, rewrite_at, uses_rule }
 import ./places { Part, Place, part_of }
 import ./printer
 import ./reduction { Reduction }
@@ -21,6 +22,7 @@ pub type Mistake =
   | right_first
   | unfolded
   | several_steps(Int)
+  | several_calls(Int)
   | captured
   | replaced_shadowed
   | missed_parameter
@@ -42,6 +44,7 @@ pub fn Mistake.advice(self) -> Text {
     :right_first => "You rewrote a part that's further right. The leftmost goes first."
     :unfolded => "You wrote a function out. Its call is one step, which takes all of its arguments."
     :several_steps(count) => "You took {count} steps at once. Write one on each line."
+    :several_calls(count) => "You made {count} calls at once. Write one on each line."
     :captured => "A variable was captured by a parameter of the same name. Rename the parameter."
     :replaced_shadowed =>
       "You replaced a variable that belongs to an inner function with the same parameter."
@@ -61,20 +64,31 @@ pub fn Mistake.advice(self) -> Text {
 const lookahead = 1000
 
 // `written` is a wrong next line for `before`.
-pub fn diagnose(before: Term, written: Term, order: Order, definitions: Definitions) -> Mistake? {
+pub fn diagnose(before: Term, written: Term, method: Method, definitions: Definitions) -> Mistake? {
   proved require before.is_printable()
 
-  misplaced_step(before, written, order, definitions)
-    else skipped_ahead(before, written, order, definitions)
-    else slip(before, written, order, definitions)
+  misplaced_step(before, written, method.order, definitions)
+    else skipped_ahead(before, written, method, definitions)
+    else slip(before, written, method.order, definitions)
 }
 
-fn skipped_ahead(before: Term, written: Term, order: Order, definitions: Definitions) -> Mistake? {
+fn skipped_ahead(
+  before: Term,
+  written: Term,
+  method: Method,
+  definitions: Definitions,
+) -> Mistake? {
   proved require before.is_printable()
 
-  var reduction = Reduction(before, order, definitions, lookahead)
-  while reduction.advance() is :rewrote(_) {
-    if reduction.term.is_same_as(written) { return :several_steps(reduction.steps) }
+  var reduction = Reduction(before, method.order, definitions, lookahead)
+  var previous = copy before, calls = 0
+  while reduction.advance() is :rewrote(place) {
+    if method.is_brief and makes_call(previous, place, definitions) { calls += 1 }
+    if reduction.term.is_same_as(written) {
+      return if method.is_brief { :several_calls(calls) } else { :several_steps(reduction.steps) }
+    }
+
+    previous = reduction.term
   }
 
   none

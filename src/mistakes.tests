@@ -4,8 +4,8 @@ import ./samples { defined, term }
 
 // The student's choice of bound names never changes which mistake is named.
 fn mistake(order: Order, before: Str, written: Str) -> Mistake? {
-  found = diagnose(term(before), term(written), order, defined())
-  expect diagnose(term(before), term(model.renamed(written)), order, defined()) == found
+  found = diagnose(term(before), term(written), Method { order }, defined())
+  expect diagnose(term(before), term(model.renamed(written)), Method { order }, defined()) == found
   found
 }
 
@@ -33,7 +33,8 @@ test "a repeated line gets the advice for the leftmost part that gives it" {
     (:name, "if true then loop else f loop", :inside_branch),
     (:normal, "first 1 loop", :inner_first),
   ] {
-    expect diagnose(term(line), term(line), order, Definitions.parse(samples.loops)) == expected
+    expect diagnose(term(line), term(line), Method { order }, Definitions.parse(samples.loops))
+      == expected
   }
 }
 
@@ -48,8 +49,8 @@ test "a step gets the same advice whether or not it changes the line" (seed: u64
     if model.possible_lines(changing).any(next => term(next).is_same_as(term(line))) { return }
 
     repeated = term(line.replace("ping", "loop"))
-    expect diagnose(repeated, repeated, order, definitions)
-      == diagnose(term(line), term("{left}pong{right}"), order, definitions)
+    expect diagnose(repeated, repeated, Method { order }, definitions)
+      == diagnose(term(line), term("{left}pong{right}"), Method { order }, definitions)
   })
 }
 
@@ -60,6 +61,27 @@ test "a function written out in place of its call" {
 test "several steps on one line" {
   expect mistake(:name, "(1 + 2) * (1 + 2)", "3 * 3") == :several_steps(2)
   expect mistake(:value, "fact 3", "6") == :several_steps(18)
+}
+
+test "several calls on one line of brief work" {
+  brief = Method { order: :value, is_brief: true }
+  expect diagnose(term("fact 3"), term("6"), brief, defined()) == :several_calls(4)
+  expect diagnose(term("square (1 + 2)"), term("square 4"), brief, defined()) == :miscalculated
+}
+
+test "brief work is told the textbook's count of calls" (seed: u64, order: Order) {
+  samples.for_each_exercise(seed, exercise => {
+    var earlier = List<Term>(), calls = 0
+    for step in model.steps_after(exercise, order, limit: 5).0 {
+      if step.is_call { calls += 1 }
+      line = term(step.line)
+      if earlier.any(each => each.is_same_as(line)) { return }
+      brief = Method { order, is_brief: true }
+      expect skipped_ahead(names.resolve(exercise.start), line, brief, exercise.definitions)
+        == :several_calls(calls)
+      earlier.push(line)
+    }
+  })
 }
 
 test "a captured variable, whatever the student calls it" {
@@ -173,7 +195,7 @@ test "no pair of lines crashes the search" (seed: u64, order: Order) {
   definitions = defined()
   var before = term("two")
   samples.for_each(seed, written => {
-    _ = diagnose(before, names.resolve(written), order, definitions)
+    _ = diagnose(before, names.resolve(written), Method { order }, definitions)
     before = names.resolve(written)
   })
 }
@@ -189,6 +211,6 @@ test "another order's step always has an explanation" (seed: u64, order: Order, 
     right_lines = model.lines_after(exercise, order, limit: 1).0
     if right_lines.any(right => term(right).is_same_as(term(line))) { return }
     if start.is_same_as(term(line)) { return }
-    expect diagnose(start, term(line), order, exercise.definitions) is not none
+    expect diagnose(start, term(line), Method { order }, exercise.definitions) is not none
   })
 }
