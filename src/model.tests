@@ -8,6 +8,7 @@ import ./printer { print }
 import ./reduction { Reduction }
 import ./samples { Equation, Exercise }
 import ./syntax { Syntax, max_parts }
+import ./terms { Term }
 
 data Stuck {}
 
@@ -184,6 +185,19 @@ pub fn steps_after(exercise: Exercise, order: Order, limit: Int) -> (List<Step>,
   }
 
   (steps, :at_limit)
+}
+
+// The count of steps until it stops or first comes back, or none if that's over a limit.
+pub fn length_of(exercise: Exercise, order: Order, limit: Int) -> Int? {
+  (lines, stop) = lines_after(exercise, order, limit + 1)
+  var seen: List<Term> = [names.resolve(exercise.start)]
+  for line in lines.first_items(limit) {
+    term = samples.term(line)
+    if seen.any(earlier => earlier.is_same_as(term)) { return seen.size }
+    seen.push(term)
+  }
+
+  if stop is :finished | :failed { lines.size } else { none }
 }
 
 fn expect_same_steps(exercise: Exercise, order: Order) {
