@@ -33,24 +33,26 @@ pub data Work { lines: List<Line> = [], error: scan.ParseError? = none }
 
 const arrows: List<Text> = ["->", "→", "=>", "⇒", "="]
 
-fn read_work(text: Str) -> Work {
+// `first_number` is the number that the text's first line has in its file.
+pub fn read_work(text: Str, first_number: Int = 1) -> Work {
   claim every line in result.lines { line.term.is_printable() }
 
   var work = Work {}, previous: Str = ""
   for index, line in text.lines() {
+    number = first_number + index
     content = line.trim_start()
     if content.is_empty() or content.starts_with("#") { continue }
     arrow = arrows.first_where(each_arrow => content.starts_with(each_arrow))
     expression = if arrow is some(found) { content.trim_prefix(found) } else { content }
     term = expressions.parse(expression) catch e {
       column = e.column + line.char_count() - expression.char_count()
-      return Work { ..work, error: scan.ParseError { ..e, line: index + 1, column } }
+      return Work { ..work, error: scan.ParseError { ..e, line: number, column } }
     }
 
     is_copy = work.lines.last() is some(before)
       and before.term.is_same_as(term)
       and words_of(previous) == words_of(expression)
-    work.lines.push(Line { number: index + 1, term, is_copy })
+    work.lines.push(Line { number, term, is_copy })
     previous = expression
   }
 
@@ -224,7 +226,7 @@ spec fn restates(before: Line, line: Line, definitions: Definitions) -> Bool {
     }
 }
 
-spec fn has_wrong_step(lines: [Line], method: Method, definitions: Definitions) -> Bool {
+pub spec fn has_wrong_step(lines: [Line], method: Method, definitions: Definitions) -> Bool {
   any at in 1..lines.size { not follows(lines[at - 1], lines[at], method, definitions) }
 }
 

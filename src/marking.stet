@@ -1,0 +1,106 @@
+// Gives one exercise's work its verdict and its points.
+import ./checking {
+  Line, Work, count_steps, has_wrong_step, is_complete, is_first_wrong, judge, steps_in,
+}
+import ./definitions { Definitions }
+import ./mistakes { Mistake }
+import ./semantics { Steps, after, never_finishes, step }
+import ./sheets { Exercise }
+import ./terms { Term, nameless }
+
+pub type Verdict =
+  | right
+  | wrong(line_number: Int, mistake: Mistake?)
+  | unfinished
+  | unreadable(line_number: Int)
+  | missing
+
+pub data Mark { points: Int, verdict: Verdict }
+
+pub fn mark(exercise: Exercise, written: Work, definitions: Definitions) -> Mark {
+  proved require every line in written.lines { line.term.is_printable() }
+  spec lines = lines_from(exercise.start, written.lines)
+  spec is_wrong = has_wrong_step(lines, exercise.method, definitions)
+  spec is_right = not written.lines.is_empty()
+    and written.error is none
+    and not is_wrong
+    and is_complete(lines, exercise.method, definitions)
+  claim 0 <= result.points <= exercise.points
+  claim (result.points == exercise.points) == is_right
+  claim (result.verdict is :right) == is_right
+  claim if not is_right {
+    every end in 1..lines.size + 1 {
+      if is_first_wrong(lines, end, exercise.method, definitions)
+          or (end == lines.size and not is_wrong) {
+        result.points
+          == share_for(exercise, steps_in(lines, end - 1, exercise.method, definitions).count)
+      }
+    }
+  }
+
+  // Nobody gets full points without the exercise's real answer, unless it has none.
+  claim if result.points == exercise.points {
+    written.lines.last() is some(last)
+      and (ends_at(exercise, last.term, definitions)
+        or never_finishes(nameless(exercise.start), exercise.method.order, definitions))
+  }
+
+  if written.lines.is_empty() and written.error is none {
+    return Mark { points: 0, verdict: :missing }
+  }
+
+  work = work_from(exercise.start, written)
+  (end, verdict): (Size, Verdict) = match judge(work, exercise.method, definitions) {
+    :failed(_) | :finished | :came_back(_) => return Mark {
+      points: exercise.points,
+      verdict: :right,
+    }
+    :wrong(at) => {
+      line = work.lines[at]
+      mistake = mistakes.diagnose(work.lines[at - 1].term, line.term, exercise.method, definitions)
+      (at, :wrong(line.number, mistake))
+    }
+    :unreadable(error) => (work.lines.size, :unreadable(error.line))
+    :unfinished => (work.lines.size, :unfinished)
+    :empty => panic("the exercise is its first line")
+  }
+
+  steps = count_steps(work.lines, end - 1, exercise.method, definitions)
+  Mark { points: partial_points(exercise, steps), verdict }
+}
+
+// Puts the exercise before the work, unless it's the first line already.
+fn work_from(start: Term, written: Work) -> Work {
+  claim result.lines == lines_from(start, written.lines) and result.error == written.error
+
+  if written.lines.first() is some(first) and first.term.is_same_as(start) { return written }
+  Work { ..written, lines: [Line { number: 0, term: start, is_copy: false }] + written.lines }
+}
+
+spec fn lines_from(start: Term, written: [Line]) -> [Line] {
+  if written.size > 0 and nameless(written[0].term) == nameless(start) { return written }
+  [Line { number: 0, term: start, is_copy: false }] + written
+}
+
+fn partial_points(exercise: Exercise, steps: Int) -> Int {
+  if exercise.length == 0 { return 0 }
+  min(exercise.points * steps / exercise.length, exercise.points - 1)
+}
+
+// What work that isn't right and complete earns for its right steps.
+spec fn share_for(exercise: Exercise, steps: Int) -> Int {
+  if exercise.length == 0 { return 0 }
+  if steps >= exercise.length {
+    exercise.points - 1
+  } else {
+    exercise.points * steps / exercise.length
+  }
+}
+
+// The exercise's reduction gets to this expression, and no further.
+spec fn ends_at(exercise: Exercise, last: Term, definitions: Definitions) -> Bool {
+  order = exercise.method.order
+  step(nameless(last), order, definitions) is not :gives(_) and any steps: Steps {
+    after(steps.count, nameless(exercise.start), order, definitions) == nameless(last)
+  }
+}

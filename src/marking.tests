@@ -1,0 +1,151 @@
+import random
+import ./checking { read_work }
+import ./model
+import ./orders { Order }
+import ./parser
+import ./printer
+import ./samples { defined, term }
+import ./sheets { Sheet }
+
+fn marked(exercise: Str, lines: [Str], definitions: Definitions = defined()) -> Mark {
+  sheet = Sheet.parse("[1] {exercise}", definitions)
+  mark(sheet.exercises.values()[0], read_work(lines.join("\n")), definitions)
+}
+
+test "work may copy the exercise out, with any bound names, or start with the first step" {
+  first = each(`(\x. x + 1) 2`, `(λy. y + 1) 2`, "")
+  expect marked(`name 5: (\x. x + 1) 2`, [first, "2 + 1", "3"])
+    == Mark { points: 5, verdict: :right }
+}
+
+test "the answer alone, or another exercise, earns nothing" {
+  expect marked("name 4: square (1 + 2)", ["9"])
+    == Mark { points: 0, verdict: :wrong(1, :several_steps(4)) }
+  expect marked("name 4: square 2", ["square 3", "3 * 3", "9"])
+    == Mark { points: 0, verdict: :wrong(1, none) }
+}
+
+test "only the steps before the first wrong or unreadable line count" {
+  exercise = "value 10: 1 + 2 + 3 + 4"
+  expect marked(exercise, ["3 + 3 + 4", "(3 + 3) + 4", "6 + 4"])
+    == Mark { points: 6, verdict: :unfinished }
+  expect marked(exercise, ["3 + 3 + 4", "7 + 4", "11", "("])
+    == Mark { points: 3, verdict: :wrong(2, :miscalculated) }
+  expect marked(exercise, ["3 + 3 + 4", "(", "6 + 4", "10"])
+    == Mark { points: 3, verdict: :unreadable(2) }
+  expect marked(exercise, ["3 + 3 + 4", "6 + 4", "10", each("11", "done!")]).points == 9
+}
+
+test "an exercise with no steps still has to be written" {
+  expect marked("name 3: 1 / 0", ["1 / 0"]) == Mark { points: 3, verdict: :right }
+  expect marked("name 3: 1 / 0", ["", "# stuck"]) == Mark { points: 0, verdict: :missing }
+  expect marked("name 3: 1 / 0", [each("", "1 / 0"), "?"])
+    == Mark { points: 0, verdict: :unreadable(2) }
+}
+
+test "a copy that's otherwise wrong may be a whole lap of brief work" {
+  definitions = Definitions.parse("loop = loop\nspin n = spin (n + 0)")
+  lines = ["spin 1 loop", "spin 1 loop"]
+  expect marked("value 4: spin 1 loop", lines, definitions).verdict == :wrong(2, :right_first)
+  expect marked("value 4 brief: spin 1 loop", lines, definitions).verdict == :right
+}
+
+// Up to six lines that mostly go along the path, each by as many as three steps.
+fn draw_work(edit rng: random.Rng, path: [model.Step]) -> List<Text> {
+  var lines = List<Text>(), at = 0
+  for _ in 0..rng.below(7) {
+    at = min(at + [0, 1, 1, 1, 1, 2, 3][rng.below(7)], path.size - 1)
+    lines.push(match rng.below(16) {
+      0 => "?"
+      1 => "stray"
+      2 => path[rng.below(path.size)].line
+      3 | 4 => "({path[at].line})"
+      else => path[at].line
+    })
+  }
+
+  lines
+}
+
+// Marks with the textbook's stepper. The result is the points out of 100.
+fn model_points(
+  exercise: samples.Exercise,
+  order: Order,
+  is_brief: Bool,
+  length: Int,
+  work: [Text],
+) -> Int {
+  if work.is_empty() { return 0 }
+  var lines = copy work
+  start = printer.print(exercise.start)
+  if work[0] == "?" or not term(work[0]).is_same_as(term(start)) { lines.insert(0, start) }
+
+  var totals: List<Int> = [0]  // The steps that have been taken by each right line.
+  for at in 1..lines.size {
+    taken = model_steps(exercise, order, is_brief, lines[at - 1], lines[at]) else break
+    totals.push(totals[at - 1] + taken)
+  }
+
+  steps = totals[totals.size - 1]
+  if totals.size == lines.size {
+    last = lines[lines.size - 1]
+    if model.lines_after(starting_at(exercise, last), order, limit: 1).0.is_empty() { return 100 }
+    for at, line in lines {
+      if totals[at] < steps and term(line).is_same_as(term(last)) { return 100 }
+    }
+  }
+
+  if length == 0 { 0 } else { min(100 * steps / length, 99) }
+}
+
+const longest_drawn = 8
+
+// How many steps the line takes, or none if it's wrong or unreadable.
+fn model_steps(
+  exercise: samples.Exercise,
+  order: Order,
+  is_brief: Bool,
+  before: Str,
+  line: Str,
+) -> Int? {
+  if line == "?" { return none }
+  from = starting_at(exercise, before)
+  steps = model.steps_after(from, order, if is_brief { longest_drawn } else { 1 }).0
+  for at, each in steps {
+    if term(each.line).is_same_as(term(line))
+        and steps[..at + 1].count(taken => taken.is_call) <= 1 {
+      return at + 1
+    }
+  }
+
+  is_rewritten_copy =
+    line == before and model.possible_lines(from).any(each => term(each).is_same_as(term(line)))
+  if term(line).is_same_as(term(before)) and not is_rewritten_copy { 0 } else { none }
+}
+
+fn starting_at(exercise: samples.Exercise, line: Str) -> samples.Exercise {
+  samples.Exercise { ..exercise, start: parser.parse(line) }
+}
+
+fn expect_model_points(edit rng: random.Rng, exercise: samples.Exercise, order: Order) {
+  length = model.length_of(exercise, order, longest_drawn) else return
+  start = printer.print(exercise.start)
+  var path = model.steps_after(exercise, order, longest_drawn).0
+  path.insert(0, model.Step { line: start, is_call: false })
+  work = draw_work(edit rng, path)
+
+  plain = marked("{order} 100: {start}", [work.join("\n")], exercise.definitions).points
+  brief = marked("{order} 100 brief: {start}", [work.join("\n")], exercise.definitions).points
+  expect plain == model_points(exercise, order, false, length, work)
+  expect brief == model_points(exercise, order, true, length, work)
+  expect brief >= plain
+}
+
+test "drawn work gets the model's points, and no fewer if it may be brief" (
+  seed: u64,
+  order: Order,
+) {
+  var rng = random.new(seed)
+  samples.for_each_exercise(seed, exercise => expect_model_points(edit rng, exercise, order))
+  samples.for_each_with_loops(seed, exercise => expect_model_points(edit rng, exercise, order))
+}
