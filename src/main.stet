@@ -7,9 +7,12 @@ import ./checking
 import ./comparison
 import ./definitions { Definitions }
 import ./expressions
+import ./hand_ins
 import ./listing
 import ./orders { Order }
 import ./reduction { Reduction }
+import ./reports
+import ./sheets { Sheet }
 import ./terms { Term }
 
 // Rewrites a functional program one step at a time. An expression looks like
@@ -24,6 +27,9 @@ type Command =
   | compare(expression: Text, CompareOptions)  // count the steps in each order
   // find the first wrong step in a file, or in - for stdin
   | check(work: cli.FileOrDash, CheckOptions)
+  | mark(sheet: cli.File, file: Files)  // mark each student's file against an exercise sheet
+
+type Files = List<cli.File> where it.size > 0
 
 data StepOptions {
   order: Order = :value,   // the evaluation order
@@ -50,6 +56,8 @@ table Status | exit_code: u8 {
 }
 
 data BadInput { message: Text }
+
+fn complain(message: Str) { io.print_error("stepper: {message}") }
 
 fn unreadable(source: Str, error: scan.ParseError) -> BadInput {
   BadInput { message: "{source}:{error.line}:{error.column}: {error.message}" }
@@ -79,6 +87,19 @@ fn read_expression(text: Str) -> Term {
   expressions.parse(text) catch e { fail unreadable("expression", e) }
 }
 
+// A misspelled name is a valid unknown, so the teacher is told of each.
+fn read_sheet(file: cli.File, definitions: Definitions) -> Sheet {
+  text = read_text(file.path(), file.text())
+  sheet = Sheet.parse(text, definitions) catch e { fail unreadable(file.text(), e) }
+  for _, exercise in sheet.exercises {
+    unknowns = definitions.unknowns(exercise.start)
+    if unknowns.is_empty() { continue }
+    complain("{file.text()}:{exercise.line_number}: not defined: {unknowns.join(", ")}")
+  }
+
+  sheet
+}
+
 fn step(start: Term, options: StepOptions, definitions: Definitions) -> Status {
   proved require start.is_printable()
 
@@ -102,6 +123,22 @@ fn check(work: cli.FileOrDash, order: Order, definitions: Definitions) -> Status
   }
 }
 
+fn mark(sheet: Sheet, files: [cli.File], definitions: Definitions) -> Status {
+  var status = Status.success
+  for file in files {
+    text = read_text(file.path(), file.text()) catch e {
+      complain(e.message)
+      status = :bad_input
+      continue
+    }
+
+    hand_in = hand_ins.mark(text, sheet, definitions)
+    Console.print(reports.report(file.text(), hand_in, sheet))
+  }
+
+  status
+}
+
 fn run(options: Options) -> Status {
   definitions = read_definitions(options.definitions)
   match options.command {
@@ -111,13 +148,14 @@ fn run(options: Options) -> Status {
       :success
     }
     :check(work, its) => check(work, its.order, definitions)
+    :mark(sheet, files) => mark(read_sheet(sheet, definitions), files, definitions)
   }
 }
 
 fn main() -> u8 {
   options = cli.read<Options>("stepper") catch e { return cli.report(e) }
   status = run(options) catch e {
-    io.print_error("stepper: {e.message}")
+    complain(e.message)
     Status.bad_input
   }
 

@@ -331,3 +331,272 @@ test "a name that's defined twice is refused at the second, wherever the two are
       == refused("s{second}:{if first == second { 3 } else { 2 }}:1: `twin` is already defined")
   })
 }
+
+const course = """
+  square x = x * x
+  first a b = a
+  loop = loop
+  fact n = if n == 0 then 1 else n * fact (n - 1)
+  spin n = spin (n + 0)
+  up n = up (n + 1)
+  """
+
+const week_3 = """
+  # Week 3
+  [1a] name 4: square (1 + 2)
+
+  [2] value 6 brief: fact 2
+  """
+
+const all_right = """
+  Week 3, group B
+  [2] fact 2
+  = 2 * fact 1
+  = 2 * (1 * fact 0)
+  = 2
+
+    [1a]
+  -> (1 + 2) * (1 + 2)
+  -> 3 * (1 + 2)
+  -> 3 * 3
+  -> 9
+  """
+
+const half_right = """
+  [1a]
+  square (1 + 2)
+  (1 + 2) * (1 + 2)
+  3 * (1 + 2)
+  3 * 4
+  12
+  [2]
+  fact 2
+  2 * fact 1
+  2 * (1 * fact 0)
+  """
+
+fn with_class(scene: fn()) {
+  scenarios.run(main, autostart: false, files: [("defs.txt", course), ("sheet.txt", week_3)], scene)
+}
+
+fn marked(files: Str) -> CommandResult { run_command("mark -d defs.txt sheet.txt {files}") }
+
+test "mark gives full points to right work, and none to a bare answer" with scenarios {
+  with_class(() => {
+    write_file("b.txt", all_right)
+    write_file("a.txt", "[1a]\n9\n[2]\n2\n")
+    expect marked("b.txt a.txt") == printed(0, [
+      "b.txt: 10/10",
+      "  [1a] 4/4 right",
+      "  [2] 6/6 right",
+      "a.txt: 0/10",
+      "  [1a] 0/4 wrong at line 2: You took 4 steps at once. Write one on each line.",
+      "  [2] 0/6 wrong at line 4: You made 3 calls at once. Write one on each line.",
+    ])
+  })
+}
+
+test "mark gives part of the points for the right steps" with scenarios {
+  with_class(() => {
+    write_file("a.txt", half_right)
+    write_file(
+      "b.txt",
+      """
+        [1a]
+        square (1 + 3)
+        (1 + 3) * (1 + 3)
+        4 * (1 + 3)
+        4 * 4
+        16
+        [2]  # no time
+        """,
+    )
+    expect marked("a.txt b.txt") == printed(0, [
+      "a.txt: 5/10",
+      "  [1a] 2/4 wrong at line 5: You chose the right place, but the calculation is wrong.",
+      "  [2] 3/6 unfinished",
+      "b.txt: 0/10",
+      "  [1a] 0/4 wrong at line 2",
+      "  [2] 0/6 missing",
+    ])
+  })
+}
+
+test "mark reports unreadable lines and skipped work" with scenarios {
+  with_class(() => {
+    write_file(
+      "a.txt",
+      """
+        [1a]
+        (1 + 2) * (1 + 2)
+        3 * (1 + 2
+        3 * 3
+        9
+        [1b]
+        ???
+        [2]
+        2 * fact 1
+        2 * (1 * fact 0)
+        2
+        [1a]
+        (1 + 2) * (1 + 2)
+        3 * (1 + 2)
+        3 * 3
+        9
+        """,
+    )
+    expect marked("a.txt") == printed(0, [
+      "a.txt: 7/10",
+      "  [1a] 1/4 unreadable at line 3",
+      "  [2] 6/6 right",
+      "  skipped from line 6",
+      "  skipped from line 12",
+    ])
+  })
+}
+
+test "mark takes a loop as complete once it comes back" with scenarios {
+  with_class(() => {
+    write_file(
+      "sheet.txt",
+      """
+        [1] name 2: first 1 loop
+        [2] value 2: first 1 loop
+        [3] value 4 brief: spin 1
+        [4] value 4: spin 1
+        """,
+    )
+    write_file(
+      "a.txt",
+      """
+        [1] first 1 loop
+        1
+        [2] first 1 loop
+        first 1 loop
+        [3] spin 1
+        spin 1
+        [4] spin 1
+        spin 1
+        """,
+    )
+    write_file(
+      "b.txt",
+      """
+        [1] first 1 loop
+        first 1 loop
+        1
+        [2] first 1 loop
+        [3] spin (1 + 0)
+        [4] spin (1 + 0)
+        spin 1
+        """,
+    )
+    expect marked("a.txt b.txt") == printed(0, [
+      "a.txt: 8/12",
+      "  [1] 2/2 right",
+      "  [2] 2/2 right",
+      "  [3] 4/4 right",
+      "  [4] 0/4 unfinished",
+      "b.txt: 6/12",
+      "  [1] 0/2 wrong at line 2: You evaluated an argument. By name, it's passed just as it is.",
+      "  [2] 0/2 unfinished",
+      "  [3] 2/4 unfinished",
+      "  [4] 4/4 right",
+    ])
+  })
+}
+
+test "mark follows each exercise's order, to its end or its error" with scenarios {
+  with_class(() => {
+    write_file(
+      "sheet.txt",
+      """
+        [A] value 5: (\\x y. x + 1) 2
+        [B] name 3: \\x. 1 + 1
+        [C] normal 2 brief: square 2 / (1 - 1)
+        """,
+    )
+    write_file("a.txt", "[A] (\\a b. a + 1) 2\n\\b. 2 + 1\n[B] \\z. 1 + 1\n[C] 4 / 0\n")
+    write_file("b.txt", "[A] \\y. 2 + 1\n\\y. 3\n[B] \\x. 2\n[C] square 2 / 0\n4 / 0\n")
+    expect marked("a.txt b.txt") == printed(0, [
+      "a.txt: 10/10",
+      "  [A] 5/5 right",
+      "  [B] 3/3 right",
+      "  [C] 2/2 right",
+      "b.txt: 4/10",
+      "  [A] 4/5 wrong at line 2: "
+        + "You rewrote inside a function's body, which only normal order does.",
+      "  [B] 0/3 wrong at line 3: "
+        + "You rewrote inside a function's body, which only normal order does.",
+      "  [C] 0/2 wrong at line 4: "
+        + "You rewrote a part that's further right. The leftmost goes first.",
+    ])
+  })
+}
+
+test "a faulty sheet is refused, and nothing is marked" with scenarios {
+  with_class(() => {
+    write_file(
+      "sheet.txt",
+      """
+        [1] name 4: square 3
+        # This one neither ends nor comes back.
+        [2] value 4: up 0
+        """,
+    )
+    write_file("a.txt", "[1] 3 * 3\n9\n")
+    expect marked("a.txt") == refused("sheet.txt:3:14: this exercise is longer than 1,000 steps")
+  })
+}
+
+test "an exercise's undefined names are allowed, but listed" with scenarios {
+  with_class(() => {
+    write_file("sheet.txt", "[1] name 2: (\\x other. x other) other\n")
+    write_file("a.txt", "[1] \\z. other z\n")
+    write_file("b.txt", "[1] \\other. other other\n")
+    report = printed(0, [
+      "a.txt: 2/2",
+      "  [1] 2/2 right",
+      "b.txt: 0/2",
+      "  [1] 0/2 wrong at line 1: "
+        + "A variable was captured by a parameter of the same name. Rename the parameter.",
+    ])
+    expect marked("a.txt b.txt")
+      == CommandResult { ..report, stderr: "stepper: sheet.txt:1: not defined: other\n" }
+  })
+}
+
+test "a file that can't be read is named and left out, and changes no other's marks"
+    with scenarios {
+  with_class(() => {
+    write_file("a.txt", half_right)
+    write_file("b.txt", all_right)
+    write_file("binary", [255])
+    (a, b) = (marked("a.txt").stdout, marked("b.txt").stdout)
+    expect marked("gone b.txt a.txt binary b.txt") == CommandResult {
+      exit_code: 2,
+      stdout: b + a + b,
+      stderr: "stepper: gone: no such file or folder\nstepper: binary: the text isn't UTF-8\n",
+    }
+  })
+}
+
+test "mark needs a sheet and a student's file" with scenarios {
+  with_class(() => {
+    expect run_command("mark gone sheet.txt") == refused("gone: no such file or folder")
+    expect marked("").exit_code == 2
+  })
+}
+
+test "line ends, a byte order mark and split definitions change no marks" with scenarios {
+  with_class(() => {
+    work = half_right.replace("\n", each(LineEnd.all).text)
+    write_file("a.txt", half_right)
+    expected = marked("a.txt")
+    write_file("a.txt", "\u{feff}{work}")
+    write_file("sheet.txt", "\u{feff}" + week_3.replace("\n", each(LineEnd.all).text))
+    write_file("defs.txt", course.lines()[..1].join("\n"))
+    write_file("more.txt", course.lines()[1..].join("\n"))
+    expect marked("a.txt -d more.txt") == expected
+  })
+}
