@@ -27,7 +27,7 @@ type Command =
   | compare(expression: Text, CompareOptions)  // count the steps in each order
   // find the first wrong step in a file, or in - for stdin
   | check(work: cli.FileOrDash, CheckOptions)
-  | mark(sheet: cli.File, file: Files)  // mark each student's file against an exercise sheet
+  | mark(sheet: cli.File, file: Files, MarkOptions)  // mark each student's file against a sheet
 
 type Files = List<cli.File> where it.size > 0
 
@@ -42,6 +42,10 @@ data CompareOptions {
 
 data CheckOptions {
   order: Order,  // the evaluation order that the work should follow
+}
+
+data MarkOptions {
+  csv: Bool,  // print just the points, with a row for each file
 }
 
 Options is cli.Cli { definitions as "-d --definitions FILE", command as "COMMAND" }
@@ -123,7 +127,8 @@ fn check(work: cli.FileOrDash, order: Order, definitions: Definitions) -> Status
   }
 }
 
-fn mark(sheet: Sheet, files: [cli.File], definitions: Definitions) -> Status {
+fn mark(sheet: Sheet, files: [cli.File], options: MarkOptions, definitions: Definitions) -> Status {
+  if options.csv { Console.print(reports.csv_header(sheet)) }
   var status = Status.success
   for file in files {
     text = read_text(file.path(), file.text()) catch e {
@@ -133,7 +138,11 @@ fn mark(sheet: Sheet, files: [cli.File], definitions: Definitions) -> Status {
     }
 
     hand_in = hand_ins.mark(text, sheet, definitions)
-    Console.print(reports.report(file.text(), hand_in, sheet))
+    if options.csv {
+      Console.print(reports.csv_row(file.text(), hand_in))
+    } else {
+      Console.print(reports.report(file.text(), hand_in, sheet))
+    }
   }
 
   status
@@ -148,7 +157,7 @@ fn run(options: Options) -> Status {
       :success
     }
     :check(work, its) => check(work, its.order, definitions)
-    :mark(sheet, files) => mark(read_sheet(sheet, definitions), files, definitions)
+    :mark(sheet, files, its) => mark(read_sheet(sheet, definitions), files, its, definitions)
   }
 }
 

@@ -545,7 +545,8 @@ test "a faulty sheet is refused, and nothing is marked" with scenarios {
         """,
     )
     write_file("a.txt", "[1] 3 * 3\n9\n")
-    expect marked("a.txt") == refused("sheet.txt:3:14: this exercise is longer than 1,000 steps")
+    expect marked(each("a.txt", "--csv a.txt"))
+      == refused("sheet.txt:3:14: this exercise is longer than 1,000 steps")
   })
 }
 
@@ -598,5 +599,25 @@ test "line ends, a byte order mark and split definitions change no marks" with s
     write_file("defs.txt", course.lines()[..1].join("\n"))
     write_file("more.txt", course.lines()[1..].join("\n"))
     expect marked("a.txt -d more.txt") == expected
+  })
+}
+
+test "--csv prints a row of points for each file that can be read" with scenarios {
+  with_class(() => {
+    write_file("in/a.txt", all_right)
+    write_file("b, late.txt", half_right)
+    write_file("c.txt", "")
+    rows = printed(2, ["file,1a,2,total", "in/a.txt,4,6,10", `"b, late.txt",2,3,5`, "c.txt,0,0,0"])
+    expect run_command("mark -d defs.txt --csv sheet.txt in/a.txt gone.txt 'b, late.txt' c.txt")
+      == CommandResult { ..rows, stderr: "stepper: gone.txt: no such file or folder\n" }
+  })
+}
+
+test "--csv quotes a name with a double quote or a line end" with scenarios {
+  with_class(() => {
+    (name, cell) =
+      each((`a "b"`, `"a ""b"""`), ("a\nb", "\"a\nb\""), ("a\rb", "\"a\rb\""), (" é; b", " é; b"))
+    write_file("{name}", all_right)
+    expect marked("--csv '{name}'") == printed(0, ["file,1a,2,total", "{cell},4,6,10"])
   })
 }

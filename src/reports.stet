@@ -1,4 +1,5 @@
 // What the `mark` command prints.
+import csv
 import ./hand_ins { HandIn }
 import ./marking { Verdict }
 import ./sheets { Sheet }
@@ -24,4 +25,18 @@ fn describe(verdict: Verdict) -> Text {
     :unreadable(number) => "unreadable at line {number}"
     :missing => "missing"
   }
+}
+
+pub fn csv_header(sheet: Sheet) -> Text { csv_line("file", sheet.exercises.keys(), "total") }
+
+pub fn csv_row(name: Str, hand_in: HandIn) -> Text {
+  csv_line(name, hand_in.marks.map(mark => "{mark.points}"), "{hand_in.points()}")
+}
+
+fn csv_line(file: Str, exercises: [Text], total: Str) -> Text {
+  var writer = csv.Writer.for_programs(',', line_ending: :lf)
+  writer.write_cell(file)
+  for cell in exercises { writer.write_cell(cell) }
+  writer.write_cell(total)
+  writer.take_text().trim_suffix("\n")
 }
