@@ -29,6 +29,11 @@ do
   code=0
   printf '%s\n%s\n' "$expression" "$expression" | "$PROGRAM" check -o normal - > out || code=$?
   [ "$code" = 3 ]
+
+  printf '[1] normal 2: %s\n[2] normal 2 brief: %s\n' "$expression" "$expression" > sheet
+  { echo '[1]'; cat steps; echo '[2]'; cat steps; echo 0; } > work
+  "$PROGRAM" mark --csv sheet work > table
+  grep -qx 'work,2,1,3' table
 done
 
 # Every part of a plain copy is tried, and here only the deepest or the last gives the same line.
@@ -55,4 +60,27 @@ echo "deep = $(repeat '\x. ' 9999) deep" >> defs
 for expression in 'double y' 'raise 2' deep; do
   "$PROGRAM" compare -d defs "$expression" > table
   grep -q '^normal .*more than 10,000 parts' table
+
+  echo "[1] normal 1: $expression" > sheet
+  code=0
+  "$PROGRAM" mark -d defs sheet work 2> err || code=$?
+  [ "$code" = 2 ]
+  grep -q 'sheet:1:.*more than 10,000 parts' err
 done
+
+# The longest exercise, with nearly the most parts, first comes back at its 1,000th step.
+echo 'round big n = round big ((n + 1) % 333)' > defs
+big="($(repeat 'λx. ' 9980) x)"
+echo "[1] value 100 brief: round $big (0 * 0)" > sheet
+{ echo '[1]'; for n in $(seq 0 332); do echo "round $big $n"; done; } > short
+{ cat short; echo "round $big 0"; } > whole
+echo "[1] round $big 332" > hasty
+"$PROGRAM" mark -d defs sheet whole short hasty > out
+diff - out <<'END'
+whole: 100/100
+  [1] 100/100 right
+short: 99/100
+  [1] 99/100 unfinished
+hasty: 0/100
+  [1] 0/100 wrong at line 1: You made 332 calls at once. Write one on each line.
+END
