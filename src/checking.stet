@@ -84,8 +84,8 @@ pub fn check(text: Str, order: Order, definitions: Definitions) -> Verdict {
   }
 
   work = read_work(text)
-  method = Method { order }
-  (grade, conclusion): (Grade, Text) = match judge(work, method, definitions) {
+  Judgement { finding, steps } = judge(work, Method { order }, definitions)
+  (grade, conclusion): (Grade, Text) = match finding {
     :wrong(at) => {
       heading = "Line {work.lines[at].number} is the first wrong step {order.title}."
       before = work.lines[at - 1].term
@@ -103,7 +103,6 @@ pub fn check(text: Str, order: Order, definitions: Definitions) -> Verdict {
     :unfinished => (:unfinished, "but the last line can still be rewritten")
   }
 
-  steps = count_steps(work.lines, work.lines.size - 1, method, definitions)
   report = "No mistakes in {steps.with_noun("step", "steps")} {order.title}, {conclusion}."
   last = work.lines[work.lines.size - 1].term
   Verdict { grade, report: with_unknowns(report, last, definitions) }
@@ -119,41 +118,60 @@ pub type Finding =
   | came_back(at: Size)
   | unfinished
 
-pub fn judge(work: Work, method: Method, definitions: Definitions) -> Finding {
+// `steps` counts those before the first wrong or unreadable line.
+pub data Judgement { finding: Finding, steps: Int }
+
+pub fn judge(work: Work, method: Method, definitions: Definitions) -> Judgement {
   proved require every line in work.lines { line.term.is_printable() }
   claim if has_wrong_step(work.lines, method, definitions) {
-    result is :wrong(at) and is_first_wrong(work.lines, at, method, definitions)
+    result.finding is :wrong(at) and is_first_wrong(work.lines, at, method, definitions)
   } else if work.error is some(error) {
-    result == :unreadable(error)
+    result.finding == :unreadable(error)
   } else if work.lines.is_empty() {
-    result is :empty
+    result.finding is :empty
   } else if is_complete(work.lines, method, definitions) {
-    result is :failed(_) | :finished | :came_back(_)
+    result.finding is :failed(_) | :finished | :came_back(_)
   } else {
-    result is :unfinished
+    result.finding is :unfinished
   }
 
-  claim if result is :failed(_) | :finished {
+  claim if result.finding is :failed(_) | :finished {
     work.lines.last() is some(last)
       and step(nameless(last.term), method.order, definitions) is not :gives(_)
   }
 
-  claim if result is :came_back(_) {
+  claim if result.finding is :came_back(_) {
     never_finishes(nameless(work.lines[0].term), method.order, definitions)
   }
 
-  if first_wrong(work.lines, method, definitions) is some(at) { return :wrong(at) }
-  if work.error is some(error) { return :unreadable(error) }
-  last = work.lines.last()?.term else return :empty
-  match Reduction(last, method.order, definitions, max_steps: 0).finish() {
-    :failed(fault, _) => :failed(fault)
-    :finished => :finished
-    else => if loop_start(work.lines, method, definitions) is some(at) {
-      :came_back(at)
-    } else {
-      :unfinished
+  claim result.steps
+    == steps_in(
+      work.lines,
+      if result.finding is :wrong(at) { at - 1 } else { work.lines.size - 1 },
+      method,
+      definitions,
+    ).count
+
+  taken = steps_by_line(work.lines, method, definitions)
+  finding: Finding = if taken.size < work.lines.size {
+    :wrong(taken.size)
+  } else if work.error is some(error) {
+    :unreadable(error)
+  } else if work.lines.last() is some(last) {
+    match Reduction(last.term, method.order, definitions, max_steps: 0).finish() {
+      :failed(fault, _) => :failed(fault)
+      :finished => :finished
+      else => if loop_start(work.lines, taken, method, definitions) is some(at) {
+        :came_back(at)
+      } else {
+        :unfinished
+      }
     }
+  } else {
+    :empty
   }
+
+  Judgement { finding, steps: taken.sum() }
 }
 
 pub spec fn is_complete(lines: [Line], method: Method, definitions: Definitions) -> Bool {
@@ -162,45 +180,52 @@ pub spec fn is_complete(lines: [Line], method: Method, definitions: Definitions)
       or any at in 0..lines.size { comes_back_to(lines, at, method, definitions) })
 }
 
-// How many steps the work has taken by the line with this index.
-pub fn count_steps(lines: [Line], last: Size, method: Method, definitions: Definitions) -> Int {
-  proved require every line in lines { size_of(nameless(line.term)) <= max_parts }
-  claim result == steps_in(lines, last, method, definitions).count
-
-  var steps = 0
-  for at in 0..last {
-    steps += method.steps_to(lines[at].term, lines[at + 1].term, definitions)
-  }
-
-  steps
-}
-
 fn with_unknowns(report: Str, last_right: Term, definitions: Definitions) -> Text {
   if unknowns_note(last_right, definitions) is some(note) { "{report}\n{note}" } else { report }
 }
 
-// The index of the first line that neither takes the order's step, nor restates the line before it.
-// Restating is allowed, since courses teach renaming a parameter on a line of its own. But a plain
-// copy is taken for a step if rewriting some part would give it.
-pub fn first_wrong(lines: [Line], method: Method, definitions: Definitions) -> Size? {
+// How many steps each line takes. It stops short of the first line that neither takes the order's
+// steps, nor restates the line before it. Restating is allowed, since courses teach renaming a
+// parameter on a line of its own. But a plain copy is taken for a step if rewriting some part would
+// give it.
+fn steps_by_line(lines: [Line], method: Method, definitions: Definitions) -> List<Int> {
   proved require every line in lines { size_of(nameless(line.term)) <= max_parts }
-  claim if result is some(at) {
-    1 <= at < lines.size and not follows(lines[at - 1], lines[at], method, definitions)
+  claim result.size == lines.size or is_first_wrong(lines, result.size, method, definitions)
+  claim every at in 1..result.size { follows(lines[at - 1], lines[at], method, definitions) }
+  claim every at in 1..result.size {
+    result[at] == steps_of(lines[at - 1], lines[at], method, definitions)
   }
 
-  claim every at in 1..(result else lines.size) {
-    follows(lines[at - 1], lines[at], method, definitions)
-  }
+  claim result.sum() == steps_in(lines, result.size - 1, method, definitions).count
 
+  if lines.is_empty() { return [] }
+  var taken: List<Int> = [0], was_repeat = false
   for at in 1..lines.size {
     before = lines[at - 1].term
     line = lines[at]
-    if method.steps_to(before, line.term, definitions) > 0 { continue }
-    if not line.term.is_same_as(before) { return at }
-    if line.is_copy and idle_place(before, definitions) is not none { return at }
+    is_repeat = line.term.is_same_as(before)
+
+    // Brief work can take a long search, which a run of the same expression needs only once.
+    steps = if is_repeat and was_repeat {
+      taken[at - 1]
+    } else {
+      method.steps_to(before, line.term, definitions)
+    }
+
+    if steps == 0 {
+      if not is_repeat { break }
+      if line.is_copy and idle_place(before, definitions) is not none { break }
+    }
+
+    taken.push(steps)
+    was_repeat = is_repeat
   }
 
-  none
+  taken
+}
+
+spec fn steps_of(before: Line, line: Line, method: Method, definitions: Definitions) -> Int {
+  method.steps_between(nameless(before.term), nameless(line.term), definitions)
 }
 
 spec fn follows(before: Line, line: Line, method: Method, definitions: Definitions) -> Bool {
@@ -213,7 +238,7 @@ spec fn takes_step(before: Line, line: Line, method: Method, definitions: Defini
       == (step(nameless(before.term), method.order, definitions) == :gives(nameless(line.term)))
   }
 
-  method.steps_between(nameless(before.term), nameless(line.term), definitions) > 0
+  steps_of(before, line, method, definitions) > 0
 }
 
 // A plain copy counts as a step, and not as a restatement, if rewriting any part would give it.
@@ -244,8 +269,12 @@ pub spec fn is_first_wrong(
 }
 
 // The index of the earliest line that right work has come back to.
-fn loop_start(lines: [Line], method: Method, definitions: Definitions) -> Size? {
-  proved require every line in lines { size_of(nameless(line.term)) <= max_parts }
+fn loop_start(lines: [Line], taken: [Int], method: Method, definitions: Definitions) -> Size? {
+  proved require taken.size == lines.size,
+    every at in 1..lines.size {
+      taken[at] == steps_of(lines[at - 1], lines[at], method, definitions)
+    }
+
   proved require not has_wrong_step(lines, method, definitions)
   claim if result is some(at) { comes_back_to(lines, at, method, definitions) }
   claim every at in 0..(result else lines.size) {
@@ -259,7 +288,7 @@ fn loop_start(lines: [Line], method: Method, definitions: Definitions) -> Size? 
   last = try lines.last()
   earliest = try lines.find_where(line => line.term.is_same_as(last.term))
   for at in earliest + 1..lines.size {
-    if method.steps_to(lines[at - 1].term, lines[at].term, definitions) > 0 {
+    if taken[at] > 0 {
       proof coming_back_never_finishes(lines, earliest, at, method, definitions)
       return earliest
     }

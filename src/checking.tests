@@ -79,7 +79,7 @@ test "work that could go on is complete just if it has come back" (seed: u64, or
 
 fn judged_briefly(lines: [Str]) -> Finding {
   definitions = Definitions.parse("{samples.program}\nspin n = spin (n + 0)")
-  judge(read_work(lines.join("\n")), Method { order: :value, is_brief: true }, definitions)
+  judge(read_work(lines.join("\n")), Method { order: :value, is_brief: true }, definitions).finding
 }
 
 test "brief work may skip arithmetic, but not a call" {

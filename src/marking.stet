@@ -1,7 +1,5 @@
 // Gives one exercise's work its verdict and its points.
-import ./checking {
-  Line, Work, count_steps, has_wrong_step, is_complete, is_first_wrong, judge, steps_in,
-}
+import ./checking { Line, Work, has_wrong_step, is_complete, is_first_wrong, judge, steps_in }
 import ./definitions { Definitions }
 import ./mistakes { Mistake }
 import ./semantics { Steps, after, never_finishes, step }
@@ -50,7 +48,8 @@ pub fn mark(exercise: Exercise, written: Work, definitions: Definitions) -> Mark
   }
 
   work = work_from(exercise.start, written)
-  (end, verdict): (Size, Verdict) = match judge(work, exercise.method, definitions) {
+  judged = judge(work, exercise.method, definitions)
+  verdict: Verdict = match judged.finding {
     :failed(_) | :finished | :came_back(_) => return Mark {
       points: exercise.points,
       verdict: :right,
@@ -58,15 +57,14 @@ pub fn mark(exercise: Exercise, written: Work, definitions: Definitions) -> Mark
     :wrong(at) => {
       line = work.lines[at]
       mistake = mistakes.diagnose(work.lines[at - 1].term, line.term, exercise.method, definitions)
-      (at, :wrong(line.number, mistake))
+      :wrong(line.number, mistake)
     }
-    :unreadable(error) => (work.lines.size, :unreadable(error.line))
-    :unfinished => (work.lines.size, :unfinished)
+    :unreadable(error) => :unreadable(error.line)
+    :unfinished => :unfinished
     :empty => panic("the exercise is its first line")
   }
 
-  steps = count_steps(work.lines, end - 1, exercise.method, definitions)
-  Mark { points: partial_points(exercise, steps), verdict }
+  Mark { points: partial_points(exercise, judged.steps), verdict }
 }
 
 // Puts the exercise before the work, unless it's the first line already.

@@ -32,7 +32,7 @@ do
 
   printf '[1] normal 2: %s\n[2] normal 2 brief: %s\n' "$expression" "$expression" > sheet
   { echo '[1]'; cat steps; echo '[2]'; cat steps; echo 0; } > work
-  "$PROGRAM" mark --csv sheet work > table
+  "$PROGRAM" mark --csv sheet work > table 2> err
   grep -qx 'work,2,1,3' table
 done
 
@@ -84,3 +84,10 @@ short: 99/100
 hasty: 0/100
   [1] 0/100 wrong at line 1: You made 332 calls at once. Write one on each line.
 END
+
+# Searching these 1,000 steps again for each copy would take over an hour.
+echo "long = 0 $(repeat '+ 1' 999)" > defs
+echo '[1] value 1 brief: long' > sheet
+{ echo '[1]'; yes long | head -n 100000; echo 999; } > work
+"$PROGRAM" mark -d defs sheet work > out
+grep -q '1/1 right' out

@@ -5,8 +5,7 @@ pub spec fn steps_in(lines: [Line], last: Int, method: Method, definitions: Defi
   claim 0 <= result.count <= max(last, 0) * method.most_steps()
 
   if not 1 <= last < lines.size { return Steps { count: 0 } }
-  added =
-    method.steps_between(nameless(lines[last - 1].term), nameless(lines[last].term), definitions)
+  added = steps_of(lines[last - 1], lines[last], method, definitions)
   Steps { count: steps_in(lines, last - 1, method, definitions).count + added }
 }
 
