@@ -201,6 +201,17 @@ fn steps_by_line(lines: [Line], method: Method, definitions: Definitions) -> Lis
   if lines.is_empty() { return [] }
   var taken: List<Int> = [0], was_repeat = false
   for at in 1..lines.size {
+    invariant taken.size == at
+    invariant every done in 1..at { follows(lines[done - 1], lines[done], method, definitions) }
+    invariant every done in 1..at {
+      taken[done] == steps_of(lines[done - 1], lines[done], method, definitions)
+    }
+
+    invariant taken.sum() == steps_in(lines, at - 1, method, definitions).count
+    invariant if was_repeat {
+      taken[at - 1] == steps_of(lines[at - 1], lines[at - 1], method, definitions)
+    }
+
     before = lines[at - 1].term
     line = lines[at]
     is_repeat = line.term.is_same_as(before)

@@ -1,4 +1,6 @@
 // An exercise's length: its count of steps until it finishes, meets an error or first comes back.
+part proofs/lengths
+
 import ./definitions { Definitions }
 import ./orders { Order, next_place, rewrite_at }
 import ./reduction { Reduction }
@@ -31,14 +33,22 @@ pub fn length_of(start: Term, order: Order, definitions: Definitions, limit: Siz
   }
 
   var reduction = Reduction(start, order, definitions, limit)
-  match reduction.finish() {
+  ending = reduction.finish()
+  proof endings_before(reduction.steps, shape, order, definitions)
+  match ending {
     :finished | :failed(_, _) => reduction.steps
-    :too_large => fail Excess.too_large
+    :too_large => {
+      spec next = Steps { count: reduction.steps + 1 }
+      prove after(next.count, shape, order, definitions) is some(last) and size_of(last) > max_parts
+      fail Excess.too_large
+    }
     // A reduction may go round a few times before it notices, or run out of steps first.
     :repeats(_) | :out_of_steps => {
       earlier = latest_visit(start, reduction.term, reduction.steps, order, definitions)
         else fail Excess.too_long
-      first_return(start, reduction.steps - earlier, order, definitions)
+      period = reduction.steps - earlier
+      proof every_return_has_period(earlier, period, shape, order, definitions)
+      first_return(start, period, order, definitions)
     }
   }
 }
@@ -47,7 +57,17 @@ pub fn length_of(start: Term, order: Order, definitions: Definitions, limit: Siz
 pub spec fn ends_after(count: Int, start: Shape, order: Order, definitions: Definitions) -> Bool {
   after(count, start, order, definitions) is some(last)
     and (step(last, order, definitions) is not :gives(_)
-      or any earlier in 0..count { after(earlier, start, order, definitions) == last })
+      or any earlier in 0..count { is_repeat(earlier, count, start, order, definitions) })
+}
+
+spec fn is_repeat(
+  earlier: Int,
+  later: Int,
+  start: Shape,
+  order: Order,
+  definitions: Definitions,
+) -> Bool {
+  after(earlier, start, order, definitions) == after(later, start, order, definitions)
 }
 
 // The greatest count below `steps` that leads to `last`. This and `first_return` take the steps
@@ -59,8 +79,30 @@ fn latest_visit(
   order: Order,
   definitions: Definitions,
 ) -> Size? {
+  spec shape = nameless(start)
+  claim if result is some(at) {
+    at < steps and after(at, shape, order, definitions) == nameless(last)
+  }
+
+  claim every other in 0..steps {
+    if after(other, shape, order, definitions) == nameless(last) {
+      result is some(at) and other <= at
+    }
+  }
+
   var term = copy start, found: Size? = none
   for at in 0..steps {
+    invariant after(at, shape, order, definitions) == nameless(term)
+    invariant if found is some(its) {
+      its < at and after(its, shape, order, definitions) == nameless(last)
+    }
+
+    invariant every other in 0..at {
+      if after(other, shape, order, definitions) == nameless(last) {
+        found is some(its) and other <= its
+      }
+    }
+
     if term.is_same_as(last) { found = at }
     advance(edit term, order, definitions)
   }
@@ -70,9 +112,24 @@ fn latest_visit(
 
 // The least count of steps that gives the same expression as `period` fewer do.
 fn first_return(start: Term, period: Size, order: Order, definitions: Definitions) -> Size {
+  spec shape = nameless(start)
+  claim result >= period and is_repeat(result - period, result, shape, order, definitions)
+  claim every at in 0..result - period { not is_repeat(at, at + period, shape, order, definitions) }
+
   var behind = copy start, ahead = copy start, steps = period
-  for _ in 0..period { advance(edit ahead, order, definitions) }
+  for at in 0..period {
+    invariant after(at, shape, order, definitions) == nameless(ahead)
+
+    advance(edit ahead, order, definitions)
+  }
+
   while not ahead.is_same_as(behind) {
+    invariant steps >= period and after(steps, shape, order, definitions) == nameless(ahead)
+    invariant after(steps - period, shape, order, definitions) == nameless(behind)
+    invariant every at in 0..steps - period {
+      not is_repeat(at, at + period, shape, order, definitions)
+    }
+
     advance(edit ahead, order, definitions)
     advance(edit behind, order, definitions)
     steps += 1

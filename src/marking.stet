@@ -50,9 +50,9 @@ pub fn mark(exercise: Exercise, written: Work, definitions: Definitions) -> Mark
   work = work_from(exercise.start, written)
   judged = judge(work, exercise.method, definitions)
   verdict: Verdict = match judged.finding {
-    :failed(_) | :finished | :came_back(_) => return Mark {
-      points: exercise.points,
-      verdict: :right,
+    :failed(_) | :finished | :came_back(_) => {
+      proof checking.right_work_is_reached(work.lines, exercise.method, definitions)
+      return Mark { points: exercise.points, verdict: :right }
     }
     :wrong(at) => {
       line = work.lines[at]
@@ -81,6 +81,9 @@ spec fn lines_from(start: Term, written: [Line]) -> [Line] {
 }
 
 fn partial_points(exercise: Exercise, steps: Int) -> Int {
+  require steps >= 0
+  claim result == share_for(exercise, steps)
+
   if exercise.length == 0 { return 0 }
   min(exercise.points * steps / exercise.length, exercise.points - 1)
 }

@@ -20,10 +20,27 @@ pub fn Method.most_steps(self) -> Int {
 // The fewest steps in which one line may go from `before` to `line`, or 0 if it may not.
 pub fn Method.steps_to(self, before: Term, line: Term, definitions: Definitions) -> Int {
   proved require size_of(nameless(line)) <= max_parts
-  claim result == @steps_between(nameless(before), nameless(line), definitions)
+  spec from = nameless(before)
+  spec to = nameless(line)
+  claim result == @steps_between(from, to, definitions)
 
   var term = copy before, calls = 0
   for taken in 0..@most_steps() {
+    invariant after(taken, from, @order, definitions) == nameless(term)
+    invariant calls == if @is_brief { calls_in(taken, from, @order, definitions) } else { 0 }
+    invariant every count in 1..taken + 1 { not @allows(count, from, to, definitions) }
+    invariant if @is_brief { stays_small(taken, from, @order, definitions) }
+
+    // So if this step can't be taken, no longer run is allowed either.
+    prove every count in taken + 1..@most_steps() + 1 {
+      calls_in(taken + 1, from, @order, definitions) <= calls_in(count, from, @order, definitions)
+        and if after(count, from, @order, definitions) is not none {
+          after(taken + 1, from, @order, definitions) is not none
+        }
+    } by {
+      goes_through(taken + 1, count, from, @order, definitions)
+    }
+
     place = next_place(term, @order, definitions) else return 0
     if @is_brief and makes_call(term, place, definitions) { calls += 1 }
     if calls > 1 { return 0 }
@@ -49,9 +66,14 @@ pub spec fn Method.allows(
   1 <= count <= @most_steps()
     and after(count, from, @order, definitions) == to
     and (if @is_brief { calls_in(count, from, @order, definitions) <= 1 })
-    and every at in 1..count {
-      after(at, from, @order, definitions) is some(passed) and size_of(passed) <= max_parts
-    }
+    and stays_small(count - 1, from, @order, definitions)
+}
+
+// The first `count` steps keep within the limit on size, as all of an exercise's do.
+spec fn stays_small(count: Int, from: Shape, order: Order, definitions: Definitions) -> Bool {
+  every at in 1..count + 1 {
+    after(at, from, order, definitions) is some(passed) and size_of(passed) <= max_parts
+  }
 }
 
 pub spec fn Method.steps_between(self, from: Shape, to: Shape, definitions: Definitions) -> Int {
@@ -74,4 +96,15 @@ pub spec fn Method.fewest_steps(
   if limit <= 0 { return 0 }
   fewer = @fewest_steps(limit - 1, from, to, definitions)
   if fewer == 0 and @allows(limit, from, to, definitions) { limit } else { fewer }
+}
+
+// A longer run of steps has a shorter one's expressions, and its calls.
+proof fn goes_through(fewer: Int, more: Int, from: Shape, order: Order, definitions: Definitions) {
+  require 0 <= fewer <= more
+  claim calls_in(fewer, from, order, definitions) <= calls_in(more, from, order, definitions)
+  claim if after(more, from, order, definitions) is not none {
+    after(fewer, from, order, definitions) is not none
+  }
+
+  if fewer < more { goes_through(fewer, more - 1, from, order, definitions) }
 }

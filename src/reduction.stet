@@ -62,6 +62,9 @@ pub spec fn Reduction.has_ended(self, ending: Ending) -> Bool {
   ending.is_true(nameless(@term), @order, @definitions)
     and (if ending is :out_of_steps { @steps == @max_steps })
     and (if ending is :repeats(_) { never_finishes(@start, @order, @definitions) })
+    and if ending is :repeats(period) {
+      period <= @steps and after(@steps - period, @start, @order, @definitions) == nameless(@term)
+    }
 }
 
 pub fn Reduction.new(

@@ -17,7 +17,15 @@ proof fn is_reached(lines: [Line], last: Int, method: Method, definitions: Defin
   claim after(steps.count, nameless(lines[0].term), method.order, definitions)
     == nameless(lines[last].term)
 
-  if last > 0 { is_reached(lines, last - 1, method, definitions) }
+  if last == 0 { return }
+  is_reached(lines, last - 1, method, definitions)
+  reduction.steps_add_up(
+    nameless(lines[0].term),
+    steps_in(lines, last - 1, method, definitions).count,
+    steps_of(lines[last - 1], lines[last], method, definitions),
+    method.order,
+    definitions,
+  )
 }
 
 proof fn steps_only_grow(

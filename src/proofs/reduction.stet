@@ -45,7 +45,7 @@ proof fn reaches(
   }
 }
 
-proof fn steps_add_up(
+pub proof fn steps_add_up(
   start: Shape,
   some_steps: Int,
   more: Int,
