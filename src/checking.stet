@@ -13,7 +13,7 @@ import ./printer { print_marked }
 import ./reduction { Reduction }
 import ./rewriting { Fault }
 import ./semantics { Steps, after, never_finishes, step }
-import ./shapes { size_of }
+import ./shapes { Shape, size_of }
 import ./syntax { max_parts }
 import ./terms { Term, nameless }
 import ./tokens
@@ -239,7 +239,7 @@ spec fn steps_of(before: Line, line: Line, method: Method, definitions: Definiti
   method.steps_between(nameless(before.term), nameless(line.term), definitions)
 }
 
-spec fn follows(before: Line, line: Line, method: Method, definitions: Definitions) -> Bool {
+pub spec fn follows(before: Line, line: Line, method: Method, definitions: Definitions) -> Bool {
   takes_step(before, line, method, definitions) or restates(before, line, definitions)
 }
 

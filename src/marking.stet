@@ -1,6 +1,9 @@
 // Gives one exercise's work its verdict and its points.
+part proofs/marking
+
 import ./checking { Line, Work, has_wrong_step, is_complete, is_first_wrong, judge, steps_in }
 import ./definitions { Definitions }
+import ./methods { Method }
 import ./mistakes { Mistake }
 import ./semantics { Steps, after, never_finishes, step }
 import ./sheets { Exercise }
@@ -103,5 +106,49 @@ spec fn ends_at(exercise: Exercise, last: Term, definitions: Definitions) -> Boo
   order = exercise.method.order
   step(nameless(last), order, definitions) is not :gives(_) and any steps: Steps {
     after(steps.count, nameless(exercise.start), order, definitions) == nameless(last)
+  }
+}
+
+// Making an exercise brief never lowers anyone's points.
+pub proof fn brief_never_lowers_points(
+  plain: Exercise,
+  brief: Exercise,
+  written: Work,
+  definitions: Definitions,
+) {
+  require every line in written.lines { line.term.is_printable() }
+  require not plain.method.is_brief, brief.method == Method { ..plain.method, is_brief: true }
+  require brief.start == plain.start, brief.points == plain.points, brief.length == plain.length
+  claim if mark(plain, written, definitions) returns as_plain
+      and mark(brief, written, definitions) returns as_brief {
+    as_brief.points >= as_plain.points
+  }
+
+  lines = lines_from(plain.start, written.lines)
+  plain_end = right_lines(lines, lines.size, plain.method, definitions)
+  brief_end = right_lines(lines, lines.size, brief.method, definitions)
+  checking.brief_follows(lines, plain.method, brief.method, definitions)
+  prove plain_end <= brief_end
+  checking.brief_counts_no_fewer(
+    lines,
+    plain_end - 1,
+    brief_end - 1,
+    plain.method,
+    brief.method,
+    definitions,
+  )
+  plain_steps = steps_in(lines, plain_end - 1, plain.method, definitions).count
+  brief_steps = steps_in(lines, brief_end - 1, brief.method, definitions).count
+  share_grows(plain, plain_steps, brief_steps)
+  prove if is_complete(lines, plain.method, definitions) {
+    is_complete(lines, brief.method, definitions)
+  }
+
+  prove if mark(plain, written, definitions) returns found {
+    found.points == plain.points or found.points == share_for(plain, plain_steps)
+  }
+
+  prove if mark(brief, written, definitions) returns found {
+    found.points == brief.points or found.points == share_for(brief, brief_steps)
   }
 }

@@ -70,3 +70,56 @@ proof fn coming_back_never_finishes(
     definitions,
   )
 }
+
+// A line that's right in plain work is right in brief work, and takes at least as many steps.
+pub proof fn brief_follows(lines: [Line], plain: Method, brief: Method, definitions: Definitions) {
+  require not plain.is_brief, brief == Method { ..plain, is_brief: true }
+  claim every at in 1..lines.size {
+    steps_of(lines[at - 1], lines[at], plain, definitions)
+        <= steps_of(lines[at - 1], lines[at], brief, definitions)
+      and if follows(lines[at - 1], lines[at], plain, definitions) {
+        follows(lines[at - 1], lines[at], brief, definitions)
+      }
+  } by {
+    one_step_is_brief(
+      nameless(lines[at - 1].term),
+      nameless(lines[at].term),
+      plain,
+      brief,
+      definitions,
+    )
+  }
+}
+
+proof fn one_step_is_brief(
+  from: Shape,
+  to: Shape,
+  plain: Method,
+  brief: Method,
+  definitions: Definitions,
+) {
+  require not plain.is_brief, brief == Method { ..plain, is_brief: true }
+  claim plain.steps_between(from, to, definitions) <= brief.steps_between(from, to, definitions)
+
+  prove if plain.allows(1, from, to, definitions) { brief.allows(1, from, to, definitions) }
+}
+
+pub proof fn brief_counts_no_fewer(
+  lines: [Line],
+  last: Int,
+  later: Int,
+  plain: Method,
+  brief: Method,
+  definitions: Definitions,
+) {
+  require 0 <= last <= later < lines.size
+  require not plain.is_brief, brief == Method { ..plain, is_brief: true }
+  claim steps_in(lines, last, plain, definitions).count
+    <= steps_in(lines, later, brief, definitions).count
+
+  brief_follows(lines, plain, brief, definitions)
+  steps_only_grow(lines, last, later, brief, definitions)
+  if last > 0 {
+    brief_counts_no_fewer(lines, last - 1, last - 1, plain, brief, definitions)
+  }
+}
