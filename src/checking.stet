@@ -13,7 +13,7 @@ import ./printer { print_marked }
 import ./reduction { Reduction }
 import ./rewriting { Fault }
 import ./semantics { Steps, after, never_finishes, step }
-import ./shapes { Shape, size_of }
+import ./shapes { size_of }
 import ./syntax { max_parts }
 import ./terms { Term, nameless }
 import ./tokens
@@ -203,11 +203,6 @@ fn steps_by_line(lines: [Line], method: Method, definitions: Definitions) -> Lis
   for at in 1..lines.size {
     invariant taken.size == at
     invariant every done in 1..at { follows(lines[done - 1], lines[done], method, definitions) }
-    invariant every done in 1..at {
-      taken[done] == steps_of(lines[done - 1], lines[done], method, definitions)
-    }
-
-    invariant taken.sum() == steps_in(lines, at - 1, method, definitions).count
     invariant if was_repeat {
       taken[at - 1] == steps_of(lines[at - 1], lines[at - 1], method, definitions)
     }

@@ -93,15 +93,6 @@ fn latest_visit(
   var term = copy start, found: Size? = none
   for at in 0..steps {
     invariant after(at, shape, order, definitions) == nameless(term)
-    invariant if found is some(its) {
-      its < at and after(its, shape, order, definitions) == nameless(last)
-    }
-
-    invariant every other in 0..at {
-      if after(other, shape, order, definitions) == nameless(last) {
-        found is some(its) and other <= its
-      }
-    }
 
     if term.is_same_as(last) { found = at }
     advance(edit term, order, definitions)
@@ -126,9 +117,6 @@ fn first_return(start: Term, period: Size, order: Order, definitions: Definition
   while not ahead.is_same_as(behind) {
     invariant steps >= period and after(steps, shape, order, definitions) == nameless(ahead)
     invariant after(steps - period, shape, order, definitions) == nameless(behind)
-    invariant every at in 0..steps - period {
-      not is_repeat(at, at + period, shape, order, definitions)
-    }
 
     advance(edit ahead, order, definitions)
     advance(edit behind, order, definitions)

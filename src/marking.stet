@@ -128,7 +128,6 @@ pub proof fn brief_never_lowers_points(
   plain_end = right_lines(lines, lines.size, plain.method, definitions)
   brief_end = right_lines(lines, lines.size, brief.method, definitions)
   checking.brief_follows(lines, plain.method, brief.method, definitions)
-  prove plain_end <= brief_end
   checking.brief_counts_no_fewer(
     lines,
     plain_end - 1,
@@ -142,13 +141,5 @@ pub proof fn brief_never_lowers_points(
   share_grows(plain, plain_steps, brief_steps)
   prove if is_complete(lines, plain.method, definitions) {
     is_complete(lines, brief.method, definitions)
-  }
-
-  prove if mark(plain, written, definitions) returns found {
-    found.points == plain.points or found.points == share_for(plain, plain_steps)
-  }
-
-  prove if mark(brief, written, definitions) returns found {
-    found.points == brief.points or found.points == share_for(brief, brief_steps)
   }
 }

@@ -37,8 +37,6 @@ pub fn Method.steps_to(self, before: Term, line: Term, definitions: Definitions)
         and if after(count, from, @order, definitions) is not none {
           after(taken + 1, from, @order, definitions) is not none
         }
-    } by {
-      goes_through(taken + 1, count, from, @order, definitions)
     }
 
     place = next_place(term, @order, definitions) else return 0
@@ -96,15 +94,4 @@ pub spec fn Method.fewest_steps(
   if limit <= 0 { return 0 }
   fewer = @fewest_steps(limit - 1, from, to, definitions)
   if fewer == 0 and @allows(limit, from, to, definitions) { limit } else { fewer }
-}
-
-// A longer run of steps has a shorter one's expressions, and its calls.
-proof fn goes_through(fewer: Int, more: Int, from: Shape, order: Order, definitions: Definitions) {
-  require 0 <= fewer <= more
-  claim calls_in(fewer, from, order, definitions) <= calls_in(more, from, order, definitions)
-  claim if after(more, from, order, definitions) is not none {
-    after(fewer, from, order, definitions) is not none
-  }
-
-  if fewer < more { goes_through(fewer, more - 1, from, order, definitions) }
 }

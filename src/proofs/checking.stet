@@ -55,6 +55,7 @@ proof fn coming_back_never_finishes(
   require takes_step(lines[stepped - 1], lines[stepped], method, definitions)
   claim never_finishes(nameless(lines[0].term), method.order, definitions)
 
+  // Each of the two lines is what its own count of steps leads to.
   last = lines.size - 1
   is_reached(lines, earlier, method, definitions)
   is_reached(lines, last, method, definitions)
@@ -80,28 +81,7 @@ pub proof fn brief_follows(lines: [Line], plain: Method, brief: Method, definiti
       and if follows(lines[at - 1], lines[at], plain, definitions) {
         follows(lines[at - 1], lines[at], brief, definitions)
       }
-  } by {
-    one_step_is_brief(
-      nameless(lines[at - 1].term),
-      nameless(lines[at].term),
-      plain,
-      brief,
-      definitions,
-    )
   }
-}
-
-proof fn one_step_is_brief(
-  from: Shape,
-  to: Shape,
-  plain: Method,
-  brief: Method,
-  definitions: Definitions,
-) {
-  require not plain.is_brief, brief == Method { ..plain, is_brief: true }
-  claim plain.steps_between(from, to, definitions) <= brief.steps_between(from, to, definitions)
-
-  prove if plain.allows(1, from, to, definitions) { brief.allows(1, from, to, definitions) }
 }
 
 pub proof fn brief_counts_no_fewer(
