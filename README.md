@@ -1,7 +1,7 @@
 # stepper
 
 Rewrites a small functional program one step at a time: by value, by name or in normal order. It
-also compares the three, and checks a reduction that a student has written.
+also compares the three, checks a reduction that a student has written, and marks a class.
 
 `stet build` writes the program to tmp/main. Put that on your PATH as `stepper`.
 
@@ -37,7 +37,7 @@ the file and line of the second.
 
 `check` reads a file, or standard input for `-`, with an expression on each line. A line may start
 with `->` or `=`. What `step` prints is such a file. The first line is trusted, so compare it with
-the exercise yourself.
+the exercise yourself, or use `mark`.
 
     $ printf '%s\n' '(\x y. x y) y' '\y. y y' | stepper check -o name -
     Line 2 is the first wrong step by name.
@@ -81,7 +81,44 @@ at least one step between them. The report names the earliest such line.
 counts as one for every three digits. Those limits don't keep every run small. Functions nested
 thousands deep, or a definition with a thousand parameters, can take over a minute, and 2,000 copies
 of a 100 KB name take 1 GB. Each plain copy of a line with thousands of calls can take a few
-seconds. So limit time and memory if you check strangers' work unattended.
+seconds, and so can a restated line of brief work with thousands of parts and hundreds of
+calculations ahead of it. So limit time and memory if you check or mark strangers' work unattended.
+
+## Marking a class
+`mark SHEET FILE...` marks each student's file against a sheet. Besides blank lines and comments,
+the sheet has an exercise on each line: a label of ASCII letters and digits, an order, 1 to 100
+points, perhaps `brief`, and an expression.
+
+    [1a] name 4: square (1 + 2)
+    [2] value 6 brief: fact 2
+
+In a student's file, a line that starts with `[1a]` begins that exercise's work, which may start on
+the same line. Any other line that starts with `[`, such as a label's second use, begins work that's
+skipped. Text before all of these is ignored.
+
+    $ stepper mark -d examples/course.txt examples/sheet.txt examples/ann.txt
+    examples/ann.txt: 5/10
+      [1a] 4/4 right
+      [2] 1/6 wrong at line 9: You made 2 calls at once. Write one on each line.
+      skipped from line 11
+
+The other verdicts are `unfinished`, `unreadable at line 9` and `missing`. `--csv` prints just the
+points, with a row for each file below a header such as `file,1a,2,total`.
+
+Work is judged as `check` would judge it, but the exercise is put before it unless it's the first
+line already. In a `brief` exercise, a line may take several steps if at most one is a call, which
+is a use of a definition or a substitution. It counts as the fewest steps that give it, even if it
+also repeats the line before.
+
+Right, complete work gets all the points. Other work gets points × steps ÷ length, rounded down, but
+at most all but one, and none if the length is 0. Only the steps before the first wrong or
+unreadable line count. An exercise's length is its count of steps until it finishes, meets an error
+or first comes back to an earlier expression.
+
+The exit code is 0, whatever the points. It's 2 if a student's file can't be read, which is then
+named and left out, or if the sheet is refused, and then nothing is marked. A sheet is refused if it
+has no exercise, an unreadable line, a repeated label, or an exercise that's longer than 1,000 steps
+or outgrows the limit on size. An exercise's undefined names are only listed, on standard error.
 
 ## The language
 | | |
@@ -135,6 +172,15 @@ that works on names, using drawn expressions and drawn definitions.
   earliest, and the reduction from the first line is proved never to finish. Taking the file apart
   into numbered lines, telling which are plain copies, naming the mistake, the exit code and all
   that the report shows, including its next line, are only tested.
+- **Marking.** Of the lines that were read, full points are proved to go to exactly the work that's
+  right and complete from the exercise. Such work is proved to end where the exercise's reduction
+  does, unless that never finishes. Other work is proved to get the share that its right steps earn,
+  and making an exercise `brief` is proved never to lower the points. A brief line is proved to
+  count as the fewest steps that give it with at most one call, within the limits on an exercise's
+  length and size. A length that's found is proved to be exact, and an exercise is only called too
+  long or too large if it is. Reading the sheet, refusing every exercise that grows too large,
+  splitting a file by its labels, and all that's printed are only tested. So is the rule that no
+  other file, and no work under another label, changes an exercise's points.
 - **Reading back.** The printed text of an expression is proved to be accepted, and to parse as the
   same expression, if it's within the limit on size and its names could be typed. That's proved of
   every expression that a command prints. The margin and highlighting around the text, other
