@@ -123,8 +123,9 @@ fn model_steps(
   if term(line).is_same_as(term(before)) and not is_rewritten_copy { 0 } else { none }
 }
 
+// The line has the model's own v1, v2…, which would capture when it chose them again.
 fn starting_at(exercise: samples.Exercise, line: Str) -> samples.Exercise {
-  samples.Exercise { ..exercise, start: parser.parse(line) }
+  samples.Exercise { ..exercise, start: parser.parse(model.renamed(line)) }
 }
 
 fn expect_model_points(edit rng: random.Rng, exercise: samples.Exercise, order: Order) {
@@ -148,4 +149,13 @@ test "drawn work gets the model's points, and no fewer if it may be brief" (
   var rng = random.new(seed)
   samples.for_each_exercise(seed, exercise => expect_model_points(edit rng, exercise, order))
   samples.for_each_with_loops(seed, exercise => expect_model_points(edit rng, exercise, order))
+}
+
+test "the textbook's own lines get full points, from the model too" {
+  start = `(\x1. (\g. g ((\x1. (\y. x1) f) ((\f. x) 0)) ((\y. y) x + 0) (\f. (\x. true) false)) `
+    + `((\y. if 3 then false else f) (x >= 3))) y`
+  exercise = samples.exercise(parser.parse(start), "f x y = y")
+  work = model.lines_after(exercise, :normal, limit: 3).0
+  expect marked("normal 100: {start}", [work.join("\n")], exercise.definitions).points == 100
+  expect model_points(exercise, :normal, false, 3, work) == 100
 }
