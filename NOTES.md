@@ -1,5 +1,12 @@
 # Notes
 
+## Open question
+- The ticket "Let steps share a line" splits work at every arrow, wherever it stands. But `=` is
+  also part of `==`, `!=`, `/=`, `<=` and `>=`, and `->` may end a function's parameters, as in
+  `\x -> x`. Splitting there would refuse right work, and the comparisons that `step` prints,
+  against rules 4, 5 and 9. So those aren't arrows. Is that what was meant? A split at one of them
+  would always leave something unreadable, so no readable work is lost.
+
 ## Rules that must always hold
 1. Substitution never captures a free variable.
 2. Expressions that differ only in their bound names count as equal, and no others do.
@@ -12,6 +19,7 @@
 9. Full points go to exactly the work that's right and complete from the exercise that was set.
 10. No other file, and no work under another label, changes an exercise's points.
 11. Making an exercise `brief` never lowers anyone's points.
+12. Work gets the same verdict and the same points whether or not its steps share lines.
 
 ## Other rules that a user would notice
 - By value, an argument that's stuck on an unknown, such as `y + 1`, counts as evaluated.
@@ -28,9 +36,12 @@
   any bound names. Blank lines and comments between a line and its copy make no difference.
 - A definition's parameters have to differ. A file that's given twice defines its names twice.
 - `True`, `False` and `/=` are read as `true`, `false` and `!=`. Names are ASCII.
+- Two arrows with nothing between them are reported at the second. `==>` is two arrows, and so is
+  `==` at the start of a line. An arrow may end one line and another start the next.
+- An arrow splits a line even inside parentheses, so `(1 + 2 = 3) * 3` is unreadable.
 - A file's lines may end with LF, CR LF or CR.
 - Labels are compared exactly, so `[1A]` and `[ 1a ]` aren't `[1a]`. A label's first use counts even
-  if it has no work.
+  if it has no work. A colon after a space, or a second colon, makes the work unreadable.
 - A sheet's line may be indented, spaced freely outside its label, and end with a comment. Points
   are plain digits. A sheet with no exercise is refused at line 1.
 - `mark` lists the undefined names that an exercise itself has, and not those in the definitions
