@@ -26,7 +26,7 @@ pub fn mark(text: Str, sheet: Sheet, definitions: Definitions) -> HandIn {
   HandIn { marks, skipped }
 }
 
-// The text starts just after the label, on the line with this number.
+// The text starts just after the label and its colon, if any, on the line with this number.
 data Piece { first_number: Int, text: Text }
 data Pieces { by_label: Map<Text, Piece> = Map(), skipped: List<Int> = [] }
 
@@ -40,7 +40,7 @@ fn split(text: Str, sheet: Sheet) -> Pieces {
       end = later.find_where(each => after_bracket(each) is not none) else later.size
       pieces.by_label[label] = Piece {
         first_number: at + 1,
-        text: "{first}\n{later[..end].join("\n")}",
+        text: "{first.trim_prefix(":")}\n{later[..end].join("\n")}",
       }
     } else {
       pieces.skipped.push(at + 1)

@@ -26,6 +26,13 @@ test "a label's first use counts even if it has no work" {
   expect verdicts(["[1] # later", "[1] 3 * 3", "9"]) == [:missing, :missing]
 }
 
+test "one colon straight after a label is ignored" {
+  expect verdicts([each("[1]: 3 * 3", "[1]:3 * 3", "[1]: = 3 * 3", "[1]:\n3 * 3"), "9", "[1a]:"])
+    == [:right, :missing]
+  expect verdicts([each("[1] : 3 * 3", "[1]:: 3 * 3"), "9", "[1a]", ": (1 + 1) * 3"])
+    == [:unreadable(1), :unreadable(4)]
+}
+
 table Header      | text: Str {
   other           | "[1a]"
   other_with_work | " [1a] 9"
