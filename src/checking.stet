@@ -2,6 +2,7 @@
 part proofs/checking
 
 import scan
+import ./arrows
 import ./definitions { Definitions }
 import ./expressions { show }
 import ./methods { Method }
@@ -22,16 +23,15 @@ import ./wording { action, describe_ending, margin, underline, unknowns_note }
 pub type Grade = complete | unfinished | wrong
 pub data Verdict { grade: Grade, report: Text }
 
+// One expression of the work. It's judged as a line of its own, even if it shares one in the file.
 pub data Line {
-  number: Int,  // in the file
+  number: Int,  // of the file's line that holds it
   term: Term,
   is_copy: Bool,  // It repeats the line before word for word.
 }
 
-// The lines that have expressions, up to the first that can't be read.
+// The expressions, up to the first that can't be read.
 pub data Work { lines: List<Line> = [], error: scan.ParseError? = none }
-
-const arrows: List<Text> = ["->", "→", "=>", "⇒", "="]
 
 // `first_number` is the number that the text's first line has in its file.
 pub fn read_work(text: Str, first_number: Int = 1) -> Work {
@@ -40,20 +40,18 @@ pub fn read_work(text: Str, first_number: Int = 1) -> Work {
   var work = Work {}, previous: Str = ""
   for index, line in text.lines() {
     number = first_number + index
-    content = line.trim_start()
-    if content.is_empty() or content.starts_with("#") { continue }
-    arrow = arrows.first_where(each_arrow => content.starts_with(each_arrow))
-    expression = if arrow is some(found) { content.trim_prefix(found) } else { content }
-    term = expressions.parse(expression) catch e {
-      column = e.column + line.char_count() - expression.char_count()
-      return Work { ..work, error: scan.ParseError { ..e, line: number, column } }
-    }
+    for stretch in arrows.split(line) {
+      term = expressions.parse(stretch.text) catch e {
+        column = line[..stretch.start].char_count() + e.column
+        return Work { ..work, error: scan.ParseError { ..e, line: number, column } }
+      }
 
-    is_copy = work.lines.last() is some(before)
-      and before.term.is_same_as(term)
-      and words_of(previous) == words_of(expression)
-    work.lines.push(Line { number, term, is_copy })
-    previous = expression
+      is_copy = work.lines.last() is some(before)
+        and before.term.is_same_as(term)
+        and words_of(previous) == words_of(stretch.text)
+      work.lines.push(Line { number, term, is_copy })
+      previous = stretch.text
+    }
   }
 
   work

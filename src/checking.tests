@@ -119,6 +119,28 @@ test "an unreadable line is an error at its own position" {
   expect checked(:value, ["# nothing"]) fails scan.ParseError { .. }
 }
 
+fn problem(text: Str) -> Text {
+  error = read_work(text).error else return "no problem"
+  "{error.line}:{error.column}: {error.message}"
+}
+
+test "columns count from the start of a shared line" {
+  expect problem("1\n λx.x → 2 ⇒ 3 * -> 4") == "2:15: expected an expression after this"
+  expect problem("1 →  = 2") == "1:6: expected an expression"
+  expect problem("1 =\n -> \n2") == "2:4: expected an expression"
+}
+
+test "the expressions before an unreadable one on its line still count" {
+  work = read_work("1 + 1 =\n2 = (2) = {each("?", "= 2", "(2 = 2)")} = 2\n2")
+  expect work.lines.map(line => line.number) == [1, 2, 2] and work.error?.line == 2
+}
+
+test "the limit on size is for each expression, and not for its line" {
+  largest = `\x. `.repeat(max_parts - 1) + "x"
+  expect problem("{largest} = {largest}") == "no problem"
+  expect problem("1 = λy. {largest}") == "1:5: this expression has more than 10,000 parts"
+}
+
 test "the textbook's steps pass, and a spoiled one is found" (seed: u64, order: Order) {
   // Naming each mistake looks 1,000 steps ahead, which is slow on a definition that keeps growing.
   set_time_limit(120s)

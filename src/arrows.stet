@@ -1,0 +1,66 @@
+// Splits a line of a student's work at its arrows.
+import scan
+
+// What should be one expression, and the offset in its line at which it starts.
+pub data Stretch { start: Size, text: Str }
+
+// An arrow may start the line, or end it after an expression. Anywhere else, an expression that's
+// left out gives an empty stretch, which can't be read.
+pub fn split(line: Str) -> List<Stretch> {
+  var input = scan.new(line.trim_end()), stretches = List<Stretch>()
+  if not skip_to_text(edit input) { return stretches }
+  if eat_arrow(edit input) { input.skip_while(blanks) }
+  loop {
+    start = input.offset()
+    skip_expression(edit input)
+    stretches.push(Stretch { start, text: input.text_since(start) })
+    if not eat_arrow(edit input) or not skip_to_text(edit input) { return stretches }
+  }
+}
+
+const blanks = ascii_set_where(c => c.is_space())
+
+// Skips blanks, and returns whether there's more than a comment left.
+fn skip_to_text(edit input: scan.Scanner) -> Bool {
+  input.skip_while(blanks)
+  input.peek_byte() is not none | some('#')
+}
+
+// `=>` comes before the `=` that it starts with.
+const arrows: List<Text> = ["->", "→", "=>", "⇒", "="]
+
+fn eat_arrow(edit input: scan.Scanner) -> Bool {
+  arrow = arrows.first_where(each => input.rest.starts_with(each)) else return false
+  input.eat(arrow)
+}
+
+// Most of an expression is made of these, which need no closer look.
+const ordinary = ascii_set_where(c => c.is_space() or c.is_letter() or c is '0'..='9' | '(' | ')')
+
+// Stops at the next arrow, or else at the end of the line. The `=` in a comparison isn't an arrow,
+// and nor is the `->` that ends a function's parameters.
+fn skip_expression(edit input: scan.Scanner) {
+  var is_in_parameters = false
+  loop {
+    input.skip_while(ordinary)
+    if input.is_at_end() { return }
+    if input.eat("#") {
+      _ = input.eat_until('\n')
+    } else if input.eat(`\`) or input.eat("λ") {
+      is_in_parameters = true
+    } else if is_in_parameters and (input.eat(".") or input.eat("->")) {
+      is_in_parameters = false
+    } else if not eat_comparison(edit input) {
+      if arrows.any(arrow => input.rest.starts_with(arrow)) { return }
+      _ = input.next()
+    }
+  }
+}
+
+const comparisons: List<Text> = ["==", "!=", "/=", "<=", ">="]
+
+// No expression has `==>` in it, so that's two arrows.
+fn eat_comparison(edit input: scan.Scanner) -> Bool {
+  sign = comparisons.first_where(each => input.rest.starts_with(each)) else return false
+  not input.rest.starts_with("==>") and input.eat(sign)
+}

@@ -1,0 +1,41 @@
+fn texts(line: Str) -> List<Text> { split(line).map(each => copy each.text.trim_end()) }
+
+fn any_arrow() -> Str { each("->", "→", "=>", "⇒", "=") }
+
+test "a line is split at any arrows, with or without spaces" {
+  gap = each("", " \t")
+  expect texts(["1-2", any_arrow(), "-1", any_arrow(), "x'"].join(gap)) == ["1-2", "-1", "x'"]
+  expect texts("(1 + 2 {any_arrow()} 3) * 3") == ["(1 + 2", "3) * 3"]
+}
+
+test "an arrow may start a line, or end it after an expression" {
+  expect texts(" {any_arrow()} 1 {any_arrow()}{each("", " ", "# more")}") == ["1"]
+}
+
+test "an arrow alone, or two together, leave an empty stretch" {
+  expect texts(" {any_arrow()} ") == [""]
+  expect texts("{any_arrow()} {any_arrow()}") == [""]
+  expect texts("1 {any_arrow()} {any_arrow()}") == ["1", ""]
+  expect texts(each("1 -> = 2", "1 ==> 2", "1=>=2", "1→⇒2")) == ["1", "", "2"]
+  expect texts("== 2") == ["", "2"]
+}
+
+test "a comment runs to the end of its line" {
+  expect texts(each("", " \t", " # 1 = 2")) == []
+  expect texts("1 = 2 # = 3 -> 4") == ["1", "2 # = 3 -> 4"]
+}
+
+test "a comparison has no arrow in it" {
+  sign = each("==", "!=", "/=", "<=", ">=", "<", ">")
+  expect texts("1{sign}-2{any_arrow()}a {sign} b") == ["1{sign}-2", "a {sign} b"]
+}
+
+test "only the -> that ends a function's parameters is part of the function" {
+  function = each(`\x -> x`, "λx y'->x", `\x. x`, `\x -> \y -> y`, `\x. λy -> y`, `(\x->x) y`)
+  expect texts("{function} -> {function}->z") == [function, function, "z"]
+  expect texts("λx {each("→", "=>", "⇒", "=")} x") == ["λx", "x"]
+}
+
+test "a stretch starts at its first word, or at the arrow that's there instead" {
+  expect split(" λx.x →  = 2").map(each => each.start) == [1, 12, 14]
+}
