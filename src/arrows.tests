@@ -1,3 +1,7 @@
+import ./parser
+import ./printer
+import ./samples
+
 fn texts(line: Str) -> List<Text> { split(line).map(each => copy each.text.trim_end()) }
 
 fn any_arrow() -> Str { each("->", "→", "=>", "⇒", "=") }
@@ -38,4 +42,28 @@ test "only the -> that ends a function's parameters is part of the function" {
 
 test "a stretch starts at its first word, or at the arrow that's there instead" {
   expect split(" λx.x →  = 2").map(each => each.start) == [1, 12, 14]
+}
+
+test "no drawn expression is split, however its functions are spelled" (seed: u64) {
+  samples.for_each(seed, drawn => {
+    printed = printer.print(drawn)
+    for text in [copy printed, printed.replace(".", " ->"), printed.replace(". ", "->")] {
+      expect parser.parse(text) == drawn
+      expect texts("{text}={text} -> {text}") == [text, text, text]
+    }
+  })
+}
+
+test "no short text that reads as one expression is split" {
+  signs = ["", "x", "1", " ", "-", ">", "<", "=", "!", "/", "λx", "."]
+  first = each(signs)
+  for second in signs {
+    for third in signs {
+      for fourth in signs {
+        text = "x {first}{second}{third}{fourth}1"
+        _ = parser.parse(text) catch _ { continue }
+        expect texts(text) == [text]
+      }
+    }
+  }
 }

@@ -157,6 +157,23 @@ test "the textbook's steps pass, and a spoiled one is found" (seed: u64, order: 
   })
 }
 
+test "check says the same if all the work is on one line" (seed: u64, order: Order) {
+  samples.for_each_with_loops(seed, exercise => {
+    var lines = model.lines_after(exercise, order, limit: 3).0
+    lines.insert(0, printer.print(exercise.start))
+    for last in [lines[lines.size - 1], lines[0]] {
+      apart = check((lines + [last]).join("\n"), order, exercise.definitions)
+      var report = apart.report
+      for number in 2..=lines.size + 1 {
+        report = report.replace("Line {number} ", "Line 1 ").replace("line {number}.", "line 1.")
+      }
+
+      expect check((lines + [last]).join(" = "), order, exercise.definitions)
+        == Verdict { grade: apart.grade, report }
+    }
+  })
+}
+
 test "a rewrite of any part passes just if it gives the order's step" (seed: u64, order: Order) {
   samples.for_each_with_loops(seed, exercise => {
     first = printer.print(exercise.start)

@@ -159,3 +159,61 @@ test "the textbook's own lines get full points, from the model too" {
   expect marked("normal 100: {start}", [work.join("\n")], exercise.definitions).points == 100
   expect model_points(exercise, :normal, false, 3, work) == 100
 }
+
+const any_arrows: List<Text> = ["->", "→", "=>", "⇒", "="]
+
+// Puts drawn arrows, spaces, comments and line ends between the expressions. Also gives the number
+// of the line that each is on.
+fn share_lines(edit rng: random.Rng, work: [Text]) -> (Text, List<Int>) {
+  var text = "", numbers = List<Int>()
+  for expression in work {
+    arrow = any_arrows[rng.below(any_arrows.size)]
+    text.add(match rng.below(if text.is_empty() { 3 } else { 10 }) {
+      0 => "\n"
+      1 => "\n{arrow}"
+      2 => " # {arrow} 0\n {arrow} "
+      3 => " {arrow}\n"
+      4 => "{arrow}# = 0\n\n{arrow} "
+      5..=7 => " {arrow} "
+      else => arrow
+    })
+
+    text.add(expression)
+    numbers.push(text.count("\n") + 1)
+  }
+
+  (text, numbers)
+}
+
+fn expect_same_when_shared(edit rng: random.Rng, exercise: samples.Exercise, order: Order) {
+  if model.length_of(exercise, order, longest_drawn) is none { return }
+  start = printer.print(exercise.start)
+  var path = model.steps_after(exercise, order, longest_drawn).0
+  path.insert(0, model.Step { line: start, is_call: false })
+  work = draw_work(edit rng, path).map(line => match rng.below(4) {
+    0 => line.replace(".", " ->")
+    1 => line.replace(".", "->").replace(`\`, "λ").replace("!=", "/=")
+    else => copy line
+  })
+
+  (text, numbers) = share_lines(edit rng, work)
+  for setting in ["{order} 100: {start}", "{order} 100 brief: {start}"] {
+    apart = marked(setting, [work.join("\n")], exercise.definitions)
+    verdict: Verdict = match apart.verdict {
+      :wrong(number, mistake) => :wrong(numbers[number - 1], mistake)
+      :unreadable(number) => :unreadable(numbers[number - 1])
+      else => apart.verdict
+    }
+
+    expect marked(setting, [text], exercise.definitions) == Mark { points: apart.points, verdict }
+  }
+}
+
+test "drawn work gets the same verdict and points if its steps share lines" (
+  seed: u64,
+  order: Order,
+) {
+  var rng = random.new(seed)
+  samples.for_each_exercise(seed, exercise => expect_same_when_shared(edit rng, exercise, order))
+  samples.for_each_with_loops(seed, exercise => expect_same_when_shared(edit rng, exercise, order))
+}
