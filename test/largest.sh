@@ -91,3 +91,18 @@ echo '[1] value 1 brief: long' > sheet
 { echo '[1]'; yes long | head -n 100000; echo 999; } > work
 "$PROGRAM" mark -d defs sheet work > out
 grep -q '1/1 right' out
+
+# The same on one line, which has to be split in one pass.
+{ printf '[1]: '; repeat 'long → ' 500000; echo 999; } > work
+"$PROGRAM" mark -d defs sheet work > out
+grep -q '1/1 right' out
+
+# Each expression on a line may have the most parts, and columns count to the end of it.
+most="$(repeat 'λx -> ' 9999)x"
+repeat "$most -> " 20 > work
+"$PROGRAM" check -o value work | grep -q 'No mistakes in 0 steps'
+echo '?' >> work
+code=0
+"$PROGRAM" check -o value work 2> err || code=$?
+[ "$code" = 2 ]
+grep -q 'work:1:1199981: ' err
