@@ -331,6 +331,38 @@ pub proof fn right_work_is_reached(lines: [Line], method: Method, definitions: D
   }
 }
 
+// They have the same expressions and the same plain copies, but perhaps on other lines of the file.
+pub spec fn is_renumbered(lines: [Line], others: [Line]) -> Bool {
+  lines.size == others.size and every at in 0..lines.size {
+    lines[at].term == others[at].term and lines[at].is_copy == others[at].is_copy
+  }
+}
+
+// Which expressions share a line makes no difference to how they're judged.
+pub proof fn sharing_keeps_judgement(
+  apart: Work,
+  shared: Work,
+  method: Method,
+  definitions: Definitions,
+) {
+  require every line in apart.lines { line.term.is_printable() }
+  require every line in shared.lines { line.term.is_printable() }
+  require is_renumbered(apart.lines, shared.lines), (apart.error is none) == (shared.error is none)
+  claim if judge(apart, method, definitions) returns one
+      and judge(shared, method, definitions) returns other {
+    one.steps == other.steps and match one.finding {
+      :wrong(at) => other.finding == :wrong(at)
+      :unreadable(_) => other.finding is :unreadable(_)
+      :empty => other.finding is :empty
+      :unfinished => other.finding is :unfinished
+      :failed(_) | :finished | :came_back(_) =>
+        other.finding is :failed(_) | :finished | :came_back(_)
+    }
+  }
+
+  numbers_are_ignored(apart.lines, shared.lines, method, definitions)
+}
+
 fn explain(before: Term, written: Term, order: Order, definitions: Definitions) -> Text {
   proved require before.is_printable(), written.is_printable()
 

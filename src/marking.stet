@@ -143,3 +143,27 @@ pub proof fn brief_never_lowers_points(
     is_complete(lines, brief.method, definitions)
   }
 }
+
+// Which expressions share a line makes no difference to the points.
+pub proof fn sharing_keeps_points(
+  exercise: Exercise,
+  apart: Work,
+  shared: Work,
+  definitions: Definitions,
+) {
+  require every line in apart.lines { line.term.is_printable() }
+  require every line in shared.lines { line.term.is_printable() }
+  require checking.is_renumbered(apart.lines, shared.lines)
+  require (apart.error is none) == (shared.error is none)
+  claim if mark(exercise, apart, definitions) returns one
+      and mark(exercise, shared, definitions) returns other {
+    one.points == other.points
+  }
+
+  lines = lines_from(exercise.start, apart.lines)
+  others = lines_from(exercise.start, shared.lines)
+  checking.numbers_are_ignored(lines, others, exercise.method, definitions)
+  end = right_lines(lines, lines.size, exercise.method, definitions)
+  prove steps_in(lines, end - 1, exercise.method, definitions)
+    == steps_in(others, end - 1, exercise.method, definitions)
+}

@@ -103,3 +103,38 @@ pub proof fn brief_counts_no_fewer(
     brief_counts_no_fewer(lines, last - 1, last - 1, plain, brief, definitions)
   }
 }
+
+pub proof fn numbers_are_ignored(
+  lines: [Line],
+  others: [Line],
+  method: Method,
+  definitions: Definitions,
+) {
+  require is_renumbered(lines, others)
+  claim every at in 1..lines.size {
+    follows(lines[at - 1], lines[at], method, definitions)
+      == follows(others[at - 1], others[at], method, definitions)
+  }
+
+  claim is_complete(lines, method, definitions) == is_complete(others, method, definitions)
+  claim every last in -1..lines.size {
+    steps_in(lines, last, method, definitions) == steps_in(others, last, method, definitions)
+  } by {
+    steps_ignore_numbers(lines, others, last, method, definitions)
+  }
+}
+
+proof fn steps_ignore_numbers(
+  lines: [Line],
+  others: [Line],
+  last: Int,
+  method: Method,
+  definitions: Definitions,
+) {
+  require is_renumbered(lines, others)
+  claim steps_in(lines, last, method, definitions) == steps_in(others, last, method, definitions)
+
+  if last > 0 {
+    steps_ignore_numbers(lines, others, last - 1, method, definitions)
+  }
+}
