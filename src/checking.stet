@@ -199,6 +199,7 @@ fn steps_by_line(lines: [Line], method: Method, definitions: Definitions) -> Lis
   if lines.is_empty() { return [] }
   var taken: List<Int> = [0], was_repeat = false
   for at in 1..lines.size {
+    // Every line so far is right, and has its count.
     invariant taken.size == at
     invariant every done in 1..at { follows(lines[done - 1], lines[done], method, definitions) }
     invariant if was_repeat {

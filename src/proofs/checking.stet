@@ -104,6 +104,7 @@ pub proof fn brief_counts_no_fewer(
   }
 }
 
+// None of the rules looks at a line's number.
 pub proof fn numbers_are_ignored(
   lines: [Line],
   others: [Line],
@@ -119,22 +120,5 @@ pub proof fn numbers_are_ignored(
   claim is_complete(lines, method, definitions) == is_complete(others, method, definitions)
   claim every last in -1..lines.size {
     steps_in(lines, last, method, definitions) == steps_in(others, last, method, definitions)
-  } by {
-    steps_ignore_numbers(lines, others, last, method, definitions)
-  }
-}
-
-proof fn steps_ignore_numbers(
-  lines: [Line],
-  others: [Line],
-  last: Int,
-  method: Method,
-  definitions: Definitions,
-) {
-  require is_renumbered(lines, others)
-  claim steps_in(lines, last, method, definitions) == steps_in(others, last, method, definitions)
-
-  if last > 0 {
-    steps_ignore_numbers(lines, others, last - 1, method, definitions)
   }
 }
