@@ -35,9 +35,9 @@ the file and line of the second.
 
     Fewest steps to finish: name, normal.
 
-`check` reads a file, or standard input for `-`, with an expression on each line. A line may start
-with `->` or `=`. What `step` prints is such a file. The first line is trusted, so compare it with
-the exercise yourself, or use `mark`.
+`check` reads a file, or standard input for `-`, with an expression on each line, or several with
+arrows between them. What `step` prints is such a file. The first expression is trusted, so compare
+it with the exercise yourself, or use `mark`.
 
     $ printf '%s\n' '(\x y. x y) y' '\y. y y' | stepper check -o name -
     Line 2 is the first wrong step by name.
@@ -55,6 +55,18 @@ It also recognizes a step in the wrong place, several steps at once, lost parent
 shadowed variable, swapped arguments, a wrong calculation or branch, and slips in copying. A report
 ends with any names that have no definition, in the line before the wrong step or else in the last
 line. That changes no grade, but shows up a misspelling or a forgotten `-d`.
+
+The arrows are `->`, `→`, `=>`, `⇒` and `=`. They may be mixed, and need no spaces. A line may also
+start with one, or end with one after an expression. Two with nothing between them are unreadable,
+and so is a line that has only an arrow. The `=` in `==`, `!=`, `/=`, `<=` or `>=` isn't an arrow,
+and nor is the `->` that ends a function's parameters.
+
+    $ printf '%s\n' '(\x -> x <= 2) 1 -> 1 <= 2 = true' | stepper check -o value -
+    No mistakes in 2 steps by value, and the reduction is finished.
+
+Each expression is judged as if it had a line of its own, so what this page says of a line of work
+holds for each one. Those before an unreadable one still count. Reports give the number of the
+file's line, and columns count from its start.
 
 A line may just restate the one before, with other bound names, parentheses or spellings. A plain
 copy, which differs only in its spacing, arrow and comments, passes too, with one exception. It's
@@ -93,8 +105,9 @@ points, perhaps `brief`, and an expression.
     [2] value 6 brief: fact 2
 
 In a student's file, a line that starts with `[1a]` begins that exercise's work, which may start on
-the same line. Any other line that starts with `[`, such as a label's second use, begins work that's
-skipped. Text before all of these is ignored.
+the same line. One colon straight after the label is ignored, as in `[1a]: square 3`. Any other line
+that starts with `[`, such as a label's second use, begins work that's skipped. Text before all of
+these is ignored. Within work, a remark such as "done!" needs a `#` before it.
 
     $ stepper mark -d examples/course.txt examples/sheet.txt examples/ann.txt
     examples/ann.txt: 5/10
@@ -103,7 +116,8 @@ skipped. Text before all of these is ignored.
       skipped from line 11
 
 The other verdicts are `unfinished`, `unreadable at line 9` and `missing`. `--csv` prints just the
-points, with a row for each file below a header such as `file,1a,2,total`.
+points, with a row for each file below a header such as `file,1a,2,total`. Names are written as they
+were given, even one that a spreadsheet would take for a formula.
 
 Work is judged as `check` would judge it, but the exercise is put before it unless it's the first
 line already. In a `brief` exercise, a line may take several steps if at most one is a call, which
@@ -181,6 +195,11 @@ that works on names, using drawn expressions and drawn definitions.
   long or too large if it is. Reading the sheet, refusing every exercise that grows too large,
   splitting a file by its labels, and all that's printed are only tested. So is the rule that no
   other file, and no work under another label, changes an exercise's points.
+- **Shared lines.** Of the expressions that were read, their line numbers are proved to change
+  neither the points, nor the count of steps, nor which expression is the first wrong one, nor
+  whether the work is complete, unfinished or unreadable. That splitting a line at its arrows gives
+  the same expressions and plain copies as separate lines would is only tested, on drawn work. So is
+  that no expression is split in the middle.
 - **Reading back.** The printed text of an expression is proved to be accepted, and to parse as the
   same expression, if it's within the limit on size and its names could be typed. That's proved of
   every expression that a command prints. The margin and highlighting around the text, other
