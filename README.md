@@ -154,57 +154,60 @@ Every order works from left to right, and evaluates operands and conditions.
 | `normal` | the outermost | yes | yes, so `first 1` becomes `\b. 1` |
 
 ## What's proved, and what's tested
-The proofs cover every input on which the code returns. That it doesn't crash or hang is only
-tested, up to the largest expressions.
+The code is proved to follow rules that are written as a textbook would give them, in
+src/semantics.stet, src/shapes.stet, src/grammar.stet and `call_of` in src/definitions.stet. A
+mistake in those would be one in the program too. To catch that, tests compare each step with a
+separate stepper, on random expressions and definitions.
 
-src/semantics.stet, src/shapes.stet and `call_of` in src/definitions.stet state the rules as a
-textbook would, and src/grammar.stet the syntax. The code is proved to follow them, so a mistake in
-them would be one in the program too. To catch that, tests compare each step with a separate stepper
-that works on names, using drawn expressions and drawn definitions.
+### Proved
+These start from the expressions and definitions that were read, and end at the answer that's
+worked out. Most of the reading and reporting is only tested, as the next list says.
 
-- **No capture.** It's proved that a substitution, or a call with any number of arguments, gives the
-  body with each parameter standing for what its argument did, and that every other variable keeps
-  its meaning. A definition can't see the parameters around its call, and the names chosen for
-  printing mean the same expression. That definitions are stored as their files give them, however
-  they're split among files, and which new name a parameter gets, are only tested.
-- **Equality.** Two expressions are proved to count as equal exactly when they match with their
-  bound names rubbed out.
-- **Each step** is proved to rewrite the first place that the order allows, to give just what the
-  rule does, with exact arithmetic, and to change nothing else but bound names. Where the mark is
-  drawn, and the words beside it, are only tested.
-- **Endings.** A reduction's last expression is proved to be the one that its count of steps leads
-  to, and its ending to be true. It's "finished" exactly when there's no step left, an error is the
-  one that the next step meets, and it gives up only at a limit. If it "never finishes", the
-  expression comes back after the stated number of steps, and there's always another step. That a
-  cycle is noticed at all is only tested, as are the lines, tables and exit codes that report it.
-- **Checking.** Of the lines that were read, the one that's found wrong is proved to be the first
-  that neither is the order's step nor restates the line before, and one is found whenever there is
-  one. A plain copy that rewriting any part would give doesn't count as restating. Work with no
-  wrong line is proved to be refused if it's empty or has an unreadable line, to be complete if its
-  last line has no step, meets an error or has come back to an earlier line after a step, and
-  otherwise to be unfinished. If it has come back, the line that's found is proved to be the
-  earliest, and the reduction from the first line is proved never to finish. Taking the file apart
-  into numbered lines, telling which are plain copies, naming the mistake, the exit code and all
-  that the report shows, including its next line, are only tested.
-- **Marking.** Of the lines that were read, full points are proved to go to exactly the work that's
-  right and complete from the exercise. Such work is proved to end where the exercise's reduction
-  does, unless that never finishes. Other work is proved to get the share that its right steps earn,
-  and making an exercise `brief` is proved never to lower the points. A brief line is proved to
-  count as the fewest steps that give it with at most one call, within the limits on an exercise's
-  length and size. A length that's found is proved to be exact, and an exercise is only called too
-  long or too large if it is. Reading the sheet, refusing every exercise that grows too large,
-  splitting a file by its labels, and all that's printed are only tested. So is the rule that no
-  other file, and no work under another label, changes an exercise's points.
-- **Shared lines.** Of the expressions that were read, their line numbers are proved to change
-  neither the points, nor the count of steps, nor which expression is the first wrong one, nor
-  whether the work is complete, unfinished or unreadable. That splitting a line at its arrows gives
-  the same expressions and plain copies as separate lines would is only tested, on drawn work. So is
-  that no expression is split in the middle.
-- **Reading back.** The printed text of an expression is proved to be accepted, and to parse as the
-  same expression, if it's within the limit on size and its names could be typed. That's proved of
-  every expression that a command prints. The margin and highlighting around the text, other
-  spellings such as `λ` and `007`, and which operators bind tightest are only tested.
-- It's only tested that the orders agree on their answers.
+- **No capture.** A substitution or a call puts each argument in place of its parameter, and every
+  other variable keeps its meaning. A definition can't see the parameters around its call. Renaming
+  a parameter for printing doesn't change the expression.
+- **Equality.** Two expressions count as equal exactly when they differ only in their bound names.
+- **Each step** rewrites the first place that the order allows, by the rule for that place and with
+  exact arithmetic. Nothing else changes but bound names.
+- **Endings.** A reduction's count of steps leads to its last expression. It's "finished" exactly
+  when no step is left, an error is the one that the next step meets, and it gives up only at a
+  limit. If it "never finishes", it really does repeat after the stated number of steps.
+- **Checking.** The first wrong line is always found, and no right line is called wrong. A line is
+  right if it's the order's step or restates the line before. A plain copy doesn't count as
+  restating if rewriting some part would give it.
+- **Complete work.** Work with no wrong line is refused if it's empty or has an unreadable line.
+  Otherwise it's complete exactly when its last line has no step, meets an error, or has come back
+  to an earlier line after a step. If it has come back, the earliest such line is found, and the
+  reduction from the first line really never finishes.
+- **Points.** Full points, and the verdict `right`, go to exactly the work that's right and complete
+  from the exercise. Such work ends where the exercise's reduction does, unless that never finishes.
+  Other work gets the share that its right steps earn.
+- **Brief work.** A line counts as the fewest steps that give it with at most one call, within the
+  limits on an exercise's length and size. Making an exercise `brief` never lowers the points.
+- **Lengths.** The length that's found for an exercise is exact, and an exercise is only called too
+  long or too large if it is.
+- **Shared lines.** Work gets the same verdict and points whether or not its steps share lines. Only
+  part of that is proved: once the expressions have been read, their line numbers don't change how
+  they're judged or the points that they earn. Splitting a line into them is only tested.
+- **Reading back.** Every expression that a command prints reads back as the same expression, when
+  it's read by itself. `check` and `mark` first split a line at its arrows, and it's only tested
+  that this never cuts an expression in two.
+
+### Only tested
+- **Reading files:** the definitions, the sheet, splitting a student's file by its labels, numbering
+  its lines, and telling which are plain copies. So it's only tested that splitting definitions
+  among files changes no answer, and that no other file, and no work under another label, changes
+  an exercise's points.
+- **Reading what people type:** spacing, comments, spellings such as `λ` and `007` that the program
+  doesn't print, and which operators bind tightest.
+- **Reporting:** the marked part and the words beside it, a renamed parameter's new name, the named
+  mistake, the next line that `check` shows, line numbers, tables, totals and exit codes. That
+  includes which verdict `mark` gives to work that isn't `right`.
+- That `step` and `compare` notice a cycle at all.
+- That a sheet is refused whenever an exercise grows too large.
+- That orders which finish with a number finish with the same number.
+- That the program doesn't crash or hang, up to the largest expressions. The proofs cover every
+  input on which it returns.
 
 The limit of 10,000 parts is checked at run time, on the starting expression, each line of work and
 each expression that a step gives. A definition may be larger, and then a step that uses it gives
