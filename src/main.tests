@@ -725,3 +725,17 @@ test "a sheet, a definition and an expression to step aren't split at arrows" wi
       == refused("expression:1:7: {ending}")
   })
 }
+
+test "mark lists the undefined names in the definitions that an exercise uses" with scenarios {
+  with_class(() => {
+    write_file("defs.txt", "big n = cube (n + 1)\ncube x = x * square x\nspare x = other x\n")
+    write_file("sheet.txt", "[1] value 2: 1 + 2\n[2] value 6: big 1\n")
+    write_file(
+      "a.txt",
+      "[1] 3\n[2] cube (1 + 1) = cube 2 = 2 * square 2 = 2 * (2 * 2) = 2 * 4 = 8\n",
+    )
+    report = printed(0, ["a.txt: 7/8", "  [1] 2/2 right", "  [2] 5/6 wrong at line 2"])
+    expect marked("a.txt")
+      == CommandResult { ..report, stderr: "stepper: sheet.txt:2: not defined: square\n" }
+  })
+}
