@@ -1,5 +1,7 @@
 // These tests run the real main on a simulated machine.
 import server/scenarios { CommandResult, run_command, start_command, write_file }
+import ./model
+import ./printer
 import ./samples
 
 fn with_tool(scene: fn()) {
@@ -738,4 +740,20 @@ test "mark lists the undefined names in the definitions that an exercise uses" w
     expect marked("a.txt")
       == CommandResult { ..report, stderr: "stepper: sheet.txt:2: not defined: square\n" }
   })
+}
+
+test "mark lists every undefined name that a reduction meets" (seed: u64, order: Order)
+    with scenarios {
+  with_class(() => samples.for_each_with_drawn_definitions(seed, (exercise, text) => {
+    length = model.length_of(exercise, order, limit: 8) else return
+    write_file("defs.txt", text)
+    write_file("sheet.txt", "[1] {order} 1: {printer.print(exercise.start)}")
+    warning = marked("sheet.txt").stderr.trim_prefix("stepper: sheet.txt:1: not defined: ")
+    listed = warning.split(',').map(name => copy name.trim())
+    for line in model.lines_after(exercise, order, length).0 {
+      samples.term(line).for_each(part => if part is :free(name) {
+        expect listed.has(name) != exercise.equations.any(each => each.name == name)
+      })
+    }
+  }))
 }

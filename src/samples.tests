@@ -65,9 +65,15 @@ pub fn for_each_exercise<E>(seed: u64, check: fn(Exercise) fails E) {
     check(Exercise { ..fixed, start })
   }
 
+  for_each_with_drawn_definitions(seed, (drawn, _) => check(drawn))
+}
+
+// Calls `check` on expressions that call drawn definitions, and on those definitions' text.
+pub fn for_each_with_drawn_definitions<E>(seed: u64, check: fn(Exercise, Str) fails E) {
+  var rng = random.new(seed)
   for round in 0..20 {
     text = drawn_names.map(name => draw_definition(edit rng, name)).join("\n")
-    check(exercise(draw_call(edit rng, drawn_names, depth: round % 3), text))
+    check(exercise(draw_call(edit rng, drawn_names, depth: round % 3), text), text)
   }
 }
 
