@@ -20,6 +20,7 @@
 10. No other file, and no work under another label, changes an exercise's points.
 11. Making an exercise `brief` never lowers anyone's points.
 12. Work gets the same verdict and the same points whether or not its steps share lines.
+13. If an exercise's reduction meets an undefined name, `mark` has listed it.
 
 ## Other rules that a user would notice
 - By value, an argument that's stuck on an unknown, such as `y + 1`, counts as evaluated.
@@ -44,8 +45,8 @@
   if it has no work. A colon after a space, or a second colon, makes the work unreadable.
 - A sheet's line may be indented, spaced freely outside its label, and end with a comment. Points
   are plain digits. A sheet with no exercise is refused at line 1.
-- `mark` lists the undefined names that an exercise itself has, and not those in the definitions
-  that it uses or in a student's work. It lists none for a sheet that it refuses.
+- After an exercise's own undefined names, `mark` lists those of the nearest definitions first. It
+  lists none for a student's work, or for a sheet that it refuses.
 - Using a definition is a call even if it has no parameters, or is short of arguments in normal
   order.
 - Brief work on a loop has to come back to a line of the work. Passing one within a line isn't

@@ -132,7 +132,11 @@ or first comes back to an earlier expression.
 The exit code is 0, whatever the points. It's 2 if a student's file can't be read, which is then
 named and left out, or if the sheet is refused, and then nothing is marked. A sheet is refused if it
 has no exercise, an unreadable line, a repeated label, or an exercise that's longer than 1,000 steps
-or outgrows the limit on size. An exercise's undefined names are only listed, on standard error.
+or outgrows the limit on size.
+
+Undefined names change no points, but are listed on standard error, once for each exercise. Its own
+come first. Then come those in every definition that it names, directly or through others, whether
+or not its reduction gets there.
 
 ## The language
 | | |

@@ -72,6 +72,21 @@ pub fn Definitions.unknowns(self, term: Term) -> List<Text> {
   found.keys()
 }
 
+// The term's unknowns, and then those of each definition that it names, directly or through others.
+pub fn Definitions.reachable_unknowns(self, term: Term) -> List<Text> {
+  var found = Set<Text>(), visited = 0
+  term.add_free_names_to(edit found)
+  while visited < found.size {
+    if @by_name.get(found.key_at(visited)) is some(definition) {
+      definition.term.add_free_names_to(edit found)
+    }
+
+    visited += 1
+  }
+
+  found.keys().filter(name => not @by_name.has(name))
+}
+
 // A call of a defined name that has no argument too many. `arguments` has the last one first, and
 // `body` is what's inside the parameters that they're for.
 pub spec data Call { body: Shape, arguments: List<Shape>, missing: Int }

@@ -28,3 +28,13 @@ test "an error says where it is" {
   expect problem("f x =\ng = 1") == "1:5: expected an expression after this"
   expect problem("f" + " x".repeat(max_parts) + " = 1") == "1:1: `f` has too many parameters"
 }
+
+test "a term's own unknowns come first, then those of the definitions that it leads to" {
+  definitions = Definitions.parse("""
+    spare = other
+    even n = if true then odd n else typo y
+    odd spare = even (lost spare typo)
+    """)
+  expect definitions.reachable_unknowns(term(`even z (\spare. spare) y z`))
+    == ["z", "y", "typo", "lost"]
+}

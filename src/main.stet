@@ -96,7 +96,7 @@ fn read_sheet(file: cli.File, definitions: Definitions) -> Sheet {
   text = read_text(file.path(), file.text())
   sheet = Sheet.parse(text, definitions) catch e { fail unreadable(file.text(), e) }
   for _, exercise in sheet.exercises {
-    unknowns = definitions.unknowns(exercise.start)
+    unknowns = definitions.reachable_unknowns(exercise.start)
     if unknowns.is_empty() { continue }
     complain("{file.text()}:{exercise.line_number}: not defined: {unknowns.join(", ")}")
   }

@@ -181,7 +181,7 @@ fn safe_name(preferred_name: Str, body: Term, scope: Scope) -> Text {
 
   if not would_capture(preferred_name, body, scope) { return preferred_name }
   var in_use = Set.of(body.parameter_names())
-  body.for_each(part => if part is :free(free) { in_use.add(free) })
+  body.add_free_names_to(edit in_use)
   scope.add_parameters_to(edit in_use)
 
   var name = copy preferred_name, suffix = 0

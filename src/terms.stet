@@ -60,6 +60,11 @@ pub fn Term.parameter_names(self) -> List<Text> {
   found
 }
 
+// Adds them in the order in which they're written.
+pub fn Term.add_free_names_to(self, edit set: Set<Text>) {
+  @for_each(part => if part is :free(name) { set.add(name) })
+}
+
 // Whether the two differ in nothing but their bound names. `==` compares those too.
 pub fn Term.is_same_as(self, other: Term) -> Bool {
   claim result == (nameless(self) == nameless(other))
