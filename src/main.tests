@@ -757,3 +757,44 @@ test "mark lists every undefined name that a reduction meets" (seed: u64, order:
     }
   }))
 }
+
+test "an arrow before the first expression follows on from the exercise" with scenarios {
+  with_class(() => {
+    write_file(
+      "sheet.txt",
+      """
+        [1] value 5: first 1 loop
+        [2] name 5: first 1 loop  # lazy
+        [3] value 4: square 3
+        [4] value 4 brief: spin 1
+        """,
+    )
+    write_file(
+      "a.txt",
+      """
+        [1] = first 1 loop
+        [2] = first 1 loop = 1
+        [3] = square 3 = 3 * 3 = 9
+        [4]:
+        # round once
+          -> spin 1
+        """,
+    )
+    write_file(
+      "b.txt",
+      "[1] first 1 loop\n[2] = (first 1) loop = 1\n[3] = square 3\n[4] spin 1 =\n",
+    )
+    expect marked("a.txt b.txt") == printed(0, [
+      "a.txt: 13/18",
+      "  [1] 5/5 right",
+      "  [2] 0/5 wrong at line 2: You evaluated an argument. By name, it's passed just as it is.",
+      "  [3] 4/4 right",
+      "  [4] 4/4 right",
+      "b.txt: 5/18",
+      "  [1] 0/5 unfinished",
+      "  [2] 5/5 right",
+      "  [3] 0/4 unfinished",
+      "  [4] 0/4 unfinished",
+    ])
+  })
+}
