@@ -1,5 +1,5 @@
 import random
-import ./checking { read_work }
+import ./hand_ins
 import ./model
 import ./orders { Order }
 import ./parser
@@ -9,7 +9,7 @@ import ./sheets { Sheet }
 
 fn marked(exercise: Str, lines: [Str], definitions: Definitions = defined()) -> Mark {
   sheet = Sheet.parse("[1] {exercise}", definitions)
-  mark(sheet.exercises.values()[0], read_work(lines.join("\n")), definitions)
+  hand_ins.mark("[1] {lines.join("\n")}", sheet, definitions).marks[0]
 }
 
 test "work may copy the exercise out, with any bound names, or start with the first step" {
@@ -50,17 +50,19 @@ test "a copy that's otherwise wrong may be a whole lap of brief work" {
   expect marked("value 4 brief: spin 1 loop", lines, definitions).verdict == :right
 }
 
-// Up to six lines that mostly go along the path, each by as many as three steps.
-fn draw_work(edit rng: random.Rng, path: [model.Step]) -> List<Text> {
+// Up to six lines that mostly go along the reduction, each by as many as three steps.
+fn draw_work(edit rng: random.Rng, exercise: samples.Exercise, order: Order) -> List<Text> {
+  var path = model.lines_after(exercise, order, longest_drawn).0
+  path.insert(0, printer.print(exercise.start))
   var lines = List<Text>(), at = 0
   for _ in 0..rng.below(7) {
     at = min(at + [0, 1, 1, 1, 1, 2, 3][rng.below(7)], path.size - 1)
     lines.push(match rng.below(16) {
       0 => "?"
       1 => "stray"
-      2 => path[rng.below(path.size)].line
-      3 | 4 => "({path[at].line})"
-      else => path[at].line
+      2 => path[rng.below(path.size)]
+      3 | 4 => "({path[at]})"
+      else => path[at]
     })
   }
 
@@ -131,9 +133,7 @@ fn starting_at(exercise: samples.Exercise, line: Str) -> samples.Exercise {
 fn expect_model_points(edit rng: random.Rng, exercise: samples.Exercise, order: Order) {
   length = model.length_of(exercise, order, longest_drawn) else return
   start = printer.print(exercise.start)
-  var path = model.steps_after(exercise, order, longest_drawn).0
-  path.insert(0, model.Step { line: start, is_call: false })
-  work = draw_work(edit rng, path)
+  work = draw_work(edit rng, exercise, order)
 
   plain = marked("{order} 100: {start}", [work.join("\n")], exercise.definitions).points
   brief = marked("{order} 100 brief: {start}", [work.join("\n")], exercise.definitions).points
@@ -188,9 +188,7 @@ fn share_lines(edit rng: random.Rng, work: [Text]) -> (Text, List<Int>) {
 fn expect_same_when_shared(edit rng: random.Rng, exercise: samples.Exercise, order: Order) {
   if model.length_of(exercise, order, longest_drawn) is none { return }
   start = printer.print(exercise.start)
-  var path = model.steps_after(exercise, order, longest_drawn).0
-  path.insert(0, model.Step { line: start, is_call: false })
-  work = draw_work(edit rng, path).map(line => match rng.below(4) {
+  work = draw_work(edit rng, exercise, order).map(line => match rng.below(4) {
     0 => line.replace(".", " ->")
     1 => line.replace(".", "->").replace(`\`, "λ").replace("!=", "/=")
     else => copy line
@@ -216,4 +214,31 @@ test "drawn work gets the same verdict and points if its steps share lines" (
   var rng = random.new(seed)
   samples.for_each_exercise(seed, exercise => expect_same_when_shared(edit rng, exercise, order))
   samples.for_each_with_loops(seed, exercise => expect_same_when_shared(edit rng, exercise, order))
+}
+
+fn expect_same_when_copied(edit rng: random.Rng, exercise: samples.Exercise, order: Order) {
+  if model.length_of(exercise, order, longest_drawn) is none { return }
+  work = draw_work(edit rng, exercise, order).join("\n")
+  if work.is_empty() { return }
+
+  // The sheet and the student may each spell functions another way.
+  start = printer.print(exercise.start).replace(`\`, [`\`, "λ"][rng.below(2)])
+  gaps = ["", " ", "\n", " # = 0\n\n "]
+  before = gaps[rng.below(gaps.size)]
+  rest = any_arrows[rng.below(any_arrows.size)]
+    + gaps[rng.below(gaps.size)]
+    + work.replace(`\`, [`\`, "λ"][rng.below(2)])
+  for setting in ["{order} 100: {start}", "{order} 100 brief: {start} # = 0"] {
+    expect marked(setting, [before + rest], exercise.definitions)
+      == marked(setting, ["{before}{start} {rest}"], exercise.definitions)
+  }
+}
+
+test "drawn work that starts with an arrow is marked as if the exercise came before it" (
+  seed: u64,
+  order: Order,
+) {
+  var rng = random.new(seed)
+  samples.for_each_exercise(seed, exercise => expect_same_when_copied(edit rng, exercise, order))
+  samples.for_each_with_loops(seed, exercise => expect_same_when_copied(edit rng, exercise, order))
 }
