@@ -39,6 +39,8 @@
 - `True`, `False` and `/=` are read as `true`, `false` and `!=`. Names are ASCII.
 - Two arrows with nothing between them are reported at the second. `==>` is two arrows, and so is
   `==` at the start of a line. An arrow may end one line and another start the next.
+- In `mark`, the arrow before the first expression may be alone on its line, as the exercise counts
+  as written before it. Work that has only arrows is unreadable.
 - An arrow splits a line even inside parentheses, so `(1 + 2 = 3) * 3` is unreadable.
 - A file's lines may end with LF, CR LF or CR.
 - Labels are compared exactly, so `[1A]` and `[ 1a ]` aren't `[1a]`. A label's first use counts even

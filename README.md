@@ -119,10 +119,17 @@ The other verdicts are `unfinished`, `unreadable at line 9` and `missing`. `--cs
 points, with a row for each file below a header such as `file,1a,2,total`. Names are written as they
 were given, even one that a spreadsheet would take for a formula.
 
-Work is judged as `check` would judge it, but the exercise is put before it unless it's the first
-line already. In a `brief` exercise, a line may take several steps if at most one is a call, which
-is a use of a definition or a substitution. It counts as the fewest steps that give it, even if it
-also repeats the line before.
+Work is judged as `check` would judge it, but it starts from the exercise. If an arrow comes before
+its first expression, it's judged as if the sheet's expression had been copied out, word for word,
+before that arrow. Otherwise the exercise is put before it, unless it's the first line already.
+
+This can misjudge a student who puts an arrow before a mere copy. For the exercise `first 1 loop`,
+`[1] = first 1 loop` always counts as evaluating `loop`, which is the whole answer by value and a
+wrong step by name.
+
+In a `brief` exercise, a line may take several steps if at most one is a call, which is a use of a
+definition or a substitution. It counts as the fewest steps that give it, even if it also repeats
+the line before.
 
 Right, complete work gets all the points. Other work gets points × steps ÷ length, rounded down, but
 at most all but one, and none if the length is 0. Only the steps before the first wrong or

@@ -1,4 +1,4 @@
-// Splits a line of a student's work at its arrows.
+// Finds the arrows in a student's work.
 import scan
 
 // What should be one expression, and the offset in its line at which it starts.
@@ -16,6 +16,22 @@ pub fn split(line: Str) -> List<Stretch> {
     stretches.push(Stretch { start, text: input.text_since(start) })
     if not eat_arrow(edit input) or not skip_to_text(edit input) { return stretches }
   }
+}
+
+// If an arrow comes before the work's first expression, writes `start` out before that arrow.
+pub fn follow_on_from(start: Str, work: Str) -> Text {
+  // Splitting the work into lines would drop a byte order mark too.
+  var input = scan.new(work.trim_prefix("\u{feff}"), scan.Comments { line: "#" })
+  _ = input.skip_to_token()
+  before = input.text_since(0)
+  if not eat_arrow(edit input) { return work }
+  rest = input.rest
+  while input.skip_to_token() is not none {
+    // The spaces keep two arrows, as in `==`, from becoming a comparison.
+    if not eat_arrow(edit input) { return "{before}{start} = {rest}" }
+  }
+
+  work
 }
 
 const blanks = ascii_set_where(c => c.is_space())

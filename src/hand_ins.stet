@@ -1,4 +1,5 @@
 // A student's file, which has the work for a whole sheet.
+import ./arrows
 import ./checking { read_work }
 import ./definitions { Definitions }
 import ./marking { Mark }
@@ -15,7 +16,7 @@ pub fn mark(text: Str, sheet: Sheet, definitions: Definitions) -> HandIn {
   Pieces { by_label, skipped } = split(text, sheet)
   marks = sheet.exercises.map((label, exercise) => {
     work = if by_label.get(label) is some(piece) {
-      read_work(piece.text, piece.first_number)
+      read_work(arrows.follow_on_from(exercise.start_text, piece.text), piece.first_number)
     } else {
       checking.Work {}
     }

@@ -33,6 +33,19 @@ test "one colon straight after a label is ignored" {
     == [:unreadable(1), :unreadable(4)]
 }
 
+test "a first arrow may end its line, but can't be doubled or be all the work" {
+  expect verdicts(["[1] = # that is", each("3 * 3", "-> 3 * 3"), "9"]) == [:right, :missing]
+  expect verdicts([each("[1] == 3 * 3", "[1] = = 3 * 3", "[1] = # 9", "[1] =\n=")])
+    == [:unreadable(1), :missing]
+}
+
+test "a first step is a plain copy only if it has the sheet's own words" {
+  sheet = Sheet.parse("[1] name 1: (first 01) loop", defined())
+  arrow = each(" =", ":⇒", "\u{feff}->")
+  expect mark("[1]{arrow} ( first 01 )loop = 1", sheet, defined()).points() == 0
+  expect mark("[1]{arrow} first 1 loop = 1", sheet, defined()).points() == 1
+}
+
 table Header      | text: Str {
   other           | "[1a]"
   other_with_work | " [1a] 9"

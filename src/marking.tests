@@ -164,11 +164,13 @@ const any_arrows: List<Text> = ["->", "→", "=>", "⇒", "="]
 
 // Puts drawn arrows, spaces, comments and line ends between the expressions. Also gives the number
 // of the line that each is on.
-fn share_lines(edit rng: random.Rng, work: [Text]) -> (Text, List<Int>) {
+fn share_lines(edit rng: random.Rng, work: [Text], has_first_arrow: Bool) -> (Text, List<Int>) {
+  first_gap = if has_first_arrow { 1 + rng.below(9) } else { 0 }
   var text = "", numbers = List<Int>()
   for expression in work {
     arrow = any_arrows[rng.below(any_arrows.size)]
-    text.add(match rng.below(if text.is_empty() { 3 } else { 10 }) {
+    gap = if text.is_empty() { first_gap } else { rng.below(10) }
+    text.add(match gap {
       0 => "\n"
       1 => "\n{arrow}"
       2 => " # {arrow} 0\n {arrow} "
@@ -194,9 +196,10 @@ fn expect_same_when_shared(edit rng: random.Rng, exercise: samples.Exercise, ord
     else => copy line
   })
 
-  (text, numbers) = share_lines(edit rng, work)
+  first_arrow = if not work.is_empty() and rng.below(2) == 0 { "= " } else { "" }
+  (text, numbers) = share_lines(edit rng, work, not first_arrow.is_empty())
   for setting in ["{order} 100: {start}", "{order} 100 brief: {start}"] {
-    apart = marked(setting, [work.join("\n")], exercise.definitions)
+    apart = marked(setting, [first_arrow + work.join("\n")], exercise.definitions)
     verdict: Verdict = match apart.verdict {
       :wrong(number, mistake) => :wrong(numbers[number - 1], mistake)
       :unreadable(number) => :unreadable(numbers[number - 1])

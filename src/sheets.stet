@@ -15,6 +15,7 @@ pub type Exercise {
   pub readonly method: Method,
   pub readonly points: Points,
   pub readonly start: Term,
+  pub readonly start_text: Text,  // as the sheet has it, without any comment
   pub readonly length: Size,
 }
   claim @start.is_printable()
@@ -67,7 +68,8 @@ fn Sheet.add(edit self, edit input: scan.Scanner, line_number: Int, definitions:
     })
   }
 
-  @exercises[label] = Exercise { line_number, method, points, start, length }
+  start_text = input.rest.cut('#').0.trim_end()
+  @exercises[label] = Exercise { line_number, method, points, start, start_text, length }
 }
 
 fn read_label(edit input: scan.Scanner) -> Text? {

@@ -22,6 +22,7 @@ test "a sheet has an exercise on each line, besides blank lines and comments" {
       method: Method { order: :name },
       points: 100,
       start: term("square (1 + 2)"),
+      start_text: "square (1 + 2)",
       length: 4,
     },
     Exercise {
@@ -29,6 +30,7 @@ test "a sheet has an exercise on each line, besides blank lines and comments" {
       method: Method { order: :value, is_brief: true },
       points: 1,
       start: term("fact 2"),
+      start_text: "fact 2",
       length: 13,
     },
   ]
