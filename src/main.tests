@@ -798,3 +798,40 @@ test "an arrow before the first expression follows on from the exercise" with sc
     ])
   })
 }
+
+test "Unicode's spaces, and a byte order mark that starts a line, cost no points" with scenarios {
+  with_class(() => {
+    write_file(
+      "sheet.txt",
+      "[1] name\u{a0}4: square 3\n\u{a0}\n\u{feff}[2] value 6: 1\u{2009}+\u{2009}2\n",
+    )
+    write_file(
+      "a.txt",
+      "[1] square\u{a0}3 =\u{202f}3 * 3 = 9\u{a0}\n\u{3000}\n\u{a0}[2] 1 + 2 = 3\n",
+    )
+    write_file("b.txt", "[1] square 3 = 3 * 3 = 9\r\n\u{feff}[2] 1 + 2 = 3\r\n")
+    marks = "10/10\n  [1] 4/4 right\n  [2] 6/6 right"
+    expect marked("a.txt b.txt") == printed(0, ["a.txt: {marks}", "b.txt: {marks}"])
+  })
+}
+
+test "Unicode's spaces are read in definitions and in an expression to step" with scenarios {
+  with_tool(() => {
+    write_file("defs.txt", "first a b = a\n\u{feff}square x =\n\u{a0}\u{a0}x * x\n")
+    expect run_command("step -d defs.txt 'square\u{a0}3'") == printed(0, [
+      "   square 3",
+      "#  ^^^^^^^^ use the definition of square",
+      "-> 3 * 3",
+      "#  ^^^^^ calculate",
+      "-> 9",
+      "# After 2 steps by value: finished.",
+    ])
+  })
+}
+
+test "Unicode's spaces take one column, and a byte order mark takes none" with scenarios {
+  with_tool(() => {
+    expect checked("value", "1 + 2\n\u{feff}=\u{a0}3\u{3000}$\n")
+      == refused("work.txt:2:5: this character isn't part of the language")
+  })
+}
