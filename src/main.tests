@@ -1,4 +1,5 @@
 // These tests run the real main on a simulated machine.
+import random
 import server/scenarios { CommandResult, run_command, start_command, write_file }
 import ./model
 import ./printer
@@ -833,5 +834,68 @@ test "Unicode's spaces take one column, and a byte order mark takes none" with s
   with_tool(() => {
     expect checked("value", "1 + 2\n\u{feff}=\u{a0}3\u{3000}$\n")
       == refused("work.txt:2:5: this character isn't part of the language")
+  })
+}
+
+const space_separators = " \u{a0}\u{1680}\u{2000}\u{2001}\u{2002}\u{2003}\u{2004}\u{2005}\u{2006}"
+  + "\u{2007}\u{2008}\u{2009}\u{200a}\u{202f}\u{205f}\u{3000}"
+
+fn with_drawn_spaces(edit rng: random.Rng, text: Str) -> Text {
+  spaces = space_separators.char_list()
+  var drawn = ""
+  for char in text.chars {
+    drawn.push_char(if char == ' ' { spaces[rng.below(spaces.size)] } else { char })
+  }
+
+  drawn
+}
+
+// The text looks the same, but has drawn spaces, line ends and byte order marks.
+fn disguised(edit rng: random.Rng, text: Str) -> Text {
+  end = LineEnd.all[rng.below(3)].text
+  text.lines()
+    .map(line => "\u{feff}".repeat(rng.below(3)) + with_drawn_spaces(edit rng, line))
+    .join(end)
+}
+
+test "no command's answer depends on spaces or marks that nobody can see" (seed: u64)
+    with scenarios {
+  var rng = random.new(seed)
+  work = " (\\x -> x) two  # start\n \n = two = \n 1 + 1"
+  files: List<(Text, Text)> = [
+    ("defs", "{course}\ntwo =\n  1 + 1"),
+    ("sheet", week_3),
+    ("right", all_right),
+    ("half", half_right),
+    ("faulty", "{work} = 2 ?"),
+  ]
+  with_tool(() => {
+    for (command, operand, exit_code) in [
+      ("step", " square (1 + 2) ", 0),
+      ("compare", "-1 + two", 0),
+      ("compare", "1 + ?", 2),
+      ("check -o name", "-", 3),
+      ("check -o name", "faulty", 2),
+      ("step -d faulty", "1", 2),
+      ("mark sheet right", "half", 0),
+      ("mark faulty", "right", 2),
+    ] {
+      for (name, text) in files { write_file("{name}", text) }
+      plain = run_command("-d defs {command} '{operand}'", input: work)
+      expect plain.exit_code == exit_code
+
+      for (name, text) in files { write_file("{name}", disguised(edit rng, text)) }
+      respaced = with_drawn_spaces(edit rng, operand)
+      expect run_command("-d defs {command} '{respaced}'", input: disguised(edit rng, work))
+        == plain
+    }
+  })
+}
+
+test "any other character that nobody can see is still refused" with scenarios {
+  with_tool(() => {
+    other = each("\u{feff}", "\u{85}", "\u{180e}", "\u{200b}", "\u{2028}")
+    expect checked("value", "1 + 2\n= {other}3")
+      == refused("work.txt:2:3: this character isn't part of the language")
   })
 }
