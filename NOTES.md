@@ -21,6 +21,7 @@
 11. Making an exercise `brief` never lowers anyone's points.
 12. Work gets the same verdict and the same points whether or not its steps share lines.
 13. If an exercise's reduction meets an undefined name, `mark` has listed it.
+14. Swapping ordinary spaces for any of Unicode's space separators changes no answer.
 
 ## Other rules that a user would notice
 - By value, an argument that's stuck on an unknown, such as `y + 1`, counts as evaluated.
@@ -42,7 +43,7 @@
 - In `mark`, the arrow before the first expression may be alone on its line, as the exercise counts
   as written before it. Work that has only arrows is unreadable.
 - An arrow splits a line even inside parentheses, so `(1 + 2 = 3) * 3` is unreadable.
-- A file's lines may end with LF, CR LF or CR.
+- A file's lines may end with LF, CR LF or CR, and may start with several byte order marks.
 - Labels are compared exactly, so `[1A]` and `[ 1a ]` aren't `[1a]`. A label's first use counts even
   if it has no work. A colon after a space, or a second colon, makes the work unreadable.
 - A sheet's line may be indented, spaced freely outside its label, and end with a comment. Points

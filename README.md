@@ -156,6 +156,10 @@ or not its reduction gets there.
 | `y` | A name with no definition is an unknown, and stays as it is. |
 | `# …` | A comment. |
 
+Each of Unicode's space separators, such as a no-break space, counts as one ordinary space in all
+that the commands read. A byte order mark at the start of any line of a file, or of standard input,
+is ignored and takes no column.
+
 Every order works from left to right, and evaluates operands and conditions.
 
 | Order | Goes first | Rewrites in arguments | In function bodies and branches |

@@ -1,5 +1,6 @@
 // Finds the arrows in a student's work.
 import scan
+import ./spacing { byte_order_mark }
 
 // What should be one expression, and the offset in its line at which it starts.
 pub data Stretch { start: Size, text: Str }
@@ -21,7 +22,7 @@ pub fn split(line: Str) -> List<Stretch> {
 // If an arrow comes before the work's first expression, writes `start` out before that arrow.
 pub fn follow_on_from(start: Str, work: Str) -> Text {
   // Splitting the work into lines would drop a byte order mark too.
-  var input = scan.new(work.trim_prefix("\u{feff}"), scan.Comments { line: "#" })
+  var input = scan.new(work.trim_prefix(byte_order_mark), scan.Comments { line: "#" })
   _ = input.skip_to_token()
   before = input.text_since(0)
   if not eat_arrow(edit input) { return work }

@@ -13,6 +13,7 @@ import ./orders { Order }
 import ./reduction { Reduction }
 import ./reports
 import ./sheets { Sheet }
+import ./spacing
 import ./terms { Term }
 
 // Rewrites a functional program one step at a time. An expression looks like
@@ -67,14 +68,13 @@ fn unreadable(source: Str, error: scan.ParseError) -> BadInput {
   BadInput { message: "{source}:{error.line}:{error.column}: {error.message}" }
 }
 
-// Its lines end with LF, however the file's do.
 fn read_text(path: Path?, name: Str) -> Text {
   bytes = io.reader_or_stdin(path).read_all() catch e {
     fail BadInput { message: "{e.unquoted()}" }
   }
 
   text = bytes.utf8() else fail BadInput { message: "{name}: the text isn't UTF-8" }
-  text.trim_prefix("\u{feff}").replace("\r\n", "\n").replace("\r", "\n")
+  spacing.with_plain_spaces(spacing.with_plain_lines(text))
 }
 
 fn read_definitions(files: [cli.File]) -> Definitions {
@@ -88,7 +88,7 @@ fn read_definitions(files: [cli.File]) -> Definitions {
 }
 
 fn read_expression(text: Str) -> Term {
-  expressions.parse(text) catch e { fail unreadable("expression", e) }
+  expressions.parse(spacing.with_plain_spaces(text)) catch e { fail unreadable("expression", e) }
 }
 
 // A misspelled name is a valid unknown, so the teacher is told of each.
