@@ -1,5 +1,6 @@
 // These tests run the real main on a simulated machine.
 import random
+import system
 import server/scenarios { CommandResult, run_command, start_command, write_file }
 import ./model
 import ./printer
@@ -897,5 +898,27 @@ test "any other character that nobody can see is still refused" with scenarios {
     other = each("\u{feff}", "\u{85}", "\u{180e}", "\u{200b}", "\u{2028}")
     expect checked("value", "1 + 2\n= {other}3")
       == refused("work.txt:2:3: this character isn't part of the language")
+  })
+}
+
+fn marked_in_bytes(options: Str, name: [u8]) -> List<u8> {
+  argument = system.decode_file_name(name)
+  write_file("{argument}", all_right)
+  process = start_command("mark {options} -d defs.txt sheet.txt '{argument}'")
+  expect process.wait_for_exit(1m) == 0
+  process.stdout_bytes()
+}
+
+// The last is the UTF-8 of U+10FEE9, which stands for the byte E9 inside the program.
+const odd_bytes: List<List<u8>> = [[0xe9], [0xff, 0xc3], [0xc3, 0xa9], [0xf4, 0x8f, 0xbb, 0xa9]]
+
+test "mark gives a file's name in its own bytes, even if they aren't UTF-8" with scenarios {
+  with_class(() => {
+    name = concat(["Jos", each(odd_bytes), ".txt"])
+    expect marked_in_bytes("", name)
+      == concat([name, ": 10/10\n  [1a] 4/4 right\n  [2] 6/6 right\n"])
+    expect marked_in_bytes("--csv", name) == concat(["file,1a,2,total\n", name, ",4,6,10\n"])
+    expect marked_in_bytes("--csv", concat([name, `,"`]))
+      == concat(["file,1a,2,total\n\"", name, `,"""`, ",4,6,10\n"])
   })
 }
