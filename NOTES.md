@@ -56,3 +56,4 @@
   enough.
 - `mark` needs at least one student's file, and marks one that's given twice both times. It doesn't
   take `-` for standard input.
+- On standard error, a byte of a file's name that isn't UTF-8 is written as an escape, like `\x{e9}`.

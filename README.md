@@ -117,7 +117,7 @@ these is ignored. Within work, a remark such as "done!" needs a `#` before it.
 
 The other verdicts are `unfinished`, `unreadable at line 9` and `missing`. `--csv` prints just the
 points, with a row for each file below a header such as `file,1a,2,total`. Names are written as they
-were given, even one that a spreadsheet would take for a formula.
+were given, byte for byte, even one that isn't UTF-8 or that a spreadsheet would take for a formula.
 
 Work is judged as `check` would judge it, but it starts from the exercise. If an arrow comes before
 its first expression, it's judged as if the sheet's expression had been copied out, word for word,

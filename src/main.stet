@@ -2,6 +2,7 @@
 import cli
 import io
 import scan
+import system
 import terminal
 import ./checking
 import ./comparison
@@ -138,11 +139,14 @@ fn mark(sheet: Sheet, files: [cli.File], options: MarkOptions, definitions: Defi
     }
 
     hand_in = hand_ins.mark(text, sheet, definitions)
-    if options.csv {
-      Console.print(reports.csv_row(file.text(), hand_in))
+    report = if options.csv {
+      reports.csv_row(file.text(), hand_in)
     } else {
-      Console.print(reports.report(file.text(), hand_in, sheet))
+      reports.report(file.text(), hand_in, sheet)
     }
+
+    // A name's text has an escape for each byte that isn't UTF-8.
+    Stdout.write(system.raw_name_bytes("{report}\n"))
   }
 
   status
