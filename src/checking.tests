@@ -200,6 +200,23 @@ test "any restatement passes, but for a copy that a rewrite gives" (seed: u64, o
   })
 }
 
+test "`error` restates a line that fails, and is otherwise any name" (seed: u64, order: Order) {
+  samples.for_each_with_loops(seed, exercise => {
+    (later, stop) = model.lines_after(exercise, order, limit: 3)
+    lines = [printer.print(exercise.start)] + later
+    for at, line in lines.first_items(3) {
+      work = lines[..at + 1].join("\n")
+      for rest in ["", "\nError\n0"] {
+        found = check("{work}\nerror{rest}", order, exercise.definitions)
+        other = if stop == :failed and at == later.size { "({line})" } else { "stray" }
+        expected =
+          check("{work}\n{other}{rest.replace("Error", line)}", order, exercise.definitions)
+        expect found == Verdict { ..expected, report: expected.report.replace("stray", "error") }
+      }
+    }
+  })
+}
+
 test "a report gives this order's mark, next line and advice" (seed: u64, order: Order) {
   samples.for_each_exercise(seed, exercise => {
     definitions = exercise.definitions

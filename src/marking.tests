@@ -57,11 +57,13 @@ fn draw_work(edit rng: random.Rng, exercise: samples.Exercise, order: Order) -> 
   var lines = List<Text>(), at = 0
   for _ in 0..rng.below(7) {
     at = min(at + [0, 1, 1, 1, 1, 2, 3][rng.below(7)], path.size - 1)
-    lines.push(match rng.below(16) {
+    lines.push(match rng.below(19) {
       0 => "?"
       1 => "stray"
       2 => path[rng.below(path.size)]
       3 | 4 => "({path[at]})"
+      5 | 6 => "error"
+      7 => "Error"
       else => path[at]
     })
   }
@@ -84,6 +86,11 @@ fn model_points(
 
   var totals: List<Int> = [0]  // The steps that have been taken by each right line.
   for at in 1..lines.size {
+    if lines[at] is "error" | "Error"
+        and model.lines_after(starting_at(exercise, lines[at - 1]), order, limit: 1).1 == :failed {
+      lines[at] = "({lines[at - 1]})"
+    }
+
     taken = model_steps(exercise, order, is_brief, lines[at - 1], lines[at]) else break
     totals.push(totals[at - 1] + taken)
   }
