@@ -22,6 +22,8 @@
 12. Work gets the same verdict and the same points whether or not its steps share lines.
 13. If an exercise's reduction meets an undefined name, `mark` has listed it.
 14. Swapping ordinary spaces for any of Unicode's space separators changes no answer.
+15. `error` never earns full points for an exercise whose reduction neither fails nor reaches that
+    name.
 
 ## Other rules that a user would notice
 - By value, an argument that's stuck on an unknown, such as `y + 1`, counts as evaluated.
@@ -36,7 +38,9 @@
   a wrong place first, then skipped steps (up to 1,000), then a slip. If none fits, it names none.
 - A plain copy that's wrong gets the advice for a step at the leftmost part that would give it, with
   any bound names. Blank lines and comments between a line and its copy make no difference.
-- A definition's parameters have to differ. A file that's given twice defines its names twice.
+- `error` restates a failing expression even if it's in parentheses, or has a definition. Like any
+  other restatement, it keeps the same expression after it from being a plain copy.
+ have to differ. A file that's given twice defines its names twice.
 - `True`, `False` and `/=` are read as `true`, `false` and `!=`. Names are ASCII.
 - Two arrows with nothing between them are reported at the second. `==>` is two arrows, and so is
   `==` at the start of a line. An arrow may end one line and another start the next.

@@ -75,6 +75,11 @@ wrong if the order's step doesn't give it, but rewriting some other part would. 
 copied or rewrote. One who only copied that line is marked wrong, and one who evaluated `loop` but
 wrote `(first 1) loop` passes.
 
+The name `error` or `Error` by itself, straight after an expression whose next step fails, restates
+that expression, as in `1 / 0 = error`. It's no step, and stands for that expression in reports and
+for whatever follows. Anywhere else it's an ordinary name, so even `brief` work has to reach the
+failing expression first. Work that stops there without the word is complete too.
+
 Right work on a loop is complete once its last line is the same expression as an earlier one, with
 at least one step between them. The report names the earliest such line.
 

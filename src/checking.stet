@@ -61,13 +61,49 @@ fn words_of(expression: Str) -> List<Text> {
   tokens.split(expression).words() catch _ { panic("it has been parsed already") }
 }
 
+// Wherever `error` comes straight after an expression that fails, restates that expression instead.
+pub fn restate_errors(take written: Work, order: Order, definitions: Definitions) -> Work {
+  proved require every line in written.lines { line.term.is_printable() }
+  claim result.lines == as_meant(written.lines, order, definitions)
+  claim result.error == written.error
+  claim every line in result.lines { line.term.is_printable() }
+
+  var work = written
+  for at in 1..work.lines.size {
+    if not is_error_word(work.lines[at].term) { continue }
+    before = work.lines[at - 1].term
+    if Reduction(before, order, definitions, max_steps: 0).finish() is :failed(_, _) {
+      work.lines[at] = Line { number: work.lines[at].number, term: before, is_copy: false }
+    }
+  }
+
+  work
+}
+
+fn is_error_word(term: Term) -> Bool { term is :free("error" | "Error") }
+
+pub spec fn as_meant(lines: [Line], order: Order, definitions: Definitions) -> [Line] {
+  range_list(0, lines.size).map(at => meant_at(lines, at, order, definitions))
+}
+
+// The word stands for the failing expression, even for another `error` that follows it.
+spec fn meant_at(lines: [Line], at: Int, order: Order, definitions: Definitions) -> Line {
+  require 0 <= at < lines.size
+
+  if at == 0 or nameless(lines[at].term) is not :free("error" | "Error") { return lines[at] }
+  before = meant_at(lines, at - 1, order, definitions)
+  if step(nameless(before.term), order, definitions) is not :goes_wrong(_) { return lines[at] }
+  Line { ..lines[at], term: before.term, is_copy: false }
+}
+
 // A wrong step is reported even if a later line can't be read.
 pub fn check(text: Str, order: Order, definitions: Definitions) -> Verdict {
   claim if read_work(text) returns read {
-    if has_wrong_step(read.lines, Method { order }, definitions) {
+    lines = as_meant(read.lines, order, definitions)
+    if has_wrong_step(lines, Method { order }, definitions) {
       succeeds and result.grade == :wrong
     } else if read.error is none and not read.lines.is_empty() {
-      has_ended = is_complete(read.lines, Method { order }, definitions)
+      has_ended = is_complete(lines, Method { order }, definitions)
       succeeds and result.grade == if has_ended { :complete } else { :unfinished }
     } else {
       fails
@@ -76,12 +112,12 @@ pub fn check(text: Str, order: Order, definitions: Definitions) -> Verdict {
 
   // Work that could go on is never complete if its reduction would ever end.
   claim if read_work(text) returns read and succeeds and result.grade == :complete {
-    read.lines.last() is some(last)
+    as_meant(read.lines, order, definitions).last() is some(last)
       and (step(nameless(last.term), order, definitions) is not :gives(_)
         or never_finishes(nameless(read.lines[0].term), order, definitions))
   }
 
-  work = read_work(text)
+  work = restate_errors(read_work(text), order, definitions)
   Judgement { finding, steps } = judge(work, Method { order }, definitions)
   (grade, conclusion): (Grade, Text) = match finding {
     :wrong(at) => {

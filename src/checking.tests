@@ -99,6 +99,26 @@ test "nothing may follow the end, or an error" {
     .contains("no next line: the reduction failed")
 }
 
+test "`error` stands for the expression that fails, and is never a plain copy of it" {
+  line = "first (1 / 0) loop y"
+  said = each("error", "Error", "(error)", "error = error", "error = {line}")
+  expect checked(:value, ["{line} = {said}"]) == checked(:value, [line])
+  expect checked(:value, ["{line} = {said}", "0"]) == checked(:value, [line, "0"])
+  expect checked(:value, [line, each("ERROR", "error 1", "errors")]).grade == :wrong
+}
+
+test "`error` may be defined, and is an ordinary name until something fails" {
+  definitions = Definitions.parse("error = 1 / 0")
+  expect check(each("error", `(\x. x) error = error`), :name, definitions).grade == :unfinished
+  expect check("error = 1 / 0 = error", :name, definitions)
+    == check("error = 1 / 0", :name, definitions)
+}
+
+test "a step that's only too large isn't an error" {
+  line = `(\x. x x x) (` + " y".repeat(2000) + ")"
+  expect checked(:name, [line, "error"]).grade == :wrong
+}
+
 test "the first wrong step is reported, whatever follows it" {
   verdict = checked(:value, ["square (1 + 2)", "", "square 3", "3 + 3", "7", "("])
   expect verdict.grade == :wrong

@@ -20,7 +20,7 @@ pub data Mark { points: Int, verdict: Verdict }
 
 pub fn mark(exercise: Exercise, written: Work, definitions: Definitions) -> Mark {
   proved require every line in written.lines { line.term.is_printable() }
-  spec lines = lines_from(exercise.start, written.lines)
+  spec lines = judged_lines(exercise, written.lines, definitions)
   spec is_wrong = has_wrong_step(lines, exercise.method, definitions)
   spec is_right = not written.lines.is_empty()
     and written.error is none
@@ -41,7 +41,7 @@ pub fn mark(exercise: Exercise, written: Work, definitions: Definitions) -> Mark
 
   // Nobody gets full points without the exercise's real answer, unless it has none.
   claim if result.points == exercise.points {
-    written.lines.last() is some(last)
+    lines.last() is some(last)
       and (ends_at(exercise, last.term, definitions)
         or never_finishes(nameless(exercise.start), exercise.method.order, definitions))
   }
@@ -50,7 +50,8 @@ pub fn mark(exercise: Exercise, written: Work, definitions: Definitions) -> Mark
     return Mark { points: 0, verdict: :missing }
   }
 
-  work = work_from(exercise.start, written)
+  work =
+    checking.restate_errors(work_from(exercise.start, written), exercise.method.order, definitions)
   judged = judge(work, exercise.method, definitions)
   verdict: Verdict = match judged.finding {
     :failed(_) | :finished | :came_back(_) => {
@@ -81,6 +82,10 @@ fn work_from(start: Term, written: Work) -> Work {
 spec fn lines_from(start: Term, written: [Line]) -> [Line] {
   if written.size > 0 and nameless(written[0].term) == nameless(start) { return written }
   [Line { number: 0, term: start, is_copy: false }] + written
+}
+
+spec fn judged_lines(exercise: Exercise, written: [Line], definitions: Definitions) -> [Line] {
+  checking.as_meant(lines_from(exercise.start, written), exercise.method.order, definitions)
 }
 
 fn partial_points(exercise: Exercise, steps: Int) -> Int {
@@ -124,7 +129,7 @@ pub proof fn brief_never_lowers_points(
     as_brief.points >= as_plain.points
   }
 
-  lines = lines_from(plain.start, written.lines)
+  lines = judged_lines(plain, written.lines, definitions)
   plain_end = right_lines(lines, lines.size, plain.method, definitions)
   brief_end = right_lines(lines, lines.size, brief.method, definitions)
   checking.brief_follows(lines, plain.method, brief.method, definitions)
@@ -160,8 +165,8 @@ pub proof fn sharing_keeps_points(
     one.points == other.points
   }
 
-  lines = lines_from(exercise.start, apart.lines)
-  others = lines_from(exercise.start, shared.lines)
+  lines = judged_lines(exercise, apart.lines, definitions)
+  others = judged_lines(exercise, shared.lines, definitions)
   checking.numbers_are_ignored(lines, others, exercise.method, definitions)
   end = right_lines(lines, lines.size, exercise.method, definitions)
   prove steps_in(lines, end - 1, exercise.method, definitions)
