@@ -202,6 +202,9 @@ worked out. Most of the reading and reporting is only tested, as the next list s
 - **Points.** Full points, and the verdict `right`, go to exactly the work that's right and complete
   from the exercise. Such work ends where the exercise's reduction does, unless that never finishes.
   Other work gets the share that its right steps earn.
+- **`error`** stands for the line before it exactly when that line's step fails, and the rules above
+  hold for work that's read so. It never earns full points for an exercise whose reduction neither
+  fails nor reaches that name.
 - **Brief work.** A line counts as the fewest steps that give it with at most one call, within the
   limits on an exercise's length and size. Making an exercise `brief` never lowers the points.
 - **Lengths.** The length that's found for an exercise is exact, and an exercise is only called too

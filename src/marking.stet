@@ -114,6 +114,32 @@ spec fn ends_at(exercise: Exercise, last: Term, definitions: Definitions) -> Boo
   }
 }
 
+// Work with full points has only what the exercise's reduction reaches, unless that fails. So no
+// other exercise's points can be had by writing `error`.
+pub proof fn error_needs_a_failure(
+  exercise: Exercise,
+  written: Work,
+  at: Size,
+  definitions: Definitions,
+) {
+  require every line in written.lines { line.term.is_printable() }
+  require at < written.lines.size
+
+  spec order = exercise.method.order
+  claim if mark(exercise, written, definitions) returns given and given.points == exercise.points {
+    any steps: Steps {
+      after(steps.count, nameless(exercise.start), order, definitions) is some(reached)
+        and (reached == nameless(written.lines[at].term)
+          or step(reached, order, definitions) is :goes_wrong(_))
+    }
+  }
+
+  lines = judged_lines(exercise, written.lines, definitions)
+  if not has_wrong_step(lines, exercise.method, definitions) {
+    checking.is_reached(lines, at + lines.size - written.lines.size, exercise.method, definitions)
+  }
+}
+
 // Making an exercise brief never lowers anyone's points.
 pub proof fn brief_never_lowers_points(
   plain: Exercise,

@@ -9,7 +9,7 @@ pub spec fn steps_in(lines: [Line], last: Int, method: Method, definitions: Defi
   Steps { count: steps_in(lines, last - 1, method, definitions).count + added }
 }
 
-proof fn is_reached(lines: [Line], last: Int, method: Method, definitions: Definitions) {
+pub proof fn is_reached(lines: [Line], last: Int, method: Method, definitions: Definitions) {
   require 0 <= last < lines.size,
     every at in 1..lines.size { follows(lines[at - 1], lines[at], method, definitions) }
 
