@@ -209,6 +209,9 @@ worked out. Most of the reading and reporting is only tested, as the next list s
   limits on an exercise's length and size. Making an exercise `brief` never lowers the points.
 - **Lengths.** The length that's found for an exercise is exact, and an exercise is only called too
   long or too large if it is.
+- **Undefined names.** Those that are found for an exercise include every one that its reduction
+  meets, and no defined name. It's only tested that `mark` prints them, in order and once each, and
+  which of those that the reduction doesn't meet are among them.
 - **Shared lines.** Work gets the same verdict and points whether or not its steps share lines. Only
   part of that is proved: once the expressions have been read, their line numbers don't change how
   they're judged or the points that they earn. Splitting a line into them is only tested.

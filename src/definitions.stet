@@ -1,7 +1,11 @@
 // Files of definitions, such as `square x = x * x`.
+part proofs/definitions
+
 import ./names
+import ./orders { Order }
 import ./parser
-import ./shapes { Shape, function_count, is_closed }
+import ./semantics { Steps, after, outcome_of, step }
+import ./shapes { Shape, function_count, has_name, is_closed }
 import ./syntax { has_good_names, max_parts }
 import ./terms { Term, is_well_named, nameless }
 import ./tokens { Tokens }
@@ -74,14 +78,36 @@ pub fn Definitions.unknowns(self, term: Term) -> List<Text> {
 
 // The term's unknowns, and then those of each definition that it names, directly or through others.
 pub fn Definitions.reachable_unknowns(self, term: Term) -> List<Text> {
+  claim every name in result { not @by_name.has(name) }
+
+  // No reduction of the term meets any other.
+  claim every order: Order, steps: Steps, name: Text {
+    if after(steps.count, nameless(term), order, self) is some(reached)
+        and has_name(reached, name) {
+      @by_name.has(name) or result.has(name)
+    }
+  }
+
   var found = Set<Text>(), visited = 0
   term.add_free_names_to(edit found)
   while visited < found.size {
+    invariant 0 <= visited <= found.size and has_only(nameless(term), found)
+    invariant every at in 0..visited {
+      if @by_name.get(found.key_at(at)) is some(done) { has_only(nameless(done.term), found) }
+    }
+
     if @by_name.get(found.key_at(visited)) is some(definition) {
       definition.term.add_free_names_to(edit found)
     }
 
     visited += 1
+  }
+
+  prove @keep_to(found)
+  prove every order: Order, steps: Steps {
+    if after(steps.count, nameless(term), order, self) is some(reached) { has_only(reached, found) }
+  } by {
+    @steps_keep_names(steps.count, nameless(term), order, found)
   }
 
   found.keys().filter(name => not @by_name.has(name))

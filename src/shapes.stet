@@ -44,6 +44,17 @@ pub spec fn is_closed(shape: Shape, own: Int) -> Bool {
   }
 }
 
+// It uses this defined name, or this unknown.
+pub spec fn has_name(shape: Shape, name: Text) -> Bool {
+  match shape {
+    :number(_) | :truth(_) | :bound(_) => false
+    :free(its) => its == name
+    :lambda(body) => has_name(body, name)
+    :apply(a, b) | :operation(_, a, b) => has_name(a, name) or has_name(b, name)
+    :conditional(a, b, c) => has_name(a, name) or has_name(b, name) or has_name(c, name)
+  }
+}
+
 // A function's body, with arguments in place of its parameters, all at once. `arguments[0]` is for
 // the innermost parameter. `shape` is a part of the body that's inside `depth` more functions.
 pub spec fn substituted(shape: Shape, depth: Int, arguments: [Shape]) -> Shape {
@@ -164,4 +175,30 @@ proof fn moved_is_skipped(shape: Shape, count: Int, own: Int, argument: Shape) {
 pub proof fn closed_sees_no_further(shape: Shape, own: Int, values: [Shape], further: [Shape]) {
   require is_closed(shape, own + values.size)
   claim given(shape, own, values + further) == given(shape, own, values)
+}
+
+pub proof fn adds_no_name(body: Shape, depth: Int, arguments: [Shape], name: Text) {
+  require not has_name(body, name), every argument in arguments { not has_name(argument, name) }
+  claim not has_name(substituted(body, depth, arguments), name)
+
+  match body {
+    :number(_) | :truth(_) | :free(_) => {}
+    :bound(index) => if depth <= index < depth + arguments.size {
+      moving_keeps_names(arguments[index - depth], depth, 0, name)
+    }
+    :lambda(a) => adds_no_name(a, depth + 1, arguments, name)
+    :apply(a, b) | :operation(_, a, b) => {
+      adds_no_name(a, depth, arguments, name)
+      adds_no_name(b, depth, arguments, name)
+    }
+    :conditional(a, b, c) => {
+      adds_no_name(a, depth, arguments, name)
+      adds_no_name(b, depth, arguments, name)
+      adds_no_name(c, depth, arguments, name)
+    }
+  }
+}
+
+proof fn moving_keeps_names(shape: Shape, count: Int, own: Int, name: Text) {
+  claim has_name(moved(shape, count, own), name) == has_name(shape, name)
 }

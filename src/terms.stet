@@ -1,7 +1,7 @@
 // An expression as it's rewritten. A bound variable points at its function by position, so no
 // choice of names can change what it means.
 import ./arithmetic { Constant, Operator }
-import ./shapes { Shape, size_of }
+import ./shapes { Shape, has_name, size_of }
 import ./syntax { max_parts }
 import ./tokens { is_name }
 
@@ -62,7 +62,20 @@ pub fn Term.parameter_names(self) -> List<Text> {
 
 // Adds them in the order in which they're written.
 pub fn Term.add_free_names_to(self, edit set: Set<Text>) {
-  @for_each(part => if part is :free(name) { set.add(name) })
+  claim every name: Text {
+    set.has(name) == ((old set).has(name) or has_name(nameless(self), name))
+  }
+
+  claim set.size >= old set.size
+  claim every at in 0..old set.size { set.key_at(at) == (old set).key_at(at) }
+
+  match self {
+    :constant(_) | :bound(_) => {}
+    :free(name) => set.add(name)
+    :lambda(_, body) => body.add_free_names_to(edit set)
+    :apply(a, b) | :operation(_, a, b) => for part in [a, b] { part.add_free_names_to(edit set) }
+    :conditional(a, b, c) => for part in [a, b, c] { part.add_free_names_to(edit set) }
+  }
 }
 
 // Whether the two differ in nothing but their bound names. `==` compares those too.
