@@ -21,7 +21,6 @@ proof fn Definitions.call_keeps_names(self, shape: Shape, allowed: Set<Text>) {
       and every argument in call.arguments { has_only(argument, allowed) }
   }
 
-  if shape is :free(name) { prove has_name(shape, name) }
   if shape is :apply(function, _) { @call_keeps_names(function, allowed) }
 }
 
@@ -30,7 +29,6 @@ proof fn Definitions.rule_keeps_names(self, shape: Shape, allowed: Set<Text>, na
   claim if outcome_of(shape, self) is :gives(next) { not has_name(next, name) }
 
   @call_keeps_names(shape, allowed)
-  prove not has_name(shape, name)
   if @call_of(shape) is some(call) { shapes.adds_no_name(call.body, 0, call.arguments, name) }
   if shape is :apply(:lambda(body), argument) { shapes.adds_no_name(body, 0, [argument], name) }
 }
