@@ -106,3 +106,17 @@ code=0
 "$PROGRAM" check -o value work 2> err || code=$?
 [ "$code" = 2 ]
 grep -q 'work:1:1199981: ' err
+
+# The largest exercise is copied out before a first arrow, and each `error` stands for it.
+no_break_space=$(printf '\302\240')
+echo "[1] normal 1: $(repeat "λx.$no_break_space" 9997) 1 / 0" > sheet
+echo "[1] $(repeat '= error ' 1000)" > work
+"$PROGRAM" mark sheet work > out
+grep -q '1/1 right' out
+
+# An undefined name is found at the end of a long chain of definitions, the last of them deep.
+awk 'BEGIN { for (i = 0; i < 100000; i++) print "d" i " x = d" i + 1 " x" }' > defs
+echo "d100000 = $(repeat 'λx. ' 9999) lost" >> defs
+echo '[1] value 1: d0' > sheet
+"$PROGRAM" mark -d defs sheet work > out 2> err
+grep -qx 'stepper: sheet:1: not defined: lost' err
