@@ -1,12 +1,5 @@
 # Notes
 
-## Open question
-- The ticket "Let steps share a line" splits work at every arrow, wherever it stands. But `=` is
-  also part of `==`, `!=`, `/=`, `<=` and `>=`, and `->` may end a function's parameters, as in
-  `\x -> x`. Splitting there would refuse right work, and the comparisons that `step` prints,
-  against rules 4, 5 and 9. So those aren't arrows. Is that what was meant? A split at one of them
-  would always leave something unreadable, so no readable work is lost.
-
 ## Rules that must always hold
 1. Substitution never captures a free variable.
 2. Expressions that differ only in their bound names count as equal, and no others do.

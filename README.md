@@ -146,9 +146,9 @@ named and left out, or if the sheet is refused, and then nothing is marked. A sh
 has no exercise, an unreadable line, a repeated label, or an exercise that's longer than 1,000 steps
 or outgrows the limit on size.
 
-Undefined names change no points, but are listed on standard error, once for each exercise. Its own
-come first. Then come those in every definition that it names, directly or through others, whether
-or not its reduction gets there.
+An exercise's undefined names are allowed, but each is listed once on standard error. Its own come
+first. Then come those in every definition that it names, directly or through others, whether or not
+its reduction gets there.
 
 ## The language
 | | |
@@ -221,14 +221,14 @@ worked out. Most of the reading and reporting is only tested, as the next list s
 
 ### Only tested
 - **Reading files:** the definitions, the sheet, splitting a student's file by its labels, numbering
-  its lines, and telling which are plain copies. So it's only tested that splitting definitions
-  among files changes no answer, and that no other file, and no work under another label, changes
-  an exercise's points.
-- **Reading what people type:** spacing, comments, spellings such as `λ` and `007` that the program
-  doesn't print, and which operators bind tightest.
+  its lines, copying the exercise out before a first arrow, and telling which lines are plain
+  copies. So it's only tested that splitting definitions among files changes no answer, and that no
+  other file, and no work under another label, changes an exercise's points.
+- **Reading what people type:** spacing, Unicode's spaces, byte order marks, comments, spellings
+  such as `λ` and `007` that the program doesn't print, and which operators bind tightest.
 - **Reporting:** the marked part and the words beside it, a renamed parameter's new name, the named
-  mistake, the next line that `check` shows, line numbers, tables, totals and exit codes. That
-  includes which verdict `mark` gives to work that isn't `right`.
+  mistake, the next line that `check` shows, line numbers, files' names, tables, totals and exit
+  codes. That includes which verdict `mark` gives to work that isn't `right`.
 - That `step` and `compare` notice a cycle at all.
 - That a sheet is refused whenever an exercise grows too large.
 - That orders which finish with a number finish with the same number.
