@@ -88,7 +88,8 @@ fn model_points(
   for at in 1..lines.size {
     if lines[at] is "error" | "Error"
         and model.lines_after(starting_at(exercise, lines[at - 1]), order, limit: 1).1 == :failed {
-      lines[at] = "({lines[at - 1]})"
+      // The comment keeps this from matching the text of a line beside it.
+      lines[at] = "{lines[at - 1]} # error"
     }
 
     taken = model_steps(exercise, order, is_brief, lines[at - 1], lines[at]) else break
@@ -165,6 +166,12 @@ test "the textbook's own lines get full points, from the model too" {
   work = model.lines_after(exercise, :normal, limit: 3).0
   expect marked("normal 100: {start}", [work.join("\n")], exercise.definitions).points == 100
   expect model_points(exercise, :normal, false, 3, work) == 100
+}
+
+test "a restatement after `error` is no copy, for the model too" {
+  work: List<Text> = ["(-1) loop", "error", "((-1) loop)", "(-1) loop"]
+  expect marked("name 100: {work[0]}", [work.join("\n")]).points == 100
+  expect model_points(samples.exercise(parser.parse(work[0])), :name, false, 0, work) == 100
 }
 
 const any_arrows: List<Text> = ["->", "→", "=>", "⇒", "="]
