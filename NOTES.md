@@ -8,49 +8,48 @@
 5. A student's right step is never called wrong, and the first wrong one is never passed over.
 6. Orders that finish with a number finish with the same number.
 7. Work is said never to finish only if the reduction from its first line really never does.
-8. Splitting definitions among files changes no answer.
-9. Full points go to exactly the work that's right and complete from the exercise that was set.
+8. Splitting definitions among files changes no answer, and nor does swapping ordinary spaces for
+   any of Unicode's space separators.
+9. Full points go to exactly the work that's right and complete from the exercise that was set. So
+   `error` never earns them for an exercise whose reduction neither fails nor reaches that name.
 10. No other file, and no work under another label, changes an exercise's points.
 11. Making an exercise `brief` never lowers anyone's points.
 12. Work gets the same verdict and the same points whether or not its steps share lines.
 13. If an exercise's reduction meets an undefined name, `mark` has listed it.
-14. Swapping ordinary spaces for any of Unicode's space separators changes no answer.
-15. `error` never earns full points for an exercise whose reduction neither fails nor reaches that
-    name.
 
 ## Other rules that a user would notice
+- `True`, `False` and `/=` are read as `true`, `false` and `!=`. Names are ASCII.
+- A definition's parameters have to differ. A file that's given twice defines its names twice.
+- A file's lines may end with LF, CR LF or CR, and may start with several byte order marks.
 - By value, an argument that's stuck on an unknown, such as `y + 1`, counts as evaluated.
 - An operator or a conditional fails only once its operands are values, so `true + y` just stops.
 - Normal order fails at an error even inside a function's body, or in a branch that's not chosen.
-- A parameter hides a definition of the same name, and is renamed if a step brings that name in.
-- A parameter is renamed only if it would capture, to the first of x1, x2… that isn't in use there.
+- A parameter hides a definition of the same name. It's renamed only if it would capture a variable,
+  or a defined name that a step brings in, and takes the first of x1, x2… that isn't in use there.
 - A cycle may go round a few times before `step` or `compare` notices it.
+- An arrow splits a line even inside parentheses, so `(1 + 2 = 3) * 3` is unreadable. Two arrows
+  with nothing between them are reported at the second. `==>` is two arrows, and so is `==` at the
+  start of a line. But one arrow may end a line and another start the next.
 - A line that the order's step gives counts as a step even if it also restates the line before. So
   `loop` and then `(loop)` shows a loop.
+- Blank lines and comments between a line and its copy leave it a plain copy, but an `error` that
+  restates the line doesn't.
+- `error` restates a failing expression even if it's in parentheses, or has a definition.
 - `check` reports a wrong step even if a later line can't be read. If several mistakes fit, it names
-  a wrong place first, then skipped steps (up to 1,000), then a slip. If none fits, it names none.
-- A plain copy that's wrong gets the advice for a step at the leftmost part that would give it, with
-  any bound names. Blank lines and comments between a line and its copy make no difference.
-- `error` restates a failing expression even if it's in parentheses, or has a definition. Like any
-  other restatement, it keeps the same expression after it from being a plain copy.
- have to differ. A file that's given twice defines its names twice.
-- `True`, `False` and `/=` are read as `true`, `false` and `!=`. Names are ASCII.
-- Two arrows with nothing between them are reported at the second. `==>` is two arrows, and so is
-  `==` at the start of a line. An arrow may end one line and another start the next.
-- In `mark`, the arrow before the first expression may be alone on its line, as the exercise counts
-  as written before it. Work that has only arrows is unreadable.
-- An arrow splits a line even inside parentheses, so `(1 + 2 = 3) * 3` is unreadable.
-- A file's lines may end with LF, CR LF or CR, and may start with several byte order marks.
-- Labels are compared exactly, so `[1A]` and `[ 1a ]` aren't `[1a]`. A label's first use counts even
-  if it has no work. A colon after a space, or a second colon, makes the work unreadable.
+  a wrong place first, then skipped steps (up to 1,000), then a slip. If none fits, it names none. A
+  wrong plain copy counts as a step at the leftmost part that would give it, with any bound names.
+- `mark` needs at least one student's file, and marks one that's given twice both times. It doesn't
+  take `-` for standard input.
 - A sheet's line may be indented, spaced freely outside its label, and end with a comment. Points
   are plain digits. A sheet with no exercise is refused at line 1.
 - After an exercise's own undefined names, `mark` lists those of the nearest definitions first. It
   lists none for a student's work, or for a sheet that it refuses.
-- Using a definition is a call even if it has no parameters, or is short of arguments in normal
-  order.
+- Labels are compared exactly, so `[1A]` and `[ 1a ]` aren't `[1a]`. A label's first use counts even
+  if it has no work. A colon after a space, or a second colon, makes the work unreadable.
+- In `mark`, the arrow before the first expression may be alone on its line, as the exercise counts
+  as written before it. Work that has only arrows is unreadable.
+- In brief work, using a definition is a call even if it has no parameters, or is short of arguments
+  in normal order.
 - Brief work on a loop has to come back to a line of the work. Passing one within a line isn't
   enough.
-- `mark` needs at least one student's file, and marks one that's given twice both times. It doesn't
-  take `-` for standard input.
 - On standard error, a byte of a file's name that isn't UTF-8 is written as an escape, like `\x{e9}`.
