@@ -8,7 +8,7 @@ import ./expressions { show }
 import ./methods { Method }
 import ./mistakes
 import ./names
-import ./orders { Order, idle_place, next_place, outcome_at }
+import ./orders { Order, idle_place, next_place, outcome_at, outlook }
 import ./places { Place }
 import ./printer { print_marked }
 import ./reduction { Reduction }
@@ -72,7 +72,7 @@ pub fn restate_errors(take written: Work, order: Order, definitions: Definitions
   for at in 1..work.lines.size {
     if not is_error_word(work.lines[at].term) { continue }
     before = work.lines[at - 1].term
-    if Reduction(before, order, definitions, max_steps: 0).finish() is :failed(_, _) {
+    if outlook(before, order, definitions) is :fails_with(_) {
       work.lines[at] = Line { number: work.lines[at].number, term: before, is_copy: false }
     }
   }
@@ -192,10 +192,10 @@ pub fn judge(work: Work, method: Method, definitions: Definitions) -> Judgement 
   } else if work.error is some(error) {
     :unreadable(error)
   } else if work.lines.last() is some(last) {
-    match Reduction(last.term, method.order, definitions, max_steps: 0).finish() {
-      :failed(fault, _) => :failed(fault)
+    match outlook(last.term, method.order, definitions) {
+      :fails_with(fault) => :failed(fault)
       :finished => :finished
-      else => if loop_start(work.lines, taken, method, definitions) is some(at) {
+      :goes_on => if loop_start(work.lines, taken, method, definitions) is some(at) {
         :came_back(at)
       } else {
         :unfinished

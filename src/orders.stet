@@ -112,6 +112,28 @@ pub fn rewrite_at(term: Term, place: Place, definitions: Definitions) -> Term {
   places.put(term, place, rewrite(redex, definitions))
 }
 
+pub type Outlook = finished | fails_with(Fault) | goes_on
+
+// What the order's next step would do. One whose result would be too large is still a step, and
+// not an error.
+pub fn outlook(term: Term, order: Order, definitions: Definitions) -> Outlook {
+  claim result == match step(nameless(term), order, definitions) {
+    :no_step => Outlook.finished
+    :goes_wrong(fault) => :fails_with(fault)
+    :gives(_) => :goes_on
+  }
+
+  place = next_place(term, order, definitions) else return :finished
+  _ = rewrite_at(term, place, definitions) catch e {
+    return match e {
+      Fault(fault) => :fails_with(fault)
+      TooLarge(_) => :goes_on
+    }
+  }
+
+  :goes_on
+}
+
 // Whether rewriting the place uses a definition or substitutes.
 pub fn makes_call(term: Term, place: Place, definitions: Definitions) -> Bool {
   redex = places.get(term, place) else panic("the term has no such place")

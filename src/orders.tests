@@ -36,3 +36,10 @@ test "a parameter doesn't capture a name that a definition brings in" {
   place = next_place(start, :normal, definitions) else panic("alias is defined")
   expect show(rewrite_at(start, place, definitions)) == `\one1. one + one1`
 }
+
+test "the outlook is that of the order's next step, even if its result is too large" {
+  expect outlook(term("first 1 (1 / 0)"), :value, defined()) == :fails_with(:division_by_zero)
+  expect outlook(term("first 1 (1 / 0)"), :name, defined()) == :goes_on
+  expect outlook(term(`\x. 1 / 0`), :name, defined()) == :finished
+  expect outlook(term(`(\x. x x x) (` + " y".repeat(2000) + ")"), :name, defined()) == :goes_on
+}
