@@ -2,8 +2,8 @@
 part proofs/checking
 
 import scan
-import ./arrows
 import ./definitions { Definitions }
+import ./error_word { as_meant, restate_errors }
 import ./expressions { show }
 import ./methods { Method }
 import ./mistakes
@@ -15,86 +15,13 @@ import ./reduction { Reduction }
 import ./rewriting { Fault }
 import ./semantics { Steps, after, never_finishes, step }
 import ./shapes { size_of }
+import ./student_work { Line, Work, read_work }
 import ./syntax { max_parts }
 import ./terms { Term, nameless }
-import ./tokens
 import ./wording { action, describe_ending, margin, underline, unknowns_note }
 
 pub type Grade = complete | unfinished | wrong
 pub data Verdict { grade: Grade, report: Text }
-
-// One expression of the work. It's judged as a line of its own, even if it shares one in the file.
-pub data Line {
-  number: Int,  // of the file's line that holds it
-  term: Term,
-  is_copy: Bool,  // It repeats the line before word for word.
-}
-
-// The expressions, up to the first that can't be read.
-pub data Work { lines: List<Line> = [], error: scan.ParseError? = none }
-
-// `first_number` is the number that the text's first line has in its file.
-pub fn read_work(text: Str, first_number: Int = 1) -> Work {
-  claim every line in result.lines { line.term.is_printable() }
-
-  var work = Work {}, previous: Str = ""
-  for index, line in text.lines() {
-    number = first_number + index
-    for stretch in arrows.split(line) {
-      term = expressions.parse(stretch.text) catch e {
-        column = line[..stretch.start].char_count() + e.column
-        return Work { ..work, error: scan.ParseError { ..e, line: number, column } }
-      }
-
-      is_copy = work.lines.last() is some(before)
-        and before.term.is_same_as(term)
-        and words_of(previous) == words_of(stretch.text)
-      work.lines.push(Line { number, term, is_copy })
-      previous = stretch.text
-    }
-  }
-
-  work
-}
-
-fn words_of(expression: Str) -> List<Text> {
-  tokens.split(expression).words() catch _ { panic("it has been parsed already") }
-}
-
-// Wherever `error` comes straight after an expression that fails, restates that expression instead.
-pub fn restate_errors(take written: Work, order: Order, definitions: Definitions) -> Work {
-  proved require every line in written.lines { line.term.is_printable() }
-  claim result.lines == as_meant(written.lines, order, definitions)
-  claim result.error == written.error
-  claim every line in result.lines { line.term.is_printable() }
-
-  var work = written
-  for at in 1..work.lines.size {
-    if not is_error_word(work.lines[at].term) { continue }
-    before = work.lines[at - 1].term
-    if outlook(before, order, definitions) is :fails_with(_) {
-      work.lines[at] = Line { number: work.lines[at].number, term: before, is_copy: false }
-    }
-  }
-
-  work
-}
-
-fn is_error_word(term: Term) -> Bool { term is :free("error" | "Error") }
-
-pub spec fn as_meant(lines: [Line], order: Order, definitions: Definitions) -> [Line] {
-  range_list(0, lines.size).map(at => meant_at(lines, at, order, definitions))
-}
-
-// The word stands for the failing expression, even for another `error` that follows it.
-spec fn meant_at(lines: [Line], at: Int, order: Order, definitions: Definitions) -> Line {
-  require 0 <= at < lines.size
-
-  if at == 0 or nameless(lines[at].term) is not :free("error" | "Error") { return lines[at] }
-  before = meant_at(lines, at - 1, order, definitions)
-  if step(nameless(before.term), order, definitions) is not :goes_wrong(_) { return lines[at] }
-  Line { ..lines[at], term: before.term, is_copy: false }
-}
 
 // A wrong step is reported even if a later line can't be read.
 pub fn check(text: Str, order: Order, definitions: Definitions) -> Verdict {

@@ -2,7 +2,7 @@ import ./listing
 import ./model
 import ./samples { defined }
 
-fn checked(order: Order, lines: [Str]) -> Verdict { check(lines.join("\n"), order, defined()) }
+pub fn checked(order: Order, lines: [Str]) -> Verdict { check(lines.join("\n"), order, defined()) }
 
 test "arrows, comments, parentheses and bound names are the student's choice" {
   lines = ["# Exercise 1", `(\x y. x y) y`, "", ` = (\x z. x z) y  # rename`, "→ λw. (y w)"]
@@ -10,28 +10,6 @@ test "arrows, comments, parentheses and bound names are the student's choice" {
     grade: :complete,
     report: "No mistakes in 1 step by name, and the reduction is finished.\n# Not defined: y.",
   }
-}
-
-fn is_copy(before: Str, line: Str) -> Bool { read_work("{before}\n{line}").lines[1].is_copy }
-
-test "a copy has the same words, whatever its spacing, arrow and comments" {
-  line = `(\x yz. f 7 -1 != true)`
-  expect is_copy(line, each(line, `→ ( \ x  yz .f 7 - 1!=true )# again`, "\n# again\n={line}"))
-  expect is_copy("-> {line} # once", line)
-
-  // Each of these is still the same expression.
-  (from, to) = each(
-    ("x yz", "xy z"),
-    ("x yz", `x. \yz`),
-    ("f 7", "(f 7)"),
-    (`\`, "λ"),
-    (".", " ->"),
-    ("7", "007"),
-    ("!=", "/="),
-    ("true", "True"),
-  )
-  expect samples.term(line.replace(from, to)).is_same_as(samples.term(line))
-  expect not is_copy(line, line.replace(from, to))
 }
 
 test "work may end at an error, and is unfinished if it stops sooner" {
@@ -99,26 +77,6 @@ test "nothing may follow the end, or an error" {
     .contains("no next line: the reduction failed")
 }
 
-test "`error` stands for the expression that fails, and is never a plain copy of it" {
-  line = "first (1 / 0) loop y"
-  said = each("error", "Error", "(error)", "error = error", "error = {line}")
-  expect checked(:value, ["{line} = {said}"]) == checked(:value, [line])
-  expect checked(:value, ["{line} = {said}", "0"]) == checked(:value, [line, "0"])
-  expect checked(:value, [line, each("ERROR", "error 1", "errors")]).grade == :wrong
-}
-
-test "`error` may be defined, and is an ordinary name until something fails" {
-  definitions = Definitions.parse("error = 1 / 0")
-  expect check(each("error", `(\x. x) error = error`), :name, definitions).grade == :unfinished
-  expect check("error = 1 / 0 = error", :name, definitions)
-    == check("error = 1 / 0", :name, definitions)
-}
-
-test "a step that's only too large isn't an error" {
-  line = `(\x. x x x) (` + " y".repeat(2000) + ")"
-  expect checked(:name, [line, "error"]).grade == :wrong
-}
-
 test "the first wrong step is reported, whatever follows it" {
   verdict = checked(:value, ["square (1 + 2)", "", "square 3", "3 + 3", "7", "("])
   expect verdict.grade == :wrong
@@ -137,28 +95,6 @@ test "a right step to the largest expression is accepted" {
 test "an unreadable line is an error at its own position" {
   expect checked(:value, ["two", " → 1 + ?"]) fails scan.ParseError { line: 2, column: 8, .. }
   expect checked(:value, ["# nothing"]) fails scan.ParseError { .. }
-}
-
-fn problem(text: Str) -> Text {
-  error = read_work(text).error else return "no problem"
-  "{error.line}:{error.column}: {error.message}"
-}
-
-test "columns count from the start of a shared line" {
-  expect problem("1\n λx.x → 2 ⇒ 3 * -> 4") == "2:15: expected an expression after this"
-  expect problem("1 →  = 2") == "1:6: expected an expression"
-  expect problem("1 =\n -> \n2") == "2:4: expected an expression"
-}
-
-test "the expressions before an unreadable one on its line still count" {
-  work = read_work("1 + 1 =\n2 = (2) = {each("?", "= 2", "(2 = 2)")} = 2\n2")
-  expect work.lines.map(line => line.number) == [1, 2, 2] and work.error?.line == 2
-}
-
-test "the limit on size is for each expression, and not for its line" {
-  largest = `\x. `.repeat(max_parts - 1) + "x"
-  expect problem("{largest} = {largest}") == "no problem"
-  expect problem("1 = λy. {largest}") == "1:5: this expression has more than 10,000 parts"
 }
 
 test "the textbook's steps pass, and a spoiled one is found" (seed: u64, order: Order) {
@@ -216,23 +152,6 @@ test "any restatement passes, but for a copy that a rewrite gives" (seed: u64, o
     for line in [copy first, "({first})", model.renamed(first), first.replace(`\`, "λ")] {
       if line == first and not may_copy { continue }
       expect check("{first}\n{line}", order, exercise.definitions).grade != :wrong
-    }
-  })
-}
-
-test "`error` restates a line that fails, and is otherwise any name" (seed: u64, order: Order) {
-  samples.for_each_with_loops(seed, exercise => {
-    (later, stop) = model.lines_after(exercise, order, limit: 3)
-    lines = [printer.print(exercise.start)] + later
-    for at, line in lines.first_items(3) {
-      work = lines[..at + 1].join("\n")
-      for rest in ["", "\nError\n0"] {
-        found = check("{work}\nerror{rest}", order, exercise.definitions)
-        other = if stop == :failed and at == later.size { "({line})" } else { "stray" }
-        expected =
-          check("{work}\n{other}{rest.replace("Error", line)}", order, exercise.definitions)
-        expect found == Verdict { ..expected, report: expected.report.replace("stray", "error") }
-      }
     }
   })
 }

@@ -1,9 +1,9 @@
 // A student's file, which has the work for a whole sheet.
 import ./arrows
-import ./checking { read_work }
 import ./definitions { Definitions }
 import ./marking { Mark }
 import ./sheets { Sheet }
+import ./student_work { Work, read_work }
 
 pub data HandIn {
   marks: List<Mark>,   // one for each exercise, in the sheet's order
@@ -18,7 +18,7 @@ pub fn mark(text: Str, sheet: Sheet, definitions: Definitions) -> HandIn {
     work = if by_label.get(label) is some(piece) {
       read_work(arrows.follow_on_from(exercise.start_text, piece.text), piece.first_number)
     } else {
-      checking.Work {}
+      Work {}
     }
 
     marking.mark(exercise, work, definitions)

@@ -1,12 +1,14 @@
 // Gives one exercise's work its verdict and its points.
 part proofs/marking
 
-import ./checking { Line, Work, has_wrong_step, is_complete, is_first_wrong, judge, steps_in }
+import ./checking { has_wrong_step, is_complete, is_first_wrong, judge, steps_in }
 import ./definitions { Definitions }
+import ./error_word { as_meant, restate_errors }
 import ./methods { Method }
 import ./mistakes { Mistake }
 import ./semantics { Steps, after, never_finishes, step }
 import ./sheets { Exercise }
+import ./student_work { Line, Work }
 import ./terms { Term, nameless }
 
 pub type Verdict =
@@ -50,8 +52,7 @@ pub fn mark(exercise: Exercise, written: Work, definitions: Definitions) -> Mark
     return Mark { points: 0, verdict: :missing }
   }
 
-  work =
-    checking.restate_errors(work_from(exercise.start, written), exercise.method.order, definitions)
+  work = restate_errors(work_from(exercise.start, written), exercise.method.order, definitions)
   judged = judge(work, exercise.method, definitions)
   verdict: Verdict = match judged.finding {
     :failed(_) | :finished | :came_back(_) => {
@@ -85,7 +86,7 @@ spec fn lines_from(start: Term, written: [Line]) -> [Line] {
 }
 
 spec fn judged_lines(exercise: Exercise, written: [Line], definitions: Definitions) -> [Line] {
-  checking.as_meant(lines_from(exercise.start, written), exercise.method.order, definitions)
+  as_meant(lines_from(exercise.start, written), exercise.method.order, definitions)
 }
 
 fn partial_points(exercise: Exercise, steps: Int) -> Int {
