@@ -1,15 +1,18 @@
 // Gives one exercise's work its verdict and its points.
 part proofs/marking
 
-import ./checking { has_wrong_step, is_complete, is_first_wrong, judge, steps_in }
 import ./definitions { Definitions }
 import ./error_word { as_meant, restate_errors }
+import ./judging { judge }
 import ./methods { Method }
 import ./mistakes { Mistake }
 import ./semantics { Steps, after, never_finishes, step }
 import ./sheets { Exercise }
 import ./student_work { Line, Work }
 import ./terms { Term, nameless }
+import ./work_rules {
+  follows, has_wrong_step, is_complete, is_first_wrong, is_renumbered, steps_in,
+}
 
 pub type Verdict =
   | right
@@ -56,7 +59,7 @@ pub fn mark(exercise: Exercise, written: Work, definitions: Definitions) -> Mark
   judged = judge(work, exercise.method, definitions)
   verdict: Verdict = match judged.finding {
     :failed(_) | :finished | :came_back(_) => {
-      proof checking.right_work_is_reached(work.lines, exercise.method, definitions)
+      proof judging.right_work_is_reached(work.lines, exercise.method, definitions)
       return Mark { points: exercise.points, verdict: :right }
     }
     :wrong(at) => {
@@ -137,7 +140,7 @@ pub proof fn error_needs_a_failure(
 
   lines = judged_lines(exercise, written.lines, definitions)
   if not has_wrong_step(lines, exercise.method, definitions) {
-    checking.is_reached(lines, at + lines.size - written.lines.size, exercise.method, definitions)
+    judging.is_reached(lines, at + lines.size - written.lines.size, exercise.method, definitions)
   }
 }
 
@@ -159,8 +162,8 @@ pub proof fn brief_never_lowers_points(
   lines = judged_lines(plain, written.lines, definitions)
   plain_end = right_lines(lines, lines.size, plain.method, definitions)
   brief_end = right_lines(lines, lines.size, brief.method, definitions)
-  checking.brief_follows(lines, plain.method, brief.method, definitions)
-  checking.brief_counts_no_fewer(
+  judging.brief_follows(lines, plain.method, brief.method, definitions)
+  judging.brief_counts_no_fewer(
     lines,
     plain_end - 1,
     brief_end - 1,
@@ -185,7 +188,7 @@ pub proof fn sharing_keeps_points(
 ) {
   require every line in apart.lines { line.term.is_printable() }
   require every line in shared.lines { line.term.is_printable() }
-  require checking.is_renumbered(apart.lines, shared.lines)
+  require is_renumbered(apart.lines, shared.lines)
   require (apart.error is none) == (shared.error is none)
   claim if mark(exercise, apart, definitions) returns one
       and mark(exercise, shared, definitions) returns other {
@@ -194,7 +197,7 @@ pub proof fn sharing_keeps_points(
 
   lines = judged_lines(exercise, apart.lines, definitions)
   others = judged_lines(exercise, shared.lines, definitions)
-  checking.numbers_are_ignored(lines, others, exercise.method, definitions)
+  judging.numbers_are_ignored(lines, others, exercise.method, definitions)
   end = right_lines(lines, lines.size, exercise.method, definitions)
   prove steps_in(lines, end - 1, exercise.method, definitions)
     == steps_in(others, end - 1, exercise.method, definitions)

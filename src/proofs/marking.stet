@@ -6,15 +6,12 @@ spec fn right_lines(lines: [Line], count: Int, method: Method, definitions: Defi
   claim if 1 <= count <= lines.size {
     1 <= result <= count
       and (result == count or is_first_wrong(lines, result, method, definitions))
-      and every at in 1..result {
-        checking.follows(lines[at - 1], lines[at], method, definitions)
-      }
+      and every at in 1..result { follows(lines[at - 1], lines[at], method, definitions) }
   }
 
   if not 2 <= count <= lines.size { return 1 }
   right = right_lines(lines, count - 1, method, definitions)
-  goes_on =
-    right == count - 1 and checking.follows(lines[count - 2], lines[count - 1], method, definitions)
+  goes_on = right == count - 1 and follows(lines[count - 2], lines[count - 1], method, definitions)
   if goes_on { count } else { right }
 }
 

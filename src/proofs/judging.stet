@@ -1,12 +1,45 @@
-// The lemmas that checking.stet needs.
-part of checking
+// What follows from the rules for work, and the lemmas that judging.stet and marking.stet need.
+part of judging
 
-pub spec fn steps_in(lines: [Line], last: Int, method: Method, definitions: Definitions) -> Steps {
-  claim 0 <= result.count <= max(last, 0) * method.most_steps()
+// Work that passes never ends on a line that the order doesn't reach from the first one.
+pub proof fn right_work_is_reached(lines: [Line], method: Method, definitions: Definitions) {
+  require lines.size > 0,
+    every at in 1..lines.size { follows(lines[at - 1], lines[at], method, definitions) }
+  claim any steps: Steps {
+    after(steps.count, nameless(lines[0].term), method.order, definitions)
+      == nameless(lines[lines.size - 1].term)
+  }
 
-  if not 1 <= last < lines.size { return Steps { count: 0 } }
-  added = steps_of(lines[last - 1], lines[last], method, definitions)
-  Steps { count: steps_in(lines, last - 1, method, definitions).count + added }
+  spec taken = steps_in(lines, lines.size - 1, method, definitions)
+  prove after(taken.count, nameless(lines[0].term), method.order, definitions)
+      == nameless(lines[lines.size - 1].term) by {
+    is_reached(lines, lines.size - 1, method, definitions)
+  }
+}
+
+// Which expressions share a line makes no difference to how they're judged.
+pub proof fn sharing_keeps_judgement(
+  apart: Work,
+  shared: Work,
+  method: Method,
+  definitions: Definitions,
+) {
+  require every line in apart.lines { line.term.is_printable() }
+  require every line in shared.lines { line.term.is_printable() }
+  require is_renumbered(apart.lines, shared.lines), (apart.error is none) == (shared.error is none)
+  claim if judge(apart, method, definitions) returns one
+      and judge(shared, method, definitions) returns other {
+    one.steps == other.steps and match one.finding {
+      :wrong(at) => other.finding == :wrong(at)
+      :unreadable(_) => other.finding is :unreadable(_)
+      :empty => other.finding is :empty
+      :unfinished => other.finding is :unfinished
+      :failed(_) | :finished | :came_back(_) =>
+        other.finding is :failed(_) | :finished | :came_back(_)
+    }
+  }
+
+  numbers_are_ignored(apart.lines, shared.lines, method, definitions)
 }
 
 pub proof fn is_reached(lines: [Line], last: Int, method: Method, definitions: Definitions) {
