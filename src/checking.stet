@@ -17,10 +17,10 @@ import ./wording { action, describe_ending, margin, underline, unknowns_note }
 import ./work_rules { has_wrong_step, is_complete }
 
 pub type Grade = complete | unfinished | wrong
-pub data Verdict { grade: Grade, report: Text }
+pub data Report { grade: Grade, text: Text }
 
 // A wrong step is reported even if a later line can't be read.
-pub fn check(text: Str, order: Order, definitions: Definitions) -> Verdict {
+pub fn check(text: Str, order: Order, definitions: Definitions) -> Report {
   claim if read_work(text) returns read {
     lines = as_meant(read.lines, order, definitions)
     if has_wrong_step(lines, Method { order }, definitions) {
@@ -46,8 +46,8 @@ pub fn check(text: Str, order: Order, definitions: Definitions) -> Verdict {
     :wrong(at) => {
       heading = "Line {work.lines[at].number} is the first wrong step {order.title}."
       before = work.lines[at - 1].term
-      report = "{heading}\n{explain(before, work.lines[at].term, order, definitions)}"
-      return Verdict { grade: :wrong, report: with_unknowns(report, before, definitions) }
+      details = "{heading}\n{explain(before, work.lines[at].term, order, definitions)}"
+      return Report { grade: :wrong, text: with_unknowns(details, before, definitions) }
     }
     :unreadable(error) => fail error
     :empty => fail scan.new("").error("there's no expression to check")
@@ -60,9 +60,9 @@ pub fn check(text: Str, order: Order, definitions: Definitions) -> Verdict {
     :unfinished => (:unfinished, "but the last line can still be rewritten")
   }
 
-  report = "No mistakes in {steps.with_noun("step", "steps")} {order.title}, {conclusion}."
+  summary = "No mistakes in {steps.with_noun("step", "steps")} {order.title}, {conclusion}."
   last = work.lines[work.lines.size - 1].term
-  Verdict { grade, report: with_unknowns(report, last, definitions) }
+  Report { grade, text: with_unknowns(summary, last, definitions) }
 }
 
 fn with_unknowns(report: Str, last_right: Term, definitions: Definitions) -> Text {

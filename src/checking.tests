@@ -3,32 +3,32 @@ import ./model
 import ./samples { defined }
 import ./syntax { max_parts }
 
-pub fn checked(order: Order, lines: [Str]) -> Verdict { check(lines.join("\n"), order, defined()) }
+pub fn checked(order: Order, lines: [Str]) -> Report { check(lines.join("\n"), order, defined()) }
 
 test "arrows, comments, parentheses and bound names are the student's choice" {
   lines = ["# Exercise 1", `(\x y. x y) y`, "", ` = (\x z. x z) y  # rename`, "→ λw. (y w)"]
-  expect checked(:name, lines) == Verdict {
+  expect checked(:name, lines) == Report {
     grade: :complete,
-    report: "No mistakes in 1 step by name, and the reduction is finished.\n# Not defined: y.",
+    text: "No mistakes in 1 step by name, and the reduction is finished.\n# Not defined: y.",
   }
 }
 
 test "work may end at an error, and is unfinished if it stops sooner" {
   expect checked(:value, ["1 / (1 - 1)"]).grade == :unfinished
   expect checked(:value, ["1 / (1 - 1)", "1 / 0"]).grade == :complete
-  expect checked(:value, ["square 3", "3 * 3"]).report
+  expect checked(:value, ["square 3", "3 * 3"]).text
     == "No mistakes in 1 step by value, but the last line can still be rewritten."
 }
 
 test "a line that the order's step gives shows a loop, however it's written" {
   report =
-    checked(:value, each(["loop", "loop"], [`(\x. x x) \x. x x`, `(λy. y y) (λz. z z)`])).report
+    checked(:value, each(["loop", "loop"], [`(\x. x x) \x. x x`, `(λy. y y) (λz. z z)`])).text
   expect report.ends_with("the reduction never finishes, as it has come back to line 1.")
 }
 
 test "restating a line on a loop's way round hides nothing, and adds no step" {
   lines = ["(ping)", "ping", "pong", "pong", "ping", "ping"]
-  expect check(lines.join("\n"), :name, Definitions.parse(samples.loops)).report
+  expect check(lines.join("\n"), :name, Definitions.parse(samples.loops)).text
     == "No mistakes in 2 steps by name, and the reduction never finishes, as it has come back to "
       + "line 1."
 }
@@ -42,13 +42,13 @@ test "work that could go on is complete just if it has come back" (seed: u64, or
     // end.
     var earlier_text = ""
     for at, line in lines[..lines.size - 1] {
-      verdict = check(earlier_text + line, order, exercise.definitions)
+      report = check(earlier_text + line, order, exercise.definitions)
       last = samples.term(line)
       if lines[..at].find_where(each => samples.term(each).is_same_as(last)) is some(earliest) {
-        expect verdict.grade == :complete
-        expect verdict.report.contains("finishes, as it has come back to line {3 * earliest + 1}.")
+        expect report.grade == :complete
+        expect report.text.contains("finishes, as it has come back to line {3 * earliest + 1}.")
       } else {
-        expect verdict.grade == :unfinished and not verdict.report.contains("never")
+        expect report.grade == :unfinished and not report.text.contains("never")
       }
 
       earlier_text.add("{line}\n# that is\n({line})\n")
@@ -57,15 +57,15 @@ test "work that could go on is complete just if it has come back" (seed: u64, or
 }
 
 test "nothing may follow the end, or an error" {
-  expect checked(:value, ["1", "2"]).report.contains("no next line: the reduction finished.")
-  expect checked(:value, [each("1 / 0", "3 4", "if 1 then 2 else 3"), "0"]).report
+  expect checked(:value, ["1", "2"]).text.contains("no next line: the reduction finished.")
+  expect checked(:value, [each("1 / 0", "3 4", "if 1 then 2 else 3"), "0"]).text
     .contains("no next line: the reduction failed")
 }
 
 test "the first wrong step is reported, whatever follows it" {
-  verdict = checked(:value, ["square (1 + 2)", "", "square 3", "3 + 3", "7", "("])
-  expect verdict.grade == :wrong
-  expect verdict.report.starts_with("Line 4 is the first wrong step by value.")
+  report = checked(:value, ["square (1 + 2)", "", "square 3", "3 + 3", "7", "("])
+  expect report.grade == :wrong
+  expect report.text.starts_with("Line 4 is the first wrong step by value.")
 }
 
 test "a right step to the largest expression is accepted" {
@@ -93,7 +93,7 @@ test "the textbook's steps pass, and a spoiled one is found" (seed: u64, order: 
 
     for at in reverse 1..lines.size {
       lines[at] += " + stray"
-      expect check(lines.join("\n"), order, definitions).report.starts_with("Line {at + 1} is")
+      expect check(lines.join("\n"), order, definitions).text.starts_with("Line {at + 1} is")
     }
   })
 }
@@ -104,13 +104,13 @@ test "check says the same if all the work is on one line" (seed: u64, order: Ord
     lines.insert(0, printer.print(exercise.start))
     for last in [lines[lines.size - 1], lines[0]] {
       apart = check((lines + [last]).join("\n"), order, exercise.definitions)
-      var report = apart.report
+      var report = apart.text
       for number in 2..=lines.size + 1 {
         report = report.replace("Line {number} ", "Line 1 ").replace("line {number}.", "line 1.")
       }
 
       expect check((lines + [last]).join(" = "), order, exercise.definitions)
-        == Verdict { grade: apart.grade, report }
+        == Report { grade: apart.grade, text: report }
     }
   })
 }
@@ -158,7 +158,7 @@ test "a report gives this order's mark, next line and advice" (seed: u64, order:
       written = samples.term(line)
       if written.is_same_as(samples.term(right)) or written.is_same_as(start) { continue }
 
-      report = check("{show(start)}\n{line}", order, definitions).report
+      report = check("{show(start)}\n{line}", order, definitions).text
       [_, _, from, mark, _, theirs, _, next, advice, ..] = report.lines() else panic("too short")
       expect report.lines().size == 9 + notes_of_step(show(start), definitions).size
       expect from == listed[0] and mark == listed[1] and theirs == "-> {line}"
@@ -182,7 +182,7 @@ test "every report ends as step would at the last right line" (seed: u64, order:
     lines.insert(0, printer.print(exercise.start))
     notes = notes_of_step(lines[lines.size - 1], exercise.definitions)
     for wrong_lines in ["", "\nstray\nanother"] {
-      report = check(lines.join("\n") + wrong_lines, order, exercise.definitions).report.lines()
+      report = check(lines.join("\n") + wrong_lines, order, exercise.definitions).text.lines()
       expect report.count(line => line.contains("Not defined")) == notes.size
       expect report.last_items(notes.size).join("\n") == notes.join("\n")
     }

@@ -1,4 +1,4 @@
-import ./checking { Verdict, check, checked }
+import ./checking { Report, check, checked }
 import ./model
 import ./printer
 import ./samples
@@ -34,7 +34,7 @@ test "`error` restates a line that fails, and is otherwise any name" (seed: u64,
         other = if stop == :failed and at == later.size { "({line})" } else { "stray" }
         expected =
           check("{work}\n{other}{rest.replace("Error", line)}", order, exercise.definitions)
-        expect found == Verdict { ..expected, report: expected.report.replace("stray", "error") }
+        expect found == Report { ..expected, text: expected.text.replace("stray", "error") }
       }
     }
   })

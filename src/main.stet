@@ -119,9 +119,9 @@ fn step(start: Term, options: StepOptions, definitions: Definitions) -> Status {
 
 fn check(work: cli.FileOrDash, order: Order, definitions: Definitions) -> Status {
   text = read_text(work.path(), work.text())
-  verdict = checking.check(text, order, definitions) catch e { fail unreadable(work.text(), e) }
-  Console.print(verdict.report)
-  match verdict.grade {
+  report = checking.check(text, order, definitions) catch e { fail unreadable(work.text(), e) }
+  Console.print(report.text)
+  match report.grade {
     :complete => :success
     :wrong => :wrong
     :unfinished => :unfinished
