@@ -7,6 +7,7 @@ import ./methods { Method, max_length }
 import ./orders { Order }
 import ./syntax { max_parts }
 import ./terms { Term }
+import ./tokens { before_comment, skip_to_token }
 
 pub type Points = Int where 1 <= it <= 100
 
@@ -29,8 +30,8 @@ const word_bytes = ascii_set_where(c => c is 'a'..='z' | 'A'..='Z' | '0'..='9')
 pub fn Sheet.parse(text: Str, definitions: Definitions) -> Sheet {
   var sheet = Sheet {}
   for index, line in text.lines() {
-    var input = scan.new(line, scan.Comments { line: "#" })
-    if input.skip_to_token() is none { continue }
+    var input = scan.new(line)
+    if not skip_to_token(edit input) { continue }
     sheet.add(edit input, index + 1, definitions) catch e {
       fail scan.ParseError { ..e, line: index + 1 }
     }
@@ -53,14 +54,15 @@ fn Sheet.add(edit self, edit input: scan.Scanner, line_number: Int, definitions:
     else fail input.error_at(order_at, "expected `value`, `name` or `normal`")
   (points_at, digits) = read_word(edit input)
   points = points_in(digits) else fail input.error_at(points_at, "expected 1 to 100 points")
+  _ = skip_to_token(edit input)
   method = Method { order, is_brief: input.eat_keyword("brief", word_bytes) }
-  if not input.eat_token(":") { fail input.error("expected `:`") }
+  if not (skip_to_token(edit input) and input.eat(":")) { fail input.error("expected `:`") }
 
   start = expressions.parse(input.rest) catch e {
     fail input.error_at(input.offset() + e.offset, e.message)
   }
 
-  _ = input.skip_to_token()
+  _ = skip_to_token(edit input)
   length = length_of(start, order, definitions, max_length) catch e {
     fail input.error(match e {
       :too_long => "this exercise is longer than {max_length.with_commas()} steps"
@@ -68,7 +70,7 @@ fn Sheet.add(edit self, edit input: scan.Scanner, line_number: Int, definitions:
     })
   }
 
-  start_text = input.rest.cut('#').0.trim_end()
+  start_text = before_comment(input.rest)
   @exercises[label] = Exercise { line_number, method, points, start, start_text, length }
 }
 
@@ -80,7 +82,8 @@ fn read_label(edit input: scan.Scanner) -> Text? {
 
 // The next word, which may be empty, and where it starts.
 fn read_word(edit input: scan.Scanner) -> (Size, Text) {
-  word = input.eat_word(word_bytes)
+  _ = skip_to_token(edit input)
+  word = input.eat_while(word_bytes)
   (input.offset() - word.size, word)
 }
 

@@ -41,6 +41,9 @@ test refusal {
   "\n# [1] name 1: 1"             => "1:1: the sheet has no exercise"
   "[1] need 1: 1"                 => "1:5: expected `value`, `name` or `normal`"
   "[1] name 1 1"                  => "1:12: expected `:`"
+  "[1] name # 1: 1"               => "1:16: expected 1 to 100 points"
+  "[1] name 1 # brief: 1"         => "1:22: expected `:`"
+  "[1] name 1 brief # : 1"        => "1:23: expected `:`"
   "[1] name 1 briefly: 1"         => "1:12: expected `:`"
   "[1] name 1: λx. )"             => "1:17: expected an expression"
   "[1] name 1:"                   => "1:12: expected an expression"

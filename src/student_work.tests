@@ -32,6 +32,7 @@ test "columns count from the start of a shared line" {
   expect problem("1\n λx.x → 2 ⇒ 3 * -> 4") == "2:15: expected an expression after this"
   expect problem("1 →  = 2") == "1:6: expected an expression"
   expect problem("1 =\n -> \n2") == "2:4: expected an expression"
+  expect problem("1 =\n -> # so \n2") == "2:9: expected an expression"
 }
 
 test "the expressions before an unreadable one on its line still count" {

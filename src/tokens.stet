@@ -99,10 +99,12 @@ pub fn split(text: Str) -> Tokens {
   Tokens { text, items, offsets }
 }
 
-const blanks = ascii_set(" \t\n\u{c}\r")
+// Every reader takes its blanks and comments from here. These are also the bytes that `trim`
+// removes. Unicode's other spaces never get this far, as spacing.stet replaces them.
+pub const blanks = ascii_set_where(c => c.is_space())
 
 // Skips blanks and comments, and returns whether anything is left.
-fn skip_to_token(edit input: scan.Scanner) -> Bool {
+pub fn skip_to_token(edit input: scan.Scanner) -> Bool {
   claim result == (input.rest.size > 0)
   claim if past_gap(old input.rest) is some(rest) { input.rest == rest }
 
@@ -116,6 +118,9 @@ fn skip_to_token(edit input: scan.Scanner) -> Bool {
 
   not input.is_at_end()
 }
+
+// What comes before the first comment, without the blanks at its end.
+pub fn before_comment(text: Str) -> Str { text.cut('#').0.trim_end() }
 
 fn read_token(edit input: scan.Scanner, follows_operand: Bool) -> Token {
   claim if succeeds and result is :name(name) { is_name(name) }
@@ -201,7 +206,7 @@ pub fn Tokens.starts_line(self, index: Size) -> Bool {
 pub fn Tokens.words(self) -> List<Text> {
   List.filled_by(@offsets.size, at => {
     up_to_next = @text[@offsets[at]..(@offsets.get(at + 1) else @text.size)]
-    copy up_to_next.cut('#').0.trim_chars(blanks)
+    copy before_comment(up_to_next)
   })
 }
 
