@@ -1,7 +1,7 @@
 // Finds the arrows in a student's work.
 import scan
 import ./spacing { byte_order_mark }
-import ./tokens { blanks, skip_to_token }
+import ./tokens { blanks, skip_to_token, spellings_where }
 
 // What should be one expression, and the offset in its line at which it starts.
 pub data Stretch { start: Size, text: Str }
@@ -39,36 +39,46 @@ pub fn follow_on_from(start: Str, work: Str) -> Text {
 // `=>` comes before the `=` that it starts with.
 const arrows: List<Text> = ["->", "→", "=>", "⇒", "="]
 
-fn eat_arrow(edit input: scan.Scanner) -> Bool {
-  arrow = arrows.first_where(each => input.rest.starts_with(each)) else return false
-  input.eat(arrow)
+fn eat_arrow(edit input: scan.Scanner) -> Bool { eat_any(edit input, arrows) }
+
+fn eat_any(edit input: scan.Scanner, signs: [Text]) -> Bool {
+  for sign in signs {
+    if input.eat(sign) { return true }
+  }
+
+  false
 }
+
+const lambdas = spellings_where(token => token is :symbol(:lambda))
+const dots = spellings_where(token => token is :symbol(:dot))
+
+// The operators that have an arrow in them, such as `<=`.
+const lookalikes = spellings_where(token => token is :operator(_))
+  .filter(sign => arrows.any(arrow => sign.contains(arrow)))
 
 // Most of an expression is made of these, which need no closer look.
 const ordinary = ascii_set_where(c => blanks.has(c) or c.is_letter() or c is '0'..='9' | '(' | ')')
 
 // Stops at the next arrow, or else at the end of the line. The `=` in a comparison isn't an arrow,
-// and nor is the `->` that ends a function's parameters.
+// and nor is the `->` that ends a function's parameters. This can't use `tokens.split`, which
+// refuses the whole line for one bad character, when the expressions before that one still count.
 fn skip_expression(edit input: scan.Scanner) {
   var is_in_parameters = false
   loop {
     input.skip_while(ordinary)
     if not skip_to_token(edit input) { return }
-    if input.eat(`\`) or input.eat("λ") {
+    if eat_any(edit input, lambdas) {
       is_in_parameters = true
-    } else if is_in_parameters and (input.eat(".") or input.eat("->")) {
+    } else if is_in_parameters and eat_any(edit input, dots) {
       is_in_parameters = false
-    } else if not eat_comparison(edit input) {
+    } else if not eat_lookalike(edit input) {
       if arrows.any(arrow => input.rest.starts_with(arrow)) { return }
       _ = input.next()
     }
   }
 }
 
-const comparisons: List<Text> = ["==", "!=", "/=", "<=", ">="]
-
 // No expression has `==>` in it, so that's two arrows.
-fn eat_comparison(edit input: scan.Scanner) -> Bool {
-  sign = comparisons.first_where(each => input.rest.starts_with(each)) else return false
-  not input.rest.starts_with("==>") and input.eat(sign)
+fn eat_lookalike(edit input: scan.Scanner) -> Bool {
+  not input.rest.starts_with("==>") and eat_any(edit input, lookalikes)
 }

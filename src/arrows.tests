@@ -1,3 +1,4 @@
+import ./arithmetic { Operator }
 import ./parser
 import ./printer
 import ./samples
@@ -29,8 +30,8 @@ test "a comment runs to the end of its line" {
   expect texts("1 = 2 # = 3 -> 4") == ["1", "2 # = 3 -> 4"]
 }
 
-test "a comparison has no arrow in it" {
-  sign = each("==", "!=", "/=", "<=", ">=", "<", ">")
+test "no operator has an arrow in it" {
+  sign = each(Operator.all.map(operator => copy operator.symbol) + ["/="])
   expect texts("1{sign}-2{any_arrow()}a {sign} b") == ["1{sign}-2", "a {sign} b"]
 }
 

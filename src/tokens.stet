@@ -166,7 +166,8 @@ fn word_token(word: Str) -> Token {
   }
 }
 
-// Each sign comes before the shorter ones that it starts with.
+// Each sign comes before the shorter ones that it starts with. arrows.stet works out from this list
+// which signs only look like arrows, so a new operator needs no change there.
 const signs: List<(Text, Token)> = [
   ("->", :symbol(:dot)),
   ("==", :operator(:equal)),
@@ -188,6 +189,11 @@ const signs: List<(Text, Token)> = [
   (")", :symbol(:close)),
   ("=", :symbol(:define)),
 ]
+
+// The ways to type each sign whose token passes the test.
+pub fn spellings_where(is_wanted: fn(Token) -> Bool) -> List<Text> {
+  signs.filter(sign => is_wanted(sign.1)).map(sign => copy sign.0)
+}
 
 fn eat_sign(edit input: scan.Scanner) -> Token? {
   for (spelling, token) in signs {
