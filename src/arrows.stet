@@ -1,6 +1,5 @@
 // Finds the arrows in a student's work.
 import scan
-import ./spacing { byte_order_mark }
 import ./tokens { blanks, skip_to_token, spellings_where }
 
 // What should be one expression, and the offset in its line at which it starts.
@@ -20,20 +19,20 @@ pub fn split(line: Str) -> List<Stretch> {
   }
 }
 
-// If an arrow comes before the work's first expression, writes `start` out before that arrow.
-pub fn follow_on_from(start: Str, work: Str) -> Text {
-  // Splitting the work into lines would drop a byte order mark too.
-  var input = scan.new(work.trim_prefix(byte_order_mark))
-  _ = skip_to_token(edit input)
-  before = input.text_since(0)
-  if not eat_arrow(edit input) { return work }
-  rest = input.rest
+// What follows the arrow that starts the line, or none if the line doesn't start with one.
+pub fn after_arrow(line: Str) -> Str? {
+  var input = scan.new(line)
+  if skip_to_token(edit input) and eat_arrow(edit input) { input.rest } else { none }
+}
+
+// Whether the line has nothing but arrows, blanks and a comment.
+pub fn has_only_arrows(line: Str) -> Bool {
+  var input = scan.new(line)
   while skip_to_token(edit input) {
-    // The spaces keep two arrows, as in `==`, from becoming a comparison.
-    if not eat_arrow(edit input) { return "{before}{start} = {rest}" }
+    if not eat_arrow(edit input) { return false }
   }
 
-  work
+  true
 }
 
 // `=>` comes before the `=` that it starts with.

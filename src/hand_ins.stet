@@ -1,9 +1,9 @@
 // A student's file, which has the work for a whole sheet.
-import ./arrows
 import ./definitions { Definitions }
+import ./exercise_start
 import ./marking { Mark }
 import ./sheets { Sheet }
-import ./student_work { Work, read_work }
+import ./student_work { Work }
 
 pub data HandIn {
   marks: List<Mark>,   // one for each exercise, in the sheet's order
@@ -16,7 +16,7 @@ pub fn mark(text: Str, sheet: Sheet, definitions: Definitions) -> HandIn {
   Pieces { by_label, skipped } = split(text, sheet)
   marks = sheet.exercises.map((label, exercise) => {
     work = if by_label.get(label) is some(piece) {
-      read_work(arrows.follow_on_from(exercise.start_text, piece.text), piece.first_number)
+      exercise_start.read_from(exercise, piece.text.lines(), piece.first_number)
     } else {
       Work {}
     }

@@ -37,6 +37,8 @@ test "a first arrow may end its line, but can't be doubled or be all the work" {
   expect verdicts(["[1] = # that is", each("3 * 3", "-> 3 * 3"), "9"]) == [:right, :missing]
   expect verdicts([each("[1] == 3 * 3", "[1] = = 3 * 3", "[1] = # 9", "[1] =\n=")])
     == [:unreadable(1), :missing]
+  expect verdicts(["[1]", "=", each("= ==", "= # 9", "")]) == [:unreadable(2), :missing]
+  expect verdicts(["[1] =", "=", "3 * 3"]) == [:unreadable(2), :missing]
 }
 
 test "a first step is a plain copy only if it has the sheet's own words" {

@@ -3,6 +3,7 @@ part proofs/marking
 
 import ./definitions { Definitions }
 import ./error_word { as_meant, restate_errors }
+import ./exercise_start { starts_from, work_from }
 import ./judging { judge }
 import ./methods { Method }
 import ./mistakes { Mistake }
@@ -23,8 +24,10 @@ pub type Verdict =
 
 pub data Mark { points: Int, verdict: Verdict }
 
+// `written` is as `exercise_start.read_from` gives it.
 pub fn mark(exercise: Exercise, written: Work, definitions: Definitions) -> Mark {
   proved require every line in written.lines { line.term.is_printable() }
+  proved require starts_from(exercise.start, written)
   spec lines = judged_lines(exercise, written.lines, definitions)
   spec is_wrong = has_wrong_step(lines, exercise.method, definitions)
   spec is_right = not written.lines.is_empty()
@@ -34,6 +37,7 @@ pub fn mark(exercise: Exercise, written: Work, definitions: Definitions) -> Mark
   claim 0 <= result.points <= exercise.points
   claim (result.points == exercise.points) == is_right
   claim (result.verdict is :right) == is_right
+  claim if written.lines.is_empty() { result.points == 0 }
   claim if not is_right {
     every end in 1..lines.size + 1 {
       if is_first_wrong(lines, end, exercise.method, definitions)
@@ -51,11 +55,9 @@ pub fn mark(exercise: Exercise, written: Work, definitions: Definitions) -> Mark
         or never_finishes(nameless(exercise.start), exercise.method.order, definitions))
   }
 
-  if written.lines.is_empty() and written.error is none {
-    return Mark { points: 0, verdict: :missing }
-  }
+  if written.lines.is_empty() { return Mark { points: 0, verdict: :missing } }
 
-  work = restate_errors(work_from(exercise.start, written), exercise.method.order, definitions)
+  work = restate_errors(written, exercise.method.order, definitions)
   judged = judge(work, exercise.method, definitions)
   verdict: Verdict = match judged.finding {
     :failed(_) | :finished | :came_back(_) => {
@@ -75,21 +77,8 @@ pub fn mark(exercise: Exercise, written: Work, definitions: Definitions) -> Mark
   Mark { points: partial_points(exercise, judged.steps), verdict }
 }
 
-// Puts the exercise before the work, unless it's the first line already.
-fn work_from(start: Term, written: Work) -> Work {
-  claim result.lines == lines_from(start, written.lines) and result.error == written.error
-
-  if written.lines.first() is some(first) and first.term.is_same_as(start) { return written }
-  Work { ..written, lines: [Line { number: 0, term: start, is_copy: false }] + written.lines }
-}
-
-spec fn lines_from(start: Term, written: [Line]) -> [Line] {
-  if written.size > 0 and nameless(written[0].term) == nameless(start) { return written }
-  [Line { number: 0, term: start, is_copy: false }] + written
-}
-
 spec fn judged_lines(exercise: Exercise, written: [Line], definitions: Definitions) -> [Line] {
-  as_meant(lines_from(exercise.start, written), exercise.method.order, definitions)
+  as_meant(written, exercise.method.order, definitions)
 }
 
 fn partial_points(exercise: Exercise, steps: Int) -> Int {
@@ -127,7 +116,7 @@ pub proof fn error_needs_a_failure(
   definitions: Definitions,
 ) {
   require every line in written.lines { line.term.is_printable() }
-  require at < written.lines.size
+  require starts_from(exercise.start, written), at < written.lines.size
 
   spec order = exercise.method.order
   claim if mark(exercise, written, definitions) returns given and given.points == exercise.points {
@@ -140,7 +129,7 @@ pub proof fn error_needs_a_failure(
 
   lines = judged_lines(exercise, written.lines, definitions)
   if not has_wrong_step(lines, exercise.method, definitions) {
-    judging.is_reached(lines, at + lines.size - written.lines.size, exercise.method, definitions)
+    judging.is_reached(lines, at, exercise.method, definitions)
   }
 }
 
@@ -152,6 +141,7 @@ pub proof fn brief_never_lowers_points(
   definitions: Definitions,
 ) {
   require every line in written.lines { line.term.is_printable() }
+  require starts_from(plain.start, written)
   require not plain.method.is_brief, brief.method == Method { ..plain.method, is_brief: true }
   require brief.start == plain.start, brief.points == plain.points, brief.length == plain.length
   claim if mark(plain, written, definitions) returns as_plain
@@ -159,6 +149,7 @@ pub proof fn brief_never_lowers_points(
     as_brief.points >= as_plain.points
   }
 
+  if written.lines.is_empty() { return }
   lines = judged_lines(plain, written.lines, definitions)
   plain_end = right_lines(lines, lines.size, plain.method, definitions)
   brief_end = right_lines(lines, lines.size, brief.method, definitions)
@@ -190,13 +181,15 @@ pub proof fn sharing_keeps_points(
   require every line in shared.lines { line.term.is_printable() }
   require is_renumbered(apart.lines, shared.lines)
   require (apart.error is none) == (shared.error is none)
-  claim if mark(exercise, apart, definitions) returns one
-      and mark(exercise, shared, definitions) returns other {
+  claim if work_from(exercise.start, apart) returns started_apart
+      and work_from(exercise.start, shared) returns started_shared
+      and mark(exercise, started_apart, definitions) returns one
+      and mark(exercise, started_shared, definitions) returns other {
     one.points == other.points
   }
 
-  lines = judged_lines(exercise, apart.lines, definitions)
-  others = judged_lines(exercise, shared.lines, definitions)
+  lines = judged_lines(exercise, work_from(exercise.start, apart).lines, definitions)
+  others = judged_lines(exercise, work_from(exercise.start, shared).lines, definitions)
   judging.numbers_are_ignored(lines, others, exercise.method, definitions)
   end = right_lines(lines, lines.size, exercise.method, definitions)
   prove steps_in(lines, end - 1, exercise.method, definitions)

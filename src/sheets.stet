@@ -16,7 +16,7 @@ pub type Exercise {
   pub readonly method: Method,
   pub readonly points: Points,
   pub readonly start: Term,
-  pub readonly start_text: Text,  // as the sheet has it, without any comment
+  pub readonly start_text: Text,  // the sheet's words, to tell a plain copy by
   pub readonly length: Size,
 }
   claim @start.is_printable()

@@ -27,4 +27,4 @@ pub fn with_plain_lines(text: Str) -> Text {
   plain
 }
 
-pub const byte_order_mark = "\u{feff}"
+const byte_order_mark = "\u{feff}"

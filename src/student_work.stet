@@ -15,12 +15,26 @@ pub data Line {
 // The expressions, up to the first that can't be read.
 pub data Work { lines: List<Line> = [], error: scan.ParseError? = none }
 
-// `first_number` is the number that the text's first line has in its file.
-pub fn read_work(text: Str, first_number: Int = 1) -> Work {
+pub fn read_work(text: Str) -> Work {
   claim every line in result.lines { line.term.is_printable() }
 
-  var work = Work {}, previous: Str = ""
-  for index, line in text.lines() {
+  read_lines(text.lines(), first_number: 1)
+}
+
+// `first_number` is the number that the first of `lines` has in its file. They may go on from some
+// `earlier` expressions, the last of which was typed as `earlier_text`.
+pub fn read_lines(
+  lines: [Str],
+  first_number: Int,
+  earlier: List<Line> = [],
+  earlier_text: Str = "",
+) -> Work {
+  proved require every line in earlier { line.term.is_printable() }
+  claim every line in result.lines { line.term.is_printable() }
+  claim if not earlier.is_empty() { result.lines.first() == earlier.first() }
+
+  var work = Work { lines: earlier }, previous = earlier_text
+  for index, line in lines {
     number = first_number + index
     for stretch in arrows.split(line) {
       term = expressions.parse(stretch.text) catch e {
