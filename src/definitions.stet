@@ -72,8 +72,14 @@ pub fn Definitions.term_for(self, name: Str) -> Term? { (try @by_name.get(name))
 // The term's free names that have no definition.
 pub fn Definitions.unknowns(self, term: Term) -> List<Text> {
   var found = Set<Text>()
-  term.for_each(part => if part is :free(name) and not @by_name.has(name) { found.add(name) })
-  found.keys()
+  term.add_free_names_to(edit found)
+  @undefined_among(found)
+}
+
+fn Definitions.undefined_among(self, take found: Set<Text>) -> List<Text> {
+  var unknowns = found.into_list()
+  unknowns.retain(name => not @by_name.has(name))
+  unknowns
 }
 
 // The term's unknowns, and then those of each definition that it names, directly or through others.
@@ -110,7 +116,7 @@ pub fn Definitions.reachable_unknowns(self, term: Term) -> List<Text> {
     @steps_keep_names(steps.count, nameless(term), order, found)
   }
 
-  found.keys().filter(name => not @by_name.has(name))
+  @undefined_among(found)
 }
 
 // A call of a defined name that has no argument too many. `arguments` has the last one first, and

@@ -1,7 +1,7 @@
 // Goes between an expression as it's written and the term that it means.
-import ./shapes { function_count, is_closed, size_of }
+import ./shapes { function_count, has_name, is_closed, size_of }
 import ./syntax { Syntax, has_good_names, node_count }
-import ./terms { Term, bound_uses, free_uses, is_well_named, nameless }
+import ./terms { Term, bound_uses, is_well_named, nameless }
 import ./tokens { is_name }
 
 // The parameters of the enclosing functions, nearest first.
@@ -145,7 +145,7 @@ spec fn has_good_parameters(scope: Scope) -> Bool {
 // No parameter in the scope hides a variable that the term uses.
 spec fn can_name(scope: Scope, term: Term) -> Bool {
   (every name: Text {
-    if free_uses(term, name) > 0 { distance(scope, name) < 0 }
+    if has_name(nameless(term), name) { distance(scope, name) < 0 }
   })
     and every index: Size {
       if bound_uses(term, index) > 0 { not is_hidden(scope, index) }

@@ -45,7 +45,7 @@ pub spec fn is_closed(shape: Shape, own: Int) -> Bool {
 }
 
 // It uses this defined name, or this unknown.
-pub spec fn has_name(shape: Shape, name: Text) -> Bool {
+pub spec fn has_name(shape: Shape, name: Str) -> Bool {
   match shape {
     :number(_) | :truth(_) | :bound(_) => false
     :free(its) => its == name

@@ -1,21 +1,12 @@
-// Puts an argument in place of a function's parameter.
+// Puts an argument in place of a function's parameter. The claims on `substituted` and `moved` fix
+// each result exactly, and `shapes.nothing_is_captured` shows that those capture nothing. A shape
+// has no parameters' names, so the claims on `is_well_named` add that those can still be printed.
 import ./shapes { moved, substituted }
-import ./terms { Term, bound_uses, free_uses, is_well_named, nameless }
+import ./terms { Term, is_well_named, nameless }
 
 // `body` is a function's body. The result stands outside that function, where the argument did.
 pub fn substitute(body: Term, argument: Term) -> Term {
   claim nameless(result) == substituted(nameless(body), 0, [nameless(argument)])
-
-  // Nothing is captured: each variable that was free in the body is still free, and so is each one
-  // in every copy of the argument. That goes for names, and for enclosing functions' parameters.
-  spec copies = bound_uses(body, 0)
-  claim every name: Text {
-    free_uses(result, name) == free_uses(body, name) + copies * free_uses(argument, name)
-  }
-
-  claim every index: Size {
-    bound_uses(result, index) == bound_uses(body, index + 1) + copies * bound_uses(argument, index)
-  }
 
   substitute_under(body, 0, argument)
 }
@@ -24,15 +15,6 @@ pub fn substitute(body: Term, argument: Term) -> Term {
 fn substitute_under(term: Term, depth: Size, argument: Term) -> Term {
   claim nameless(result) == substituted(nameless(term), depth, [nameless(argument)])
   claim if is_well_named(term) and is_well_named(argument) { is_well_named(result) }
-  spec copies = bound_uses(term, depth)
-  claim every name: Text {
-    free_uses(result, name) == free_uses(term, name) + copies * free_uses(argument, name)
-  }
-
-  claim every outer: Size {
-    bound_uses(result, depth + outer)
-      == bound_uses(term, depth + outer + 1) + copies * bound_uses(argument, outer)
-  }
 
   match term {
     :constant(_) | :free(_) => term
@@ -60,10 +42,6 @@ fn substitute_under(term: Term, depth: Size, argument: Term) -> Term {
 fn move_under(term: Term, count: Size, own: Size) -> Term {
   claim nameless(result) == moved(nameless(term), count, own)
   claim if is_well_named(term) { is_well_named(result) }
-  claim every name: Text { free_uses(result, name) == free_uses(term, name) }
-  claim every outer: Size {
-    bound_uses(result, own + count + outer) == bound_uses(term, own + outer)
-  }
 
   match term {
     :constant(_) | :free(_) => term

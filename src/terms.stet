@@ -78,6 +78,19 @@ pub fn Term.add_free_names_to(self, edit set: Set<Text>) {
   }
 }
 
+// Printing asks this at every function, so it builds no set as `add_free_names_to` would.
+pub fn Term.has_free(self, name: Str) -> Bool {
+  claim result == has_name(nameless(self), name)
+
+  match self {
+    :constant(_) | :bound(_) => false
+    :free(its) => its == name
+    :lambda(_, body) => body.has_free(name)
+    :apply(a, b) | :operation(_, a, b) => a.has_free(name) or b.has_free(name)
+    :conditional(a, b, c) => a.has_free(name) or b.has_free(name) or c.has_free(name)
+  }
+}
+
 // Whether the two differ in nothing but their bound names. `==` compares those too.
 pub fn Term.is_same_as(self, other: Term) -> Bool {
   claim result == (nameless(self) == nameless(other))
@@ -145,29 +158,5 @@ pub spec fn bound_uses(term: Term, index: Int) -> Int {
     :lambda(_, body) => bound_uses(body, index + 1)
     :apply(a, b) | :operation(_, a, b) => bound_uses(a, index) + bound_uses(b, index)
     :conditional(a, b, c) => bound_uses(a, index) + bound_uses(b, index) + bound_uses(c, index)
-  }
-}
-
-pub fn Term.has_free(self, name: Str) -> Bool {
-  claim result == (free_uses(self, name) > 0)
-
-  match self {
-    :constant(_) | :bound(_) => false
-    :free(its) => its == name
-    :lambda(_, body) => body.has_free(name)
-    :apply(a, b) | :operation(_, a, b) => a.has_free(name) or b.has_free(name)
-    :conditional(a, b, c) => a.has_free(name) or b.has_free(name) or c.has_free(name)
-  }
-}
-
-pub spec fn free_uses(term: Term, name: Str) -> Int {
-  claim result >= 0
-
-  match term {
-    :constant(_) | :bound(_) => 0
-    :free(its) => if its == name { 1 } else { 0 }
-    :lambda(_, body) => free_uses(body, name)
-    :apply(a, b) | :operation(_, a, b) => free_uses(a, name) + free_uses(b, name)
-    :conditional(a, b, c) => free_uses(a, name) + free_uses(b, name) + free_uses(c, name)
   }
 }
