@@ -28,7 +28,7 @@ test "a line that the order's step gives shows a loop, however it's written" {
 
 test "restating a line on a loop's way round hides nothing, and adds no step" {
   lines = ["(ping)", "ping", "pong", "pong", "ping", "ping"]
-  expect check(lines.join("\n"), :name, Definitions.parse(samples.loops)).text
+  expect checked(:name, lines).text
     == "No mistakes in 2 steps by name, and the reduction never finishes, as it has come back to "
       + "line 1."
 }

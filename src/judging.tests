@@ -1,9 +1,8 @@
-import ./samples
+import ./samples { defined }
 import ./student_work { read_work }
 
 fn judged_briefly(lines: [Str]) -> Finding {
-  definitions = Definitions.parse("{samples.program}\nspin n = spin (n + 0)")
-  judge(read_work(lines.join("\n")), Method { order: :value, is_brief: true }, definitions).finding
+  judge(read_work(lines.join("\n")), Method { order: :value, is_brief: true }, defined()).finding
 }
 
 test "brief work may skip arithmetic, but not a call" {

@@ -27,8 +27,7 @@ test "a first return is found exactly, however near the limit it is" {
 }
 
 test "an exercise that outgrows the limit on size has no length" {
-  definitions = Definitions.parse("double x = double (x + x)")
-  expect length_of(term("double y"), :name, definitions, 1000) fails :too_large
+  expect length_of(term("double y"), :name, defined(), 1000) fails :too_large
 }
 
 test "a length is what comparing each pair of the textbook's lines gives" (

@@ -4,10 +4,17 @@ import system
 import server/scenarios { CommandResult, run_command, start_command, write_file }
 import ./model
 import ./printer
-import ./samples
+import ./samples { course }
+
+const week_3 = """
+  # Week 3
+  [1a] name 4: square (1 + 2)
+
+  [2] value 6 brief: fact 2
+  """
 
 fn with_tool(scene: fn()) {
-  scenarios.run(main, autostart: false, files: [("defs", samples.program)], scene)
+  scenarios.run(main, autostart: false, files: [("defs", course), ("sheet.txt", week_3)], scene)
 }
 
 fn printed(exit_code: Int, lines: [Str]) -> CommandResult {
@@ -16,6 +23,11 @@ fn printed(exit_code: Int, lines: [Str]) -> CommandResult {
 
 fn refused(message: Str) -> CommandResult {
   CommandResult { exit_code: 2, stderr: "stepper: {message}\n" }
+}
+
+fn checked(order: Order, work: Str) -> CommandResult {
+  write_file("work.txt", work)
+  run_command("check -d defs -o {order} work.txt")
 }
 
 test "step marks each step, by value unless another order is named" with scenarios {
@@ -154,14 +166,8 @@ table LineEnd | text: Str {
   cr          | "\r"
 }
 
-fn checked_with(ends: [LineEnd], definitions: [Str], work: [Str]) -> CommandResult {
-  for (name, lines) in [("mine", definitions), ("work", work)] {
-    var text = ""
-    for at, line in lines { text.add(line + ends[at].text) }
-    write_file("{name}", text)
-  }
-
-  run_command("check -d mine -o value work")
+fn ended_with(ends: [LineEnd], lines: [Str]) -> Text {
+  List.filled_by(lines.size, at => lines[at] + ends[at].text).join("")
 }
 
 test "how a file's lines end makes no difference" (ends: [LineEnd; 4]) with scenarios {
@@ -169,9 +175,12 @@ test "how a file's lines end makes no difference" (ends: [LineEnd; 4]) with scen
   with_tool(() => {
     for (last, exit_code) in [("-> 1 + one", 3), ("2", 1), ("1 + ?", 2)] {
       work = ["# mine", "next one  # start", "next 1", last]
-      found = checked_with(ends, definitions, work)
+      write_file("defs", ended_with(ends, definitions))
+      found = checked(:value, ended_with(ends, work))
       expect found.exit_code == exit_code
-      expect found == checked_with([LineEnd.lf; 4], definitions, work)
+
+      write_file("defs", ended_with([LineEnd.lf; 4], definitions))
+      expect found == checked(:value, ended_with([LineEnd.lf; 4], work))
     }
   })
 }
@@ -218,18 +227,16 @@ test "right work that comes back to an earlier line is complete" with scenarios 
     expect run_command("check -d defs -o value -", input: "first 1 loop\nfirst 1 loop\n")
       == printed(0, ["No mistakes in 1 step by value, {ending}, as it has come back to line 1."])
 
-    write_file("loops", samples.loops)
     work = "# Exercise 2\nfirst ping 0\n-> ping\n-> pong\n-> ping\n-> pong\n-> ping\n"
-    expect run_command("check -d loops -o name -", input: work)
+    expect run_command("check -d defs -o name -", input: work)
       == printed(0, ["No mistakes in 5 steps by name, {ending}, as it has come back to line 3."])
   })
 }
 
 test "work that only restates, or stops before it comes back, is unfinished" with scenarios {
   with_tool(() => {
-    write_file("loops", samples.loops)
     for work in ["loop", "ping\nping", "ping\n(ping)", "ping\npong\npong"] {
-      expect run_command("check -d loops -o name -", input: work).exit_code == 3
+      expect run_command("check -d defs -o name -", input: work).exit_code == 3
     }
   })
 }
@@ -336,22 +343,6 @@ test "a name that's defined twice is refused at the second, wherever the two are
   })
 }
 
-const course = """
-  square x = x * x
-  first a b = a
-  loop = loop
-  fact n = if n == 0 then 1 else n * fact (n - 1)
-  spin n = spin (n + 0)
-  up n = up (n + 1)
-  """
-
-const week_3 = """
-  # Week 3
-  [1a] name 4: square (1 + 2)
-
-  [2] value 6 brief: fact 2
-  """
-
 const all_right = """
   Week 3, group B
   [2] fact 2
@@ -379,14 +370,10 @@ const half_right = """
   2 * (1 * fact 0)
   """
 
-fn with_class(scene: fn()) {
-  scenarios.run(main, autostart: false, files: [("defs.txt", course), ("sheet.txt", week_3)], scene)
-}
-
-fn marked(files: Str) -> CommandResult { run_command("mark -d defs.txt sheet.txt {files}") }
+fn marked(files: Str) -> CommandResult { run_command("mark -d defs sheet.txt {files}") }
 
 test "mark gives full points to right work, and none to a bare answer" with scenarios {
-  with_class(() => {
+  with_tool(() => {
     write_file("b.txt", all_right)
     write_file("a.txt", "[1a]\n9\n[2]\n2\n")
     expect marked("b.txt a.txt") == printed(0, [
@@ -401,7 +388,7 @@ test "mark gives full points to right work, and none to a bare answer" with scen
 }
 
 test "mark gives part of the points for the right steps" with scenarios {
-  with_class(() => {
+  with_tool(() => {
     write_file("a.txt", half_right)
     write_file(
       "b.txt",
@@ -427,7 +414,7 @@ test "mark gives part of the points for the right steps" with scenarios {
 }
 
 test "mark reports unreadable lines and skipped work" with scenarios {
-  with_class(() => {
+  with_tool(() => {
     write_file(
       "a.txt",
       """
@@ -460,7 +447,7 @@ test "mark reports unreadable lines and skipped work" with scenarios {
 }
 
 test "mark takes a loop as complete once it comes back" with scenarios {
-  with_class(() => {
+  with_tool(() => {
     write_file(
       "sheet.txt",
       """
@@ -511,7 +498,7 @@ test "mark takes a loop as complete once it comes back" with scenarios {
 }
 
 test "mark follows each exercise's order, to its end or its error" with scenarios {
-  with_class(() => {
+  with_tool(() => {
     write_file(
       "sheet.txt",
       """
@@ -539,7 +526,7 @@ test "mark follows each exercise's order, to its end or its error" with scenario
 }
 
 test "a faulty sheet is refused, and nothing is marked" with scenarios {
-  with_class(() => {
+  with_tool(() => {
     write_file(
       "sheet.txt",
       """
@@ -555,7 +542,7 @@ test "a faulty sheet is refused, and nothing is marked" with scenarios {
 }
 
 test "an exercise's undefined names are allowed, but listed" with scenarios {
-  with_class(() => {
+  with_tool(() => {
     write_file("sheet.txt", "[1] name 2: (\\x other. x other) other\n")
     write_file("a.txt", "[1] \\z. other z\n")
     write_file("b.txt", "[1] \\other. other other\n")
@@ -573,7 +560,7 @@ test "an exercise's undefined names are allowed, but listed" with scenarios {
 
 test "a file that can't be read is named and left out, and changes no other's marks"
     with scenarios {
-  with_class(() => {
+  with_tool(() => {
     write_file("a.txt", half_right)
     write_file("b.txt", all_right)
     write_file("binary", [255])
@@ -587,38 +574,38 @@ test "a file that can't be read is named and left out, and changes no other's ma
 }
 
 test "mark needs a sheet and a student's file" with scenarios {
-  with_class(() => {
+  with_tool(() => {
     expect run_command("mark gone sheet.txt") == refused("gone: no such file or folder")
     expect marked("").exit_code == 2
   })
 }
 
 test "line ends, a byte order mark and split definitions change no marks" with scenarios {
-  with_class(() => {
+  with_tool(() => {
     work = half_right.replace("\n", each(LineEnd.all).text)
     write_file("a.txt", half_right)
     expected = marked("a.txt")
     write_file("a.txt", "\u{feff}{work}")
     write_file("sheet.txt", "\u{feff}" + week_3.replace("\n", each(LineEnd.all).text))
-    write_file("defs.txt", course.lines()[..1].join("\n"))
+    write_file("defs", course.lines()[..1].join("\n"))
     write_file("more.txt", course.lines()[1..].join("\n"))
     expect marked("a.txt -d more.txt") == expected
   })
 }
 
 test "--csv prints a row of points for each file that can be read" with scenarios {
-  with_class(() => {
+  with_tool(() => {
     write_file("in/a.txt", all_right)
     write_file("b, late.txt", half_right)
     write_file("c.txt", "")
     rows = printed(2, ["file,1a,2,total", "in/a.txt,4,6,10", `"b, late.txt",2,3,5`, "c.txt,0,0,0"])
-    expect run_command("mark -d defs.txt --csv sheet.txt in/a.txt gone.txt 'b, late.txt' c.txt")
+    expect run_command("mark -d defs --csv sheet.txt in/a.txt gone.txt 'b, late.txt' c.txt")
       == CommandResult { ..rows, stderr: "stepper: gone.txt: no such file or folder\n" }
   })
 }
 
 test "--csv quotes a name with a double quote or a line end" with scenarios {
-  with_class(() => {
+  with_tool(() => {
     (name, cell) =
       each((`a "b"`, `"a ""b"""`), ("a\nb", "\"a\nb\""), ("a\rb", "\"a\rb\""), (" é; b", " é; b"))
     write_file("{name}", all_right)
@@ -626,32 +613,26 @@ test "--csv quotes a name with a double quote or a line end" with scenarios {
   })
 }
 
-fn checked(order: Str, work: Str) -> CommandResult {
-  write_file("loops", samples.loops + "\nsquare x = x * x")
-  write_file("work.txt", work)
-  run_command("check -d loops -o {order} work.txt")
-}
-
 test "check takes steps that share a line" with scenarios {
   with_tool(() => {
-    expect checked("value", "square (1 + 2) = square 3 = 3 * 3 = 9\n")
+    expect checked(:value, "square (1 + 2) = square 3 = 3 * 3 = 9\n")
       == printed(0, ["No mistakes in 3 steps by value, and the reduction is finished."])
 
     work = "square (1 + 2) → (1 + 2) * (1 + 2) ->\n=> 3*(1+2)⇒3*3  # nearly there\n"
-    expect checked("name", work)
+    expect checked(:name, work)
       == printed(3, ["No mistakes in 3 steps by name, but the last line can still be rewritten."])
-    expect checked("name", "first ping 0\n= ping = pong\n= ping = pong\n") == printed(0, [
+    expect checked(:name, "first ping 0\n= ping = pong\n= ping = pong\n") == printed(0, [
       "No mistakes in 4 steps by name, and the reduction never finishes, as it has come back to "
         + "line 2.",
     ])
-    expect checked("name", `(\x -> x <= 2) 1 -> 1 <= 2 = true`)
+    expect checked(:name, `(\x -> x <= 2) 1 -> 1 <= 2 = true`)
       == printed(0, ["No mistakes in 2 steps by name, and the reduction is finished."])
   })
 }
 
 test "check reports a fault on a shared line by the file's line and column" with scenarios {
   with_tool(() => {
-    expect checked("value", "# Exercise 1\nsquare (1 + 2) -> square 3 -> 9 -> done!\n")
+    expect checked(:value, "# Exercise 1\nsquare (1 + 2) -> square 3 -> 9 -> done!\n")
       == printed(1, [
         "Line 2 is the first wrong step by value.",
         "From",
@@ -663,7 +644,7 @@ test "check reports a fault on a shared line by the file's line and column" with
         "-> 3 * 3",
         "You took 2 steps at once. Write one on each line.",
       ])
-    expect checked("name", "first 1 loop = first 1 loop = 1\n") == printed(1, [
+    expect checked(:name, "first 1 loop = first 1 loop = 1\n") == printed(1, [
       "Line 1 is the first wrong step by name.",
       "From",
       "   first 1 loop",
@@ -674,14 +655,14 @@ test "check reports a fault on a shared line by the file's line and column" with
       "-> 1",
       "You evaluated an argument. By name, it's passed just as it is.",
     ])
-    expect checked("value", "1 + 2 * 3 → 1 + 6 → 7 $\n")
+    expect checked(:value, "1 + 2 * 3 → 1 + 6 → 7 $\n")
       == refused("work.txt:1:23: this character isn't part of the language")
   })
 }
 
 test "mark takes steps that share a line" with scenarios {
-  with_class(() => {
-    write_file("defs.txt", course + "\nsumsq a b = square a + square b")
+  with_tool(() => {
+    write_file("defs", course + "\nsumsq a b = square a + square b")
     write_file(
       "sheet.txt",
       """
@@ -719,7 +700,7 @@ test "mark takes steps that share a line" with scenarios {
 }
 
 test "a sheet, a definition and an expression to step aren't split at arrows" with scenarios {
-  with_class(() => {
+  with_tool(() => {
     ending = "expected the end of the expression"
     write_file("sheet.txt", "[1] value 1: 1 + 1 = 2")
     write_file("two", "two = 1 + 1 = 2")
@@ -731,8 +712,8 @@ test "a sheet, a definition and an expression to step aren't split at arrows" wi
 }
 
 test "mark lists the undefined names in the definitions that an exercise uses" with scenarios {
-  with_class(() => {
-    write_file("defs.txt", "big n = cube (n + 1)\ncube x = x * square x\nspare x = other x\n")
+  with_tool(() => {
+    write_file("defs", "big n = cube (n + 1)\ncube x = x * square x\nspare x = other x\n")
     write_file("sheet.txt", "[1] value 2: 1 + 2\n[2] value 6: big 1\n")
     write_file(
       "a.txt",
@@ -746,9 +727,9 @@ test "mark lists the undefined names in the definitions that an exercise uses" w
 
 test "mark lists every undefined name that a reduction meets" (seed: u64, order: Order)
     with scenarios {
-  with_class(() => samples.for_each_with_drawn_definitions(seed, (exercise, text) => {
+  with_tool(() => samples.for_each_with_drawn_definitions(seed, (exercise, text) => {
     length = model.length_of(exercise, order, limit: 8) else return
-    write_file("defs.txt", text)
+    write_file("defs", text)
     write_file("sheet.txt", "[1] {order} 1: {printer.print(exercise.start)}")
     warning = marked("sheet.txt").stderr.trim_prefix("stepper: sheet.txt:1: not defined: ")
     listed = warning.split(',').map(name => copy name.trim())
@@ -761,7 +742,7 @@ test "mark lists every undefined name that a reduction meets" (seed: u64, order:
 }
 
 test "an arrow before the first expression follows on from the exercise" with scenarios {
-  with_class(() => {
+  with_tool(() => {
     write_file(
       "sheet.txt",
       """
@@ -802,7 +783,7 @@ test "an arrow before the first expression follows on from the exercise" with sc
 }
 
 test "Unicode's spaces, and a byte order mark that starts a line, cost no points" with scenarios {
-  with_class(() => {
+  with_tool(() => {
     write_file(
       "sheet.txt",
       "[1] name\u{a0}4: square 3\n\u{a0}\n\u{feff}[2] value 6: 1\u{2009}+\u{2009}2\n",
@@ -819,8 +800,8 @@ test "Unicode's spaces, and a byte order mark that starts a line, cost no points
 
 test "Unicode's spaces are read in definitions and in an expression to step" with scenarios {
   with_tool(() => {
-    write_file("defs.txt", "first a b = a\n\u{feff}square x =\n\u{a0}\u{a0}x * x\n")
-    expect run_command("step -d defs.txt 'square\u{a0}3'") == printed(0, [
+    write_file("defs", "first a b = a\n\u{feff}square x =\n\u{a0}\u{a0}x * x\n")
+    expect run_command("step -d defs 'square\u{a0}3'") == printed(0, [
       "   square 3",
       "#  ^^^^^^^^ use the definition of square",
       "-> 3 * 3",
@@ -833,7 +814,7 @@ test "Unicode's spaces are read in definitions and in an expression to step" wit
 
 test "Unicode's spaces take one column, and a byte order mark takes none" with scenarios {
   with_tool(() => {
-    expect checked("value", "1 + 2\n\u{feff}=\u{a0}3\u{3000}$\n")
+    expect checked(:value, "1 + 2\n\u{feff}=\u{a0}3\u{3000}$\n")
       == refused("work.txt:2:5: this character isn't part of the language")
   })
 }
@@ -862,9 +843,9 @@ fn disguised(edit rng: random.Rng, text: Str) -> Text {
 test "no command's answer depends on spaces or marks that nobody can see" (seed: u64)
     with scenarios {
   var rng = random.new(seed)
-  work = " (\\x -> x) two  # start\n \n = two = \n 1 + 1"
+  work = " (\\x -> x) pair  # start\n \n = pair = \n 1 + 1"
   files: List<(Text, Text)> = [
-    ("defs", "{course}\ntwo =\n  1 + 1"),
+    ("defs", "{course}\npair =\n  1 + 1"),
     ("sheet", week_3),
     ("right", all_right),
     ("half", half_right),
@@ -873,7 +854,7 @@ test "no command's answer depends on spaces or marks that nobody can see" (seed:
   with_tool(() => {
     for (command, operand, exit_code) in [
       ("step", " square (1 + 2) ", 0),
-      ("compare", "-1 + two", 0),
+      ("compare", "-1 + pair", 0),
       ("compare", "1 + ?", 2),
       ("check -o name", "-", 3),
       ("check -o name", "faulty", 2),
@@ -896,7 +877,7 @@ test "no command's answer depends on spaces or marks that nobody can see" (seed:
 test "any other character that nobody can see is still refused" with scenarios {
   with_tool(() => {
     other = each("\u{feff}", "\u{85}", "\u{180e}", "\u{200b}", "\u{2028}")
-    expect checked("value", "1 + 2\n= {other}3")
+    expect checked(:value, "1 + 2\n= {other}3")
       == refused("work.txt:2:3: this character isn't part of the language")
   })
 }
@@ -904,7 +885,7 @@ test "any other character that nobody can see is still refused" with scenarios {
 fn marked_in_bytes(options: Str, name: [u8]) -> List<u8> {
   argument = system.decode_file_name(name)
   write_file("{argument}", all_right)
-  process = start_command("mark {options} -d defs.txt sheet.txt '{argument}'")
+  process = start_command("mark {options} -d defs sheet.txt '{argument}'")
   expect process.wait_for_exit(1m) == 0
   process.stdout_bytes()
 }
@@ -913,7 +894,7 @@ fn marked_in_bytes(options: Str, name: [u8]) -> List<u8> {
 const odd_bytes: List<List<u8>> = [[0xe9], [0xff, 0xc3], [0xc3, 0xa9], [0xf4, 0x8f, 0xbb, 0xa9]]
 
 test "mark gives a file's name in its own bytes, even if they aren't UTF-8" with scenarios {
-  with_class(() => {
+  with_tool(() => {
     name = concat(["Jos", each(odd_bytes), ".txt"])
     expect marked_in_bytes("", name)
       == concat([name, ": 10/10\n  [1a] 4/4 right\n  [2] 6/6 right\n"])
@@ -924,7 +905,7 @@ test "mark gives a file's name in its own bytes, even if they aren't UTF-8" with
 }
 
 test "mark takes `error` after an expression that fails, and nowhere else" with scenarios {
-  with_class(() => {
+  with_tool(() => {
     write_file(
       "sheet.txt",
       """

@@ -44,10 +44,9 @@ test "an exercise with no steps still has to be written" {
 }
 
 test "a copy that's otherwise wrong may be a whole lap of brief work" {
-  definitions = Definitions.parse("loop = loop\nspin n = spin (n + 0)")
   lines = ["spin 1 loop", "spin 1 loop"]
-  expect marked("value 4: spin 1 loop", lines, definitions).verdict == :wrong(2, :right_first)
-  expect marked("value 4 brief: spin 1 loop", lines, definitions).verdict == :right
+  expect marked("value 4: spin 1 loop", lines).verdict == :wrong(2, :right_first)
+  expect marked("value 4 brief: spin 1 loop", lines).verdict == :right
 }
 
 // Up to six lines that mostly go along the reduction, each by as many as three steps.

@@ -1,10 +1,9 @@
 import ./model
 import ./names
-import ./samples { term }
+import ./samples { defined, term }
 
 fn brief_steps(order: Order, before: Str, line: Str) -> Int {
-  definitions = Definitions.parse("{samples.program}\nspin n = spin (n + 0)")
-  Method { order, is_brief: true }.steps_to(term(before), term(line), definitions)
+  Method { order, is_brief: true }.steps_to(term(before), term(line), defined())
 }
 
 test "a brief line may calculate and choose on both sides of one call" {

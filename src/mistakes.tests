@@ -26,22 +26,21 @@ test "a step out of turn" {
 
 test "a repeated line gets the advice for the leftmost part that gives it" {
   for (order, line, expected) in [
-    (Order.name, `first (spin 1) \x. loop`, Mistake.argument_too_soon),
-    (:value, `first (\x. loop) (1 + 2) (spin 1)`, :inside_function),
-    (:value, `spin (1 + 2) (\x. loop)`, :call_too_soon),
-    (:value, `1 / 0 + spin (\x. loop)`, :right_first),
+    (Order.name, `first (stay 1) \x. loop`, Mistake.argument_too_soon),
+    (:value, `first (\x. loop) (1 + 2) (stay 1)`, :inside_function),
+    (:value, `stay (1 + 2) (\x. loop)`, :call_too_soon),
+    (:value, `1 / 0 + stay (\x. loop)`, :right_first),
     (:name, "if true then loop else f loop", :inside_branch),
     (:normal, "first 1 loop", :inner_first),
   ] {
-    expect diagnose(term(line), term(line), Method { order }, Definitions.parse(samples.loops))
-      == expected
+    expect diagnose(term(line), term(line), Method { order }, defined()) == expected
   }
 }
 
 test "a step gets the same advice whether or not it changes the line" (seed: u64, order: Order) {
-  definitions = Definitions.parse(samples.loops)
+  definitions = defined()
   samples.for_each(seed, body => {
-    changing = samples.exercise(model.replaced(body, "y", :name("ping")), samples.loops)
+    changing = samples.exercise(model.replaced(body, "y", :name("ping")), samples.course)
     line = printer.print(changing.start)
     (left, some(right)) = line.cut_text("ping") else return
 

@@ -10,7 +10,8 @@ import ./printer
 import ./syntax { Syntax }
 import ./terms { Term }
 
-pub const program = """
+// Drawn calls use these.
+const program = """
   square x = x * x
   first a b = a
   two = 1 + 1
@@ -22,7 +23,22 @@ pub const program = """
   flip f x y = f y x
   """
 
-pub fn defined() -> Definitions { Definitions.parse(program) }
+// By value, `stay 1` comes back after one step, `spin 1` after two and `toggle 1` after four. `up`
+// and `double` never come back.
+const endless = """
+  ping = pong
+  pong = ping
+  stay x = stay x
+  spin n = spin (n + 0)
+  toggle n = toggle (1 - n)
+  up n = up (n + 1)
+  double x = double (x + x)
+  """
+
+// Every definition that the tests share, so that each name has one meaning in all of them.
+pub const course = "{program}\n{endless}"
+
+pub fn defined() -> Definitions { Definitions.parse(course) }
 
 pub fn term(text: Str) -> Term { expressions.parse(text) }
 
@@ -77,18 +93,10 @@ pub fn for_each_with_drawn_definitions<E>(seed: u64, check: fn(Exercise, Str) fa
   }
 }
 
-pub const loops = """
-  first a b = a
-  loop = loop
-  spin x = spin x
-  ping = pong
-  pong = ping
-  """
-
 // Calls `check` on expressions that often have parts which come back, after one step or two.
 pub fn for_each_with_loops<E>(seed: u64, check: fn(Exercise) fails E) {
-  fixed = exercise(:name("y"), loops)
-  names: List<Text> = ["x", "y", "first", "loop", "spin", "ping", "omega"]
+  fixed = exercise(:name("y"), course)
+  names: List<Text> = ["x", "y", "first", "loop", "stay", "ping", "omega"]
   omega = parser.parse(`(\x. x x) (\y. y y)`)
   var rng = random.new(seed)
   for round in 0..40 {

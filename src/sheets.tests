@@ -1,12 +1,6 @@
-import ./samples { term }
+import ./samples { defined, term }
 
-fn parsed(text: Str) -> Sheet {
-  Sheet.parse(text, Definitions.parse("""
-    {samples.program}
-    up n = up (n + 1)
-    double x = double (x + x)
-    """))
-}
+fn parsed(text: Str) -> Sheet { Sheet.parse(text, defined()) }
 
 fn refusal(text: Str) -> Text {
   _ = parsed(text) catch e { return "{e.line}:{e.column}: {e.message}" }
