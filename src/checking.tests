@@ -35,8 +35,7 @@ test "restating a line on a loop's way round hides nothing, and adds no step" {
 
 test "work that could go on is complete just if it has come back" (seed: u64, order: Order) {
   samples.for_each_with_loops(seed, exercise => {
-    var lines = model.lines_after(exercise, order, limit: 6).0
-    lines.insert(0, printer.print(exercise.start))
+    lines = model.lines_from_start(exercise, order, limit: 6)
 
     // Each earlier line is followed by a comment and a restatement. The model's last may be the
     // end.
@@ -87,8 +86,7 @@ test "the textbook's steps pass, and a spoiled one is found" (seed: u64, order: 
   set_time_limit(120s)
   samples.for_each_exercise(seed, exercise => {
     definitions = exercise.definitions
-    var lines = model.lines_after(exercise, order, limit: 5).0
-    lines.insert(0, printer.print(exercise.start))
+    var lines = model.lines_from_start(exercise, order, limit: 5)
     expect check(lines.join("\n"), order, definitions).grade != :wrong
 
     for at in reverse 1..lines.size {
@@ -100,8 +98,7 @@ test "the textbook's steps pass, and a spoiled one is found" (seed: u64, order: 
 
 test "check says the same if all the work is on one line" (seed: u64, order: Order) {
   samples.for_each_with_loops(seed, exercise => {
-    var lines = model.lines_after(exercise, order, limit: 3).0
-    lines.insert(0, printer.print(exercise.start))
+    lines = model.lines_from_start(exercise, order, limit: 3)
     for last in [lines[lines.size - 1], lines[0]] {
       apart = check((lines + [last]).join("\n"), order, exercise.definitions)
       var report = apart.text
@@ -178,8 +175,7 @@ fn notes_of_step(line: Str, definitions: Definitions) -> List<Text> {
 
 test "every report ends as step would at the last right line" (seed: u64, order: Order) {
   samples.for_each_with_loops(seed, exercise => {
-    var lines = model.lines_after(exercise, order, limit: 2).0
-    lines.insert(0, printer.print(exercise.start))
+    lines = model.lines_from_start(exercise, order, limit: 2)
     notes = notes_of_step(lines[lines.size - 1], exercise.definitions)
     for wrong_lines in ["", "\nstray\nanother"] {
       report = check(lines.join("\n") + wrong_lines, order, exercise.definitions).text.lines()
@@ -196,8 +192,7 @@ test "a printed reduction reads back as right work" (seed: u64, order: Order) {
     ending = listing.list_steps(reduction, :plain, line => text.add("{line}\n"))
 
     // `step` may reach its limit before it notices that it has come back.
-    var terms = model.lines_after(exercise, order, limit: 5).0.map(line => samples.term(line))
-    terms.insert(0, names.resolve(exercise.start))
+    var terms = model.lines_from_start(exercise, order, limit: 5).map(line => samples.term(line))
     last = terms.remove(terms.size - 1)
     is_complete = ending is :finished | :failed(_, _) or terms.any(each => each.is_same_as(last))
     expected: Grade = if is_complete { :complete } else { :unfinished }

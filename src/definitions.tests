@@ -1,9 +1,6 @@
-import ./samples { term }
+import ./samples { problem_in, term }
 
-fn problem(text: Str) -> Text {
-  _ = Definitions.parse(text) catch e { return "{e.line}:{e.column}: {e.message}" }
-  "no problem"
-}
+fn problem(text: Str) -> Text { problem_in(() => Definitions.parse(text)) }
 
 test "definitions may have comments and indented lines" {
   definitions = Definitions.parse("# two\r\nmax a b =\r\n  if a < b\n\n\tthen b else a\none = 1")

@@ -1,6 +1,5 @@
 import ./checking { Report, check, checked }
 import ./model
-import ./printer
 import ./samples
 
 test "`error` stands for the expression that fails, and is never a plain copy of it" {
@@ -25,13 +24,13 @@ test "a step that's only too large isn't an error" {
 
 test "`error` restates a line that fails, and is otherwise any name" (seed: u64, order: Order) {
   samples.for_each_with_loops(seed, exercise => {
-    (later, stop) = model.lines_after(exercise, order, limit: 3)
-    lines = [printer.print(exercise.start)] + later
+    lines = model.lines_from_start(exercise, order, limit: 3)
+    stop = model.lines_after(exercise, order, limit: 3).1
     for at, line in lines.first_items(3) {
       work = lines[..at + 1].join("\n")
       for rest in ["", "\nError\n0"] {
         found = check("{work}\nerror{rest}", order, exercise.definitions)
-        other = if stop == :failed and at == later.size { "({line})" } else { "stray" }
+        other = if stop == :failed and at == lines.size - 1 { "({line})" } else { "stray" }
         expected =
           check("{work}\n{other}{rest.replace("Error", line)}", order, exercise.definitions)
         expect found == Report { ..expected, text: expected.text.replace("stray", "error") }

@@ -51,8 +51,7 @@ test "a copy that's otherwise wrong may be a whole lap of brief work" {
 
 // Up to six lines that mostly go along the reduction, each by as many as three steps.
 fn draw_work(edit rng: random.Rng, exercise: samples.Exercise, order: Order) -> List<Text> {
-  var path = model.lines_after(exercise, order, longest_drawn).0
-  path.insert(0, printer.print(exercise.start))
+  path = model.lines_from_start(exercise, order, longest_drawn)
   var lines = List<Text>(), at = 0
   for _ in 0..rng.below(7) {
     at = min(at + [0, 1, 1, 1, 1, 2, 3][rng.below(7)], path.size - 1)

@@ -168,6 +168,11 @@ pub fn lines_after(exercise: Exercise, order: Order, limit: Int) -> (List<Text>,
   (steps.map(step => step.line), stop)
 }
 
+// The exercise's start, and then at most `limit` lines more.
+pub fn lines_from_start(exercise: Exercise, order: Order, limit: Int) -> List<Text> {
+  [print(exercise.start)] + lines_after(exercise, order, limit).0
+}
+
 // A step is a call if it can't be taken while calls are forbidden.
 pub data Step { line: Text, is_call: Bool }
 

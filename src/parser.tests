@@ -1,7 +1,6 @@
-fn problem(text: Str) -> Text {
-  _ = parse(text) catch e { return "{e.column}: {e.message}" }
-  "no problem"
-}
+import ./samples { problem_in }
+
+fn problem(text: Str) -> Text { problem_in(() => parse(text)) }
 
 test "each kind of expression" {
   expect parse(`\x. f x`) == :lambda("x", :apply(:name("f"), :name("x")))
@@ -27,20 +26,20 @@ test "a function or a conditional reaches as far as it can" {
 }
 
 test "an error says where, and what was expected" {
-  expect problem("") == "1: expected an expression"
-  expect problem("1 + * 2") == "5: expected an expression"
-  expect problem("(1 + 2  # unclosed") == "6: expected `)` after this"
-  expect problem("1 + 2)") == "6: expected the end of the expression"
-  expect problem(`\if. 1`) == "2: expected a parameter's name"
-  expect problem(`\x (x)`) == "4: expected `.`"
-  expect problem("if a else b") == "6: expected `then`"
-  expect problem("if a then b") == "11: expected `else` after this"
+  expect problem("") == "1:1: expected an expression"
+  expect problem("1 + * 2") == "1:5: expected an expression"
+  expect problem("(1 + 2  # unclosed") == "1:6: expected `)` after this"
+  expect problem("1 + 2)") == "1:6: expected the end of the expression"
+  expect problem(`\if. 1`) == "1:2: expected a parameter's name"
+  expect problem(`\x (x)`) == "1:4: expected `.`"
+  expect problem("if a else b") == "1:6: expected `then`"
+  expect problem("if a then b") == "1:11: expected `else` after this"
 }
 
 test "the deepest nesting fits on the stack, and deeper is refused" {
   opening = each("(", `\x. `, `(\x. `, "(if ", "f (", "1 + (")
   expect problem(opening.repeat(max_parts)).ends_with("expected an expression after this")
-  expect problem(opening.repeat(max_parts + 1)) == "1: this expression has more than 10,000 parts"
+  expect problem(opening.repeat(max_parts + 1)) == "1:1: this expression has more than 10,000 parts"
 }
 
 test "no list of tokens crashes the parser" (items: List<Token>) {

@@ -1,6 +1,7 @@
 // Expressions and definitions for the other tests.
 import big { Integer }
 import random
+import scan
 import ./arithmetic { Operator }
 import ./definitions { Definitions }
 import ./expressions
@@ -43,6 +44,12 @@ pub fn defined() -> Definitions { Definitions.parse(course) }
 pub fn term(text: Str) -> Term { expressions.parse(text) }
 
 pub fn show(shown: Term) -> Text { expressions.show(shown) }
+
+// Where reading fails, and why.
+pub fn problem_in<T>(reading: fn() -> T fails scan.ParseError) -> Text {
+  _ = reading() catch e { return "{e.line}:{e.column}: {e.message}" }
+  "no problem"
+}
 
 // `name parameters = body`
 pub data Equation { name: Text, parameters: List<Text>, body: Syntax }

@@ -24,8 +24,7 @@ test "a copy has the same words, whatever its spacing, arrow and comments" {
 }
 
 fn problem(text: Str) -> Text {
-  error = read_work(text).error else return "no problem"
-  "{error.line}:{error.column}: {error.message}"
+  samples.problem_in(() => if read_work(text).error is some(error) { fail error })
 }
 
 test "columns count from the start of a shared line" {
