@@ -34,8 +34,7 @@ test "a length is what comparing each pair of the textbook's lines gives" (
   seed: u64,
   order: Order,
 ) {
-  samples.for_each_exercise(seed, exercise => expect_textbook_length(exercise, order))
-  samples.for_each_with_loops(seed, exercise => expect_textbook_length(exercise, order))
+  samples.for_each_exercise_or_loop(seed, exercise => expect_textbook_length(exercise, order))
 }
 
 fn expect_textbook_length(exercise: samples.Exercise, order: Order) {

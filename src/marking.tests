@@ -1,57 +1,64 @@
 import random
 import ./hand_ins
+import ./marking_model
 import ./model
 import ./orders { Order }
 import ./parser
 import ./printer
-import ./samples { defined, term }
+import ./samples { defined }
 import ./sheets { Sheet }
 
-fn marked(exercise: Str, lines: [Str], definitions: Definitions = defined()) -> Mark {
+fn marked(exercise: Str, work: Str, definitions: Definitions = defined()) -> Mark {
   sheet = Sheet.parse("[1] {exercise}", definitions)
-  hand_ins.mark("[1] {lines.join("\n")}", sheet, definitions).marks[0]
+  hand_ins.mark("[1] {work}", sheet, definitions).marks[0]
 }
 
 test "work may copy the exercise out, with any bound names, or start with the first step" {
   first = each(`(\x. x + 1) 2`, `(λy. y + 1) 2`, "")
-  expect marked(`name 5: (\x. x + 1) 2`, [first, "2 + 1", "3"])
-    == Mark { points: 5, verdict: :right }
+  expect marked(`name 5: (\x. x + 1) 2`, "{first}\n2 + 1\n3") == Mark { points: 5, verdict: :right }
 }
 
 test "the answer alone, or another exercise, earns nothing" {
-  expect marked("name 4: square (1 + 2)", ["9"])
+  expect marked("name 4: square (1 + 2)", "9")
     == Mark { points: 0, verdict: :wrong(1, :several_steps(4)) }
-  expect marked("name 4: square 2", ["square 3", "3 * 3", "9"])
+  expect marked("name 4: square 2", "square 3\n3 * 3\n9")
     == Mark { points: 0, verdict: :wrong(1, none) }
 }
 
 test "only the steps before the first wrong or unreadable line count" {
   exercise = "value 10: 1 + 2 + 3 + 4"
-  expect marked(exercise, ["3 + 3 + 4", "(3 + 3) + 4", "6 + 4"])
+  expect marked(exercise, "3 + 3 + 4\n(3 + 3) + 4\n6 + 4")
     == Mark { points: 6, verdict: :unfinished }
-  expect marked(exercise, ["3 + 3 + 4", "7 + 4", "11", "("])
+  expect marked(exercise, "3 + 3 + 4\n7 + 4\n11\n(")
     == Mark { points: 3, verdict: :wrong(2, :miscalculated) }
-  expect marked(exercise, ["3 + 3 + 4", "(", "6 + 4", "10"])
-    == Mark { points: 3, verdict: :unreadable(2) }
-  expect marked(exercise, ["3 + 3 + 4", "6 + 4", "10", each("11", "done!")]).points == 9
+  expect marked(exercise, "3 + 3 + 4\n(\n6 + 4\n10") == Mark { points: 3, verdict: :unreadable(2) }
+  expect marked(exercise, "3 + 3 + 4\n6 + 4\n10\n{each("11", "done!")}").points == 9
 }
 
 test "an exercise with no steps still has to be written" {
-  expect marked("name 3: 1 / 0", ["1 / 0"]) == Mark { points: 3, verdict: :right }
-  expect marked("name 3: 1 / 0", ["", "# stuck"]) == Mark { points: 0, verdict: :missing }
-  expect marked("name 3: 1 / 0", [each("", "1 / 0"), "?"])
+  expect marked("name 3: 1 / 0", "1 / 0") == Mark { points: 3, verdict: :right }
+  expect marked("name 3: 1 / 0", "\n# stuck") == Mark { points: 0, verdict: :missing }
+  expect marked("name 3: 1 / 0", "{each("", "1 / 0")}\n?")
     == Mark { points: 0, verdict: :unreadable(2) }
 }
 
 test "a copy that's otherwise wrong may be a whole lap of brief work" {
-  lines = ["spin 1 loop", "spin 1 loop"]
-  expect marked("value 4: spin 1 loop", lines).verdict == :wrong(2, :right_first)
-  expect marked("value 4 brief: spin 1 loop", lines).verdict == :right
+  work = "spin 1 loop\nspin 1 loop"
+  expect marked("value 4: spin 1 loop", work).verdict == :wrong(2, :right_first)
+  expect marked("value 4 brief: spin 1 loop", work).verdict == :right
+}
+
+// Calls `check` on each drawn exercise that's short enough for the model, with its length.
+fn for_each_short<E>(seed: u64, order: Order, check: fn(samples.Exercise, Int) fails E) {
+  samples.for_each_exercise_or_loop(seed, exercise => {
+    length = model.length_of(exercise, order, marking_model.max_length) else return
+    check(exercise, length)
+  })
 }
 
 // Up to six lines that mostly go along the reduction, each by as many as three steps.
 fn draw_work(edit rng: random.Rng, exercise: samples.Exercise, order: Order) -> List<Text> {
-  path = model.lines_from_start(exercise, order, longest_drawn)
+  path = model.lines_from_start(exercise, order, marking_model.max_length)
   var lines = List<Text>(), at = 0
   for _ in 0..rng.below(7) {
     at = min(at + [0, 1, 1, 1, 1, 2, 3][rng.below(7)], path.size - 1)
@@ -69,92 +76,21 @@ fn draw_work(edit rng: random.Rng, exercise: samples.Exercise, order: Order) -> 
   lines
 }
 
-// Marks with the textbook's stepper. The result is the points out of 100.
-fn model_points(
-  exercise: samples.Exercise,
-  order: Order,
-  is_brief: Bool,
-  length: Int,
-  work: [Text],
-) -> Int {
-  if work.is_empty() { return 0 }
-  var lines = copy work
-  start = printer.print(exercise.start)
-  if work[0] == "?" or not term(work[0]).is_same_as(term(start)) { lines.insert(0, start) }
-
-  var totals: List<Int> = [0]  // The steps that have been taken by each right line.
-  for at in 1..lines.size {
-    if lines[at] is "error" | "Error"
-        and model.lines_after(starting_at(exercise, lines[at - 1]), order, limit: 1).1 == :failed {
-      // The comment keeps this from matching the text of a line beside it.
-      lines[at] = "{lines[at - 1]} # error"
-    }
-
-    taken = model_steps(exercise, order, is_brief, lines[at - 1], lines[at]) else break
-    totals.push(totals[at - 1] + taken)
-  }
-
-  steps = totals[totals.size - 1]
-  if totals.size == lines.size {
-    last = lines[lines.size - 1]
-    if model.lines_after(starting_at(exercise, last), order, limit: 1).0.is_empty() { return 100 }
-    for at, line in lines {
-      if totals[at] < steps and term(line).is_same_as(term(last)) { return 100 }
-    }
-  }
-
-  if length == 0 { 0 } else { min(100 * steps / length, 99) }
-}
-
-const longest_drawn = 8
-
-// How many steps the line takes, or none if it's wrong or unreadable.
-fn model_steps(
-  exercise: samples.Exercise,
-  order: Order,
-  is_brief: Bool,
-  before: Str,
-  line: Str,
-) -> Int? {
-  if line == "?" { return none }
-  from = starting_at(exercise, before)
-  steps = model.steps_after(from, order, if is_brief { longest_drawn } else { 1 }).0
-  for at, each in steps {
-    if term(each.line).is_same_as(term(line))
-        and steps[..at + 1].count(taken => taken.is_call) <= 1 {
-      return at + 1
-    }
-  }
-
-  is_rewritten_copy =
-    line == before and model.possible_lines(from).any(each => term(each).is_same_as(term(line)))
-  if term(line).is_same_as(term(before)) and not is_rewritten_copy { 0 } else { none }
-}
-
-// The line has the model's own v1, v2…, which would capture when it chose them again.
-fn starting_at(exercise: samples.Exercise, line: Str) -> samples.Exercise {
-  samples.Exercise { ..exercise, start: parser.parse(model.renamed(line)) }
-}
-
-fn expect_model_points(edit rng: random.Rng, exercise: samples.Exercise, order: Order) {
-  length = model.length_of(exercise, order, longest_drawn) else return
-  start = printer.print(exercise.start)
-  work = draw_work(edit rng, exercise, order)
-
-  plain = marked("{order} 100: {start}", [work.join("\n")], exercise.definitions).points
-  brief = marked("{order} 100 brief: {start}", [work.join("\n")], exercise.definitions).points
-  expect plain == model_points(exercise, order, false, length, work)
-  expect brief == model_points(exercise, order, true, length, work)
-  expect brief >= plain
-}
-
 test "drawn work gets the model's points, and no fewer if it may be brief" (
   seed: u64,
   order: Order,
 ) {
   var rng = random.new(seed)
-  samples.for_each_exercise(seed, exercise => expect_model_points(edit rng, exercise, order))
-  samples.for_each_with_loops(seed, exercise => expect_model_points(edit rng, exercise, order))
+  for_each_short(seed, order, (exercise, length) => {
+    start = printer.print(exercise.start)
+    work = draw_work(edit rng, exercise, order)
+
+    plain = marked("{order} 100: {start}", work.join("\n"), exercise.definitions).points
+    brief = marked("{order} 100 brief: {start}", work.join("\n"), exercise.definitions).points
+    expect plain == marking_model.points(exercise, order, false, length, work)
+    expect brief == marking_model.points(exercise, order, true, length, work)
+    expect brief >= plain
+  })
 }
 
 test "the textbook's own lines get full points, from the model too" {
@@ -162,14 +98,14 @@ test "the textbook's own lines get full points, from the model too" {
     + `((\y. if 3 then false else f) (x >= 3))) y`
   exercise = samples.exercise(parser.parse(start), "f x y = y")
   work = model.lines_after(exercise, :normal, limit: 3).0
-  expect marked("normal 100: {start}", [work.join("\n")], exercise.definitions).points == 100
-  expect model_points(exercise, :normal, false, 3, work) == 100
+  expect marked("normal 100: {start}", work.join("\n"), exercise.definitions).points == 100
+  expect marking_model.points(exercise, :normal, false, 3, work) == 100
 }
 
 test "a restatement after `error` is no copy, for the model too" {
   work: List<Text> = ["(-1) loop", "error", "((-1) loop)", "(-1) loop"]
-  expect marked("name 100: {work[0]}", [work.join("\n")]).points == 100
-  expect model_points(samples.exercise(parser.parse(work[0])), :name, false, 0, work) == 100
+  expect marked("name 100: {work[0]}", work.join("\n")).points == 100
+  expect marking_model.points(samples.exercise(parser.parse(work[0])), :name, false, 0, work) == 100
 }
 
 const any_arrows: List<Text> = ["->", "→", "=>", "⇒", "="]
@@ -199,54 +135,32 @@ fn share_lines(edit rng: random.Rng, work: [Text], has_first_arrow: Bool) -> (Te
   (text, numbers)
 }
 
-fn expect_same_when_shared(edit rng: random.Rng, exercise: samples.Exercise, order: Order) {
-  if model.length_of(exercise, order, longest_drawn) is none { return }
-  start = printer.print(exercise.start)
-  work = draw_work(edit rng, exercise, order).map(line => match rng.below(4) {
-    0 => line.replace(".", " ->")
-    1 => line.replace(".", "->").replace(`\`, "λ").replace("!=", "/=")
-    else => copy line
-  })
-
-  first_arrow = if not work.is_empty() and rng.below(2) == 0 { "= " } else { "" }
-  (text, numbers) = share_lines(edit rng, work, not first_arrow.is_empty())
-  for setting in ["{order} 100: {start}", "{order} 100 brief: {start}"] {
-    apart = marked(setting, [first_arrow + work.join("\n")], exercise.definitions)
-    verdict: Verdict = match apart.verdict {
-      :wrong(number, mistake) => :wrong(numbers[number - 1], mistake)
-      :unreadable(number) => :unreadable(numbers[number - 1])
-      else => apart.verdict
-    }
-
-    expect marked(setting, [text], exercise.definitions) == Mark { points: apart.points, verdict }
-  }
-}
-
 test "drawn work gets the same verdict and points if its steps share lines" (
   seed: u64,
   order: Order,
 ) {
   var rng = random.new(seed)
-  samples.for_each_exercise(seed, exercise => expect_same_when_shared(edit rng, exercise, order))
-  samples.for_each_with_loops(seed, exercise => expect_same_when_shared(edit rng, exercise, order))
-}
+  for_each_short(seed, order, (exercise, _) => {
+    start = printer.print(exercise.start)
+    work = draw_work(edit rng, exercise, order).map(line => match rng.below(4) {
+      0 => line.replace(".", " ->")
+      1 => line.replace(".", "->").replace(`\`, "λ").replace("!=", "/=")
+      else => copy line
+    })
 
-fn expect_same_when_copied(edit rng: random.Rng, exercise: samples.Exercise, order: Order) {
-  if model.length_of(exercise, order, longest_drawn) is none { return }
-  work = draw_work(edit rng, exercise, order).join("\n")
-  if work.is_empty() { return }
+    first_arrow = if not work.is_empty() and rng.below(2) == 0 { "= " } else { "" }
+    (text, numbers) = share_lines(edit rng, work, not first_arrow.is_empty())
+    for setting in ["{order} 100: {start}", "{order} 100 brief: {start}"] {
+      apart = marked(setting, first_arrow + work.join("\n"), exercise.definitions)
+      verdict: Verdict = match apart.verdict {
+        :wrong(number, mistake) => :wrong(numbers[number - 1], mistake)
+        :unreadable(number) => :unreadable(numbers[number - 1])
+        else => apart.verdict
+      }
 
-  // The sheet and the student may each spell functions another way.
-  start = printer.print(exercise.start).replace(`\`, [`\`, "λ"][rng.below(2)])
-  gaps = ["", " ", "\n", " # = 0\n\n "]
-  before = gaps[rng.below(gaps.size)]
-  rest = any_arrows[rng.below(any_arrows.size)]
-    + gaps[rng.below(gaps.size)]
-    + work.replace(`\`, [`\`, "λ"][rng.below(2)])
-  for setting in ["{order} 100: {start}", "{order} 100 brief: {start} # = 0"] {
-    expect marked(setting, [before + rest], exercise.definitions)
-      == marked(setting, ["{before}{start} {rest}"], exercise.definitions)
-  }
+      expect marked(setting, text, exercise.definitions) == Mark { points: apart.points, verdict }
+    }
+  })
 }
 
 test "drawn work that starts with an arrow is marked as if the exercise came before it" (
@@ -254,6 +168,20 @@ test "drawn work that starts with an arrow is marked as if the exercise came bef
   order: Order,
 ) {
   var rng = random.new(seed)
-  samples.for_each_exercise(seed, exercise => expect_same_when_copied(edit rng, exercise, order))
-  samples.for_each_with_loops(seed, exercise => expect_same_when_copied(edit rng, exercise, order))
+  for_each_short(seed, order, (exercise, _) => {
+    work = draw_work(edit rng, exercise, order).join("\n")
+    if work.is_empty() { return }
+
+    // The sheet and the student may each spell functions another way.
+    start = printer.print(exercise.start).replace(`\`, [`\`, "λ"][rng.below(2)])
+    gaps = ["", " ", "\n", " # = 0\n\n "]
+    before = gaps[rng.below(gaps.size)]
+    rest = any_arrows[rng.below(any_arrows.size)]
+      + gaps[rng.below(gaps.size)]
+      + work.replace(`\`, [`\`, "λ"][rng.below(2)])
+    for setting in ["{order} 100: {start}", "{order} 100 brief: {start} # = 0"] {
+      expect marked(setting, before + rest, exercise.definitions)
+        == marked(setting, "{before}{start} {rest}", exercise.definitions)
+    }
+  })
 }

@@ -112,6 +112,12 @@ pub fn for_each_with_loops<E>(seed: u64, check: fn(Exercise) fails E) {
   }
 }
 
+// Calls `check` on the exercises of both `for_each_exercise` and `for_each_with_loops`.
+pub fn for_each_exercise_or_loop<E>(seed: u64, check: fn(Exercise) fails E) {
+  for_each_exercise(seed, check)
+  for_each_with_loops(seed, check)
+}
+
 // x1 is also the name that a renamed x would take.
 const drawn_names: List<Text> = ["f", "g", "x1"]
 
