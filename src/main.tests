@@ -1,31 +1,30 @@
 // These tests run the real main on a simulated machine.
-import random
 import system
 import server/scenarios { CommandResult, run_command, start_command, write_file }
 import ./model
 import ./printer
 import ./samples { course }
 
-const week_3 = """
+pub const week_3 = """
   # Week 3
   [1a] name 4: square (1 + 2)
 
   [2] value 6 brief: fact 2
   """
 
-fn with_tool(scene: fn()) {
+pub fn with_tool(scene: fn()) {
   scenarios.run(main, autostart: false, files: [("defs", course), ("sheet.txt", week_3)], scene)
 }
 
-fn printed(exit_code: Int, lines: [Str]) -> CommandResult {
+pub fn printed(exit_code: Int, lines: [Str]) -> CommandResult {
   CommandResult { exit_code, stdout: lines.join("\n") + "\n" }
 }
 
-fn refused(message: Str) -> CommandResult {
+pub fn refused(message: Str) -> CommandResult {
   CommandResult { exit_code: 2, stderr: "stepper: {message}\n" }
 }
 
-fn checked(order: Order, work: Str) -> CommandResult {
+pub fn checked(order: Order, work: Str) -> CommandResult {
   write_file("work.txt", work)
   run_command("check -d defs -o {order} work.txt")
 }
@@ -154,37 +153,6 @@ test "input that can't be read is refused" with scenarios {
   })
 }
 
-test "a wrong step is found in a file whose lines end with CR alone" with scenarios {
-  with_tool(() => {
-    expect run_command("check -o value -", input: "1 + 1\r3\r").stdout.starts_with("Line 2 is")
-  })
-}
-
-table LineEnd | text: Str {
-  lf          | "\n"
-  cr_lf       | "\r\n"
-  cr          | "\r"
-}
-
-fn ended_with(ends: [LineEnd], lines: [Str]) -> Text {
-  List.filled_by(lines.size, at => lines[at] + ends[at].text).join("")
-}
-
-test "how a file's lines end makes no difference" (ends: [LineEnd; 4]) with scenarios {
-  definitions = ["# two", "one = 1", "next n =  # of n", "  n + one"]
-  with_tool(() => {
-    for (last, exit_code) in [("-> 1 + one", 3), ("2", 1), ("1 + ?", 2)] {
-      work = ["# mine", "next one  # start", "next 1", last]
-      write_file("defs", ended_with(ends, definitions))
-      found = checked(:value, ended_with(ends, work))
-      expect found.exit_code == exit_code
-
-      write_file("defs", ended_with([LineEnd.lf; 4], definitions))
-      expect found == checked(:value, ended_with([LineEnd.lf; 4], work))
-    }
-  })
-}
-
 test "a step in the wrong place is found even if it gives the same line" with scenarios {
   with_tool(() => {
     work = "first 1 loop\n= first  1 loop  # evaluate loop\n= 1\n"
@@ -260,90 +228,7 @@ test "check points out names that have no definition" with scenarios {
   })
 }
 
-test "every file of definitions is read" with scenarios {
-  with_tool(() => {
-    write_file("sheet", "cube x = x * square x")
-    expect run_command("step {each("-d sheet -d defs", "-d defs -d sheet")} 'cube 2'")
-      == printed(0, [
-        "   cube 2",
-        "#  ^^^^^^ use the definition of cube",
-        "-> 2 * square 2",
-        "#      ^^^^^^^^ use the definition of square",
-        "-> 2 * (2 * 2)",
-        "#       ^^^^^ calculate",
-        "-> 2 * 4",
-        "#  ^^^^^ calculate",
-        "-> 8",
-        "# After 4 steps by value: finished.",
-      ])
-    expect run_command("-d defs step -d sheet 'cube 2'").stdout.contains("-> 8\n")
-  })
-}
-
-test "a name that another file defines is refused" with scenarios {
-  with_tool(() => {
-    write_file("sheet", "three = 3\nsquare y = y + y\n")
-    expect run_command("compare -d defs -d sheet 'square 2'")
-      == refused("sheet:2:1: `square` is already defined")
-    expect run_command("step -d defs -d defs 1") == refused("defs:1:1: `square` is already defined")
-  })
-}
-
-test "a definition ends with its file" with scenarios {
-  with_tool(() => {
-    write_file("whole", "one = 1\n")
-    write_file("rest", "  + 1\n")
-    expect run_command("step -d whole -d rest one")
-      == refused("rest:1:3: expected a definition, such as `square x = x * x`")
-
-    write_file("half", "one =\n")
-    write_file("body", "  1\n")
-    expect run_command("step -d half -d body one")
-      == refused("half:1:5: expected an expression after this")
-  })
-}
-
-type Shelf = Int where 0 <= it < 3
-
-// Each uses the next, so the expression `cube one` needs them all.
-const chain: List<Text> = [
-  "cube x =  # of x\n  x * square x",
-  "square x = times x x 0",
-  "times a b c = a * b * one + c  # the last line has no end",
-  "one = 1",
-]
-
-// Writes the files s0, s1 and s2, with each definition in the one that it's shelved in.
-fn write_shelves(shelved: [(Shelf, Text)]) {
-  for shelf in 0..3 {
-    write_file("s{shelf}", shelved.filter(each => each.0 == shelf).map(each => each.1).join("\n"))
-  }
-}
-
-test "splitting definitions among files changes no answer" (shelves: [Shelf; 4]) with scenarios {
-  with_tool(() => {
-    write_file("all", chain.join("\n"))
-    write_shelves(List.filled_by(4, at => (shelves[at], chain[at])))
-    write_file("work", run_command("step -d all -o name 'cube one'").stdout)
-    for command in ["step 'cube one'", "compare 'cube one'", "check -o name work"] {
-      found = run_command("{command} -d s0 -d s1 -d s2")
-      expect found.exit_code == 0 and not found.stdout.contains("Not defined")
-      expect found == run_command("{command} -d all")
-    }
-  })
-}
-
-test "a name that's defined twice is refused at the second, wherever the two are" with scenarios {
-  first = each(0..3)
-  second = each(first..3)
-  with_tool(() => {
-    write_shelves([(first, "twin = 1"), (second, "other = 2"), (second, "twin x = x")])
-    expect run_command("step -d s0 -d s1 -d s2 1")
-      == refused("s{second}:{if first == second { 3 } else { 2 }}:1: `twin` is already defined")
-  })
-}
-
-const all_right = """
+pub const all_right = """
   Week 3, group B
   [2] fact 2
   = 2 * fact 1
@@ -357,7 +242,7 @@ const all_right = """
   -> 9
   """
 
-const half_right = """
+pub const half_right = """
   [1a]
   square (1 + 2)
   (1 + 2) * (1 + 2)
@@ -370,7 +255,7 @@ const half_right = """
   2 * (1 * fact 0)
   """
 
-fn marked(files: Str) -> CommandResult { run_command("mark -d defs sheet.txt {files}") }
+pub fn marked(files: Str) -> CommandResult { run_command("mark -d defs sheet.txt {files}") }
 
 test "mark gives full points to right work, and none to a bare answer" with scenarios {
   with_tool(() => {
@@ -580,19 +465,6 @@ test "mark needs a sheet and a student's file" with scenarios {
   })
 }
 
-test "line ends, a byte order mark and split definitions change no marks" with scenarios {
-  with_tool(() => {
-    work = half_right.replace("\n", each(LineEnd.all).text)
-    write_file("a.txt", half_right)
-    expected = marked("a.txt")
-    write_file("a.txt", "\u{feff}{work}")
-    write_file("sheet.txt", "\u{feff}" + week_3.replace("\n", each(LineEnd.all).text))
-    write_file("defs", course.lines()[..1].join("\n"))
-    write_file("more.txt", course.lines()[1..].join("\n"))
-    expect marked("a.txt -d more.txt") == expected
-  })
-}
-
 test "--csv prints a row of points for each file that can be read" with scenarios {
   with_tool(() => {
     write_file("in/a.txt", all_right)
@@ -779,106 +651,6 @@ test "an arrow before the first expression follows on from the exercise" with sc
       "  [3] 0/4 unfinished",
       "  [4] 0/4 unfinished",
     ])
-  })
-}
-
-test "Unicode's spaces, and a byte order mark that starts a line, cost no points" with scenarios {
-  with_tool(() => {
-    write_file(
-      "sheet.txt",
-      "[1] name\u{a0}4: square 3\n\u{a0}\n\u{feff}[2] value 6: 1\u{2009}+\u{2009}2\n",
-    )
-    write_file(
-      "a.txt",
-      "[1] square\u{a0}3 =\u{202f}3 * 3 = 9\u{a0}\n\u{3000}\n\u{a0}[2] 1 + 2 = 3\n",
-    )
-    write_file("b.txt", "[1] square 3 = 3 * 3 = 9\r\n\u{feff}[2] 1 + 2 = 3\r\n")
-    marks = "10/10\n  [1] 4/4 right\n  [2] 6/6 right"
-    expect marked("a.txt b.txt") == printed(0, ["a.txt: {marks}", "b.txt: {marks}"])
-  })
-}
-
-test "Unicode's spaces are read in definitions and in an expression to step" with scenarios {
-  with_tool(() => {
-    write_file("defs", "first a b = a\n\u{feff}square x =\n\u{a0}\u{a0}x * x\n")
-    expect run_command("step -d defs 'square\u{a0}3'") == printed(0, [
-      "   square 3",
-      "#  ^^^^^^^^ use the definition of square",
-      "-> 3 * 3",
-      "#  ^^^^^ calculate",
-      "-> 9",
-      "# After 2 steps by value: finished.",
-    ])
-  })
-}
-
-test "Unicode's spaces take one column, and a byte order mark takes none" with scenarios {
-  with_tool(() => {
-    expect checked(:value, "1 + 2\n\u{feff}=\u{a0}3\u{3000}$\n")
-      == refused("work.txt:2:5: this character isn't part of the language")
-  })
-}
-
-const space_separators = " \u{a0}\u{1680}\u{2000}\u{2001}\u{2002}\u{2003}\u{2004}\u{2005}\u{2006}"
-  + "\u{2007}\u{2008}\u{2009}\u{200a}\u{202f}\u{205f}\u{3000}"
-
-fn with_drawn_spaces(edit rng: random.Rng, text: Str) -> Text {
-  spaces = space_separators.char_list()
-  var drawn = ""
-  for char in text.chars {
-    drawn.push_char(if char == ' ' { spaces[rng.below(spaces.size)] } else { char })
-  }
-
-  drawn
-}
-
-// The text looks the same, but has drawn spaces, line ends and byte order marks.
-fn disguised(edit rng: random.Rng, text: Str) -> Text {
-  end = LineEnd.all[rng.below(3)].text
-  text.lines()
-    .map(line => "\u{feff}".repeat(rng.below(3)) + with_drawn_spaces(edit rng, line))
-    .join(end)
-}
-
-test "no command's answer depends on spaces or marks that nobody can see" (seed: u64)
-    with scenarios {
-  var rng = random.new(seed)
-  work = " (\\x -> x) pair  # start\n \n = pair = \n 1 + 1"
-  files: List<(Text, Text)> = [
-    ("defs", "{course}\npair =\n  1 + 1"),
-    ("sheet", week_3),
-    ("right", all_right),
-    ("half", half_right),
-    ("faulty", "{work} = 2 ?"),
-  ]
-  with_tool(() => {
-    for (command, operand, exit_code) in [
-      ("step", " square (1 + 2) ", 0),
-      ("compare", "-1 + pair", 0),
-      ("compare", "1 + ?", 2),
-      ("check -o name", "-", 3),
-      ("check -o name", "faulty", 2),
-      ("step -d faulty", "1", 2),
-      ("mark sheet right", "half", 0),
-      ("mark faulty", "right", 2),
-    ] {
-      for (name, text) in files { write_file("{name}", text) }
-      plain = run_command("-d defs {command} '{operand}'", input: work)
-      expect plain.exit_code == exit_code
-
-      for (name, text) in files { write_file("{name}", disguised(edit rng, text)) }
-      respaced = with_drawn_spaces(edit rng, operand)
-      expect run_command("-d defs {command} '{respaced}'", input: disguised(edit rng, work))
-        == plain
-    }
-  })
-}
-
-test "any other character that nobody can see is still refused" with scenarios {
-  with_tool(() => {
-    other = each("\u{feff}", "\u{85}", "\u{180e}", "\u{200b}", "\u{2028}")
-    expect checked(:value, "1 + 2\n= {other}3")
-      == refused("work.txt:2:3: this character isn't part of the language")
   })
 }
 
