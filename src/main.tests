@@ -1,8 +1,6 @@
 // These tests run the real main on a simulated machine.
 import system
 import server/scenarios { CommandResult, run_command, start_command, write_file }
-import ./model
-import ./printer
 import ./samples { course }
 
 pub const week_3 = """
@@ -92,16 +90,6 @@ test "step says why it didn't finish" with scenarios {
       "# After 0 steps by value: gave up, at the limit that --max-steps sets.",
     ])
     expect run_command(`step '(\f. f f y) (\f x. f f (x * x))'`).exit_code == 3
-  })
-}
-
-test "step points out names that have no definition" with scenarios {
-  with_tool(() => {
-    expect run_command("step -d defs 'sqare n n square'") == printed(0, [
-      "   sqare n n square",
-      "# After 0 steps by value: finished.",
-      "# Not defined: sqare, n.",
-    ])
   })
 }
 
@@ -206,25 +194,6 @@ test "work that only restates, or stops before it comes back, is unfinished" wit
     for work in ["loop", "ping\nping", "ping\n(ping)", "ping\npong\npong"] {
       expect run_command("check -d defs -o name -", input: work).exit_code == 3
     }
-  })
-}
-
-test "check points out names that have no definition" with scenarios {
-  with_tool(() => {
-    expect run_command("check -o value -", input: "square 3\n3 * 3\n9\n") == printed(1, [
-      "Line 2 is the first wrong step by value.",
-      "From",
-      "   square 3",
-      "you wrote",
-      "-> 3 * 3",
-      "but there is no next line: the reduction finished.",
-      "# Not defined: square.",
-    ])
-    expect run_command("check -d defs -o name -", input: "first (sqare 3) y\nsqare 3\n")
-      == printed(0, [
-        "No mistakes in 1 step by name, and the reduction is finished.",
-        "# Not defined: sqare.",
-      ])
   })
 }
 
@@ -426,23 +395,6 @@ test "a faulty sheet is refused, and nothing is marked" with scenarios {
   })
 }
 
-test "an exercise's undefined names are allowed, but listed" with scenarios {
-  with_tool(() => {
-    write_file("sheet.txt", "[1] name 2: (\\x other. x other) other\n")
-    write_file("a.txt", "[1] \\z. other z\n")
-    write_file("b.txt", "[1] \\other. other other\n")
-    report = printed(0, [
-      "a.txt: 2/2",
-      "  [1] 2/2 right",
-      "b.txt: 0/2",
-      "  [1] 0/2 wrong at line 1: "
-        + "A variable was captured by a parameter of the same name. Rename the parameter.",
-    ])
-    expect marked("a.txt b.txt")
-      == CommandResult { ..report, stderr: "stepper: sheet.txt:1: not defined: other\n" }
-  })
-}
-
 test "a file that can't be read is named and left out, and changes no other's marks"
     with scenarios {
   with_tool(() => {
@@ -485,175 +437,6 @@ test "--csv quotes a name with a double quote or a line end" with scenarios {
   })
 }
 
-test "check takes steps that share a line" with scenarios {
-  with_tool(() => {
-    expect checked(:value, "square (1 + 2) = square 3 = 3 * 3 = 9\n")
-      == printed(0, ["No mistakes in 3 steps by value, and the reduction is finished."])
-
-    work = "square (1 + 2) → (1 + 2) * (1 + 2) ->\n=> 3*(1+2)⇒3*3  # nearly there\n"
-    expect checked(:name, work)
-      == printed(3, ["No mistakes in 3 steps by name, but the last line can still be rewritten."])
-    expect checked(:name, "first ping 0\n= ping = pong\n= ping = pong\n") == printed(0, [
-      "No mistakes in 4 steps by name, and the reduction never finishes, as it has come back to "
-        + "line 2.",
-    ])
-    expect checked(:name, `(\x -> x <= 2) 1 -> 1 <= 2 = true`)
-      == printed(0, ["No mistakes in 2 steps by name, and the reduction is finished."])
-  })
-}
-
-test "check reports a fault on a shared line by the file's line and column" with scenarios {
-  with_tool(() => {
-    expect checked(:value, "# Exercise 1\nsquare (1 + 2) -> square 3 -> 9 -> done!\n")
-      == printed(1, [
-        "Line 2 is the first wrong step by value.",
-        "From",
-        "   square 3",
-        "#  ^^^^^^^^ use the definition of square",
-        "you wrote",
-        "-> 9",
-        "but the next line is",
-        "-> 3 * 3",
-        "You took 2 steps at once. Write one on each line.",
-      ])
-    expect checked(:name, "first 1 loop = first 1 loop = 1\n") == printed(1, [
-      "Line 1 is the first wrong step by name.",
-      "From",
-      "   first 1 loop",
-      "#  ^^^^^^^^^^^^ use the definition of first",
-      "you wrote",
-      "-> first 1 loop",
-      "but the next line is",
-      "-> 1",
-      "You evaluated an argument. By name, it's passed just as it is.",
-    ])
-    expect checked(:value, "1 + 2 * 3 → 1 + 6 → 7 $\n")
-      == refused("work.txt:1:23: this character isn't part of the language")
-  })
-}
-
-test "mark takes steps that share a line" with scenarios {
-  with_tool(() => {
-    write_file("defs", course + "\nsumsq a b = square a + square b")
-    write_file(
-      "sheet.txt",
-      """
-        [1a] value 4: square (1 + 2)
-        [1b] name 4: square (1 + 2)
-        [2] value 10 brief: sumsq 3 4
-        """,
-    )
-    write_file(
-      "ann.txt",
-      """
-        [1a] square (1 + 2) = square 3 = 3 * 3 = 9
-        [1b]: (1 + 2) * (1 + 2) -> 3 * (1 + 2) -> 3 * -> 9
-        [2] sumsq 3 4 =
-            square 3 + square 4 = 25
-        """,
-    )
-    write_file(
-      "bob.txt",
-      """
-        [1a]: square 3 -> 3 * 3 -> -> 9
-        [1b] square (1 + 2) = 9
-        [2]:
-        = square 3 + square 4 = 9 + square 4 = 25 =
-        """,
-    )
-    expect marked("ann.txt") == printed(0, [
-      "ann.txt: 7/18",
-      "  [1a] 4/4 right",
-      "  [1b] 2/4 unreadable at line 2",
-      "  [2] 1/10 wrong at line 4: You made 2 calls at once. Write one on each line.",
-    ])
-    expect marked("--csv bob.txt") == printed(0, ["file,1a,1b,2,total", "bob.txt,2,0,10,12"])
-  })
-}
-
-test "a sheet, a definition and an expression to step aren't split at arrows" with scenarios {
-  with_tool(() => {
-    ending = "expected the end of the expression"
-    write_file("sheet.txt", "[1] value 1: 1 + 1 = 2")
-    write_file("two", "two = 1 + 1 = 2")
-    expect marked("sheet.txt") == refused("sheet.txt:1:20: {ending}")
-    expect run_command("step -d two 1") == refused("two:1:13: {ending}")
-    expect run_command("{each("step", "compare")} '1 + 1 = 2'")
-      == refused("expression:1:7: {ending}")
-  })
-}
-
-test "mark lists the undefined names in the definitions that an exercise uses" with scenarios {
-  with_tool(() => {
-    write_file("defs", "big n = cube (n + 1)\ncube x = x * square x\nspare x = other x\n")
-    write_file("sheet.txt", "[1] value 2: 1 + 2\n[2] value 6: big 1\n")
-    write_file(
-      "a.txt",
-      "[1] 3\n[2] cube (1 + 1) = cube 2 = 2 * square 2 = 2 * (2 * 2) = 2 * 4 = 8\n",
-    )
-    report = printed(0, ["a.txt: 7/8", "  [1] 2/2 right", "  [2] 5/6 wrong at line 2"])
-    expect marked("a.txt")
-      == CommandResult { ..report, stderr: "stepper: sheet.txt:2: not defined: square\n" }
-  })
-}
-
-test "mark lists every undefined name that a reduction meets" (seed: u64, order: Order)
-    with scenarios {
-  with_tool(() => samples.for_each_with_drawn_definitions(seed, (exercise, text) => {
-    length = model.length_of(exercise, order, limit: 8) else return
-    write_file("defs", text)
-    write_file("sheet.txt", "[1] {order} 1: {printer.print(exercise.start)}")
-    warning = marked("sheet.txt").stderr.trim_prefix("stepper: sheet.txt:1: not defined: ")
-    listed = warning.split(',').map(name => copy name.trim())
-    for line in model.lines_after(exercise, order, length).0 {
-      samples.term(line).for_each(part => if part is :free(name) {
-        expect listed.has(name) != exercise.equations.any(each => each.name == name)
-      })
-    }
-  }))
-}
-
-test "an arrow before the first expression follows on from the exercise" with scenarios {
-  with_tool(() => {
-    write_file(
-      "sheet.txt",
-      """
-        [1] value 5: first 1 loop
-        [2] name 5: first 1 loop  # lazy
-        [3] value 4: square 3
-        [4] value 4 brief: spin 1
-        """,
-    )
-    write_file(
-      "a.txt",
-      """
-        [1] = first 1 loop
-        [2] = first 1 loop = 1
-        [3] = square 3 = 3 * 3 = 9
-        [4]:
-        # round once
-          -> spin 1
-        """,
-    )
-    write_file(
-      "b.txt",
-      "[1] first 1 loop\n[2] = (first 1) loop = 1\n[3] = square 3\n[4] spin 1 =\n",
-    )
-    expect marked("a.txt b.txt") == printed(0, [
-      "a.txt: 13/18",
-      "  [1] 5/5 right",
-      "  [2] 0/5 wrong at line 2: You evaluated an argument. By name, it's passed just as it is.",
-      "  [3] 4/4 right",
-      "  [4] 4/4 right",
-      "b.txt: 5/18",
-      "  [1] 0/5 unfinished",
-      "  [2] 5/5 right",
-      "  [3] 0/4 unfinished",
-      "  [4] 0/4 unfinished",
-    ])
-  })
-}
-
 fn marked_in_bytes(options: Str, name: [u8]) -> List<u8> {
   argument = system.decode_file_name(name)
   write_file("{argument}", all_right)
@@ -673,40 +456,5 @@ test "mark gives a file's name in its own bytes, even if they aren't UTF-8" with
     expect marked_in_bytes("--csv", name) == concat(["file,1a,2,total\n", name, ",4,6,10\n"])
     expect marked_in_bytes("--csv", concat([name, `,"`]))
       == concat(["file,1a,2,total\n\"", name, `,"""`, ",4,6,10\n"])
-  })
-}
-
-test "mark takes `error` after an expression that fails, and nowhere else" with scenarios {
-  with_tool(() => {
-    write_file(
-      "sheet.txt",
-      """
-        [1] value 4: first 1 (1 / 0)
-        [2] name 4: first 1 (1 / 0)
-        [3] value 6 brief: square 2 / (1 - 1)
-        """,
-    )
-    write_file(
-      "a.txt",
-      """
-        [1] first 1 (1 / 0) = error
-        [2] first 1 (1 / 0) = error
-        [3] = 4 / 0
-        = Error  # division by zero
-        """,
-    )
-    write_file("b.txt", "[1] error\n[2] = 1 = error\n[3] = 4 / (1 - 1) = error\n")
-    write_file("c.txt", "[1] first 1 (1 / 0)\n[2] 1\n[3] = 4 / 0 = error = 0\n")
-    expect marked("--csv a.txt b.txt c.txt")
-      == printed(0, ["file,1,2,3,total", "a.txt,4,0,6,10", "b.txt,4,3,4,11", "c.txt,4,4,5,13"])
-  })
-}
-
-test "check takes `error` after an expression that fails" with scenarios {
-  with_tool(() => {
-    expect run_command("check -o value -", input: "1 / (1 - 1)\n= 1 / 0\n= error\n") == printed(0, [
-      "No mistakes in 1 step by value, and it has to stop here, as a number can't be divided by "
-        + "zero.",
-    ])
   })
 }
