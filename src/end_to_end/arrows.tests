@@ -141,3 +141,41 @@ test "a sheet, a definition and an expression to step aren't split at arrows" wi
       == refused("expression:1:7: {ending}")
   })
 }
+
+test "a first arrow may be alone on its line, but arrows alone are unreadable" with scenarios {
+  with_tool(() => {
+    write_file(
+      "sheet.txt",
+      """
+        [1] value 4: square 3
+        [2] value 5: first 1 loop
+        """,
+    )
+    write_file(
+      "a.txt",
+      """
+        [1] =  # that is
+        -> 3 * 3 = 9
+        [2]: ⇒
+
+        first 1 loop
+        """,
+    )
+    write_file(
+      "b.txt",
+      """
+        [1] =
+        =
+        [2] == first 1 loop
+        """,
+    )
+    expect marked("a.txt b.txt") == printed(0, [
+      "a.txt: 9/9",
+      "  [1] 4/4 right",
+      "  [2] 5/5 right",
+      "b.txt: 0/9",
+      "  [1] 0/4 unreadable at line 1",
+      "  [2] 0/5 unreadable at line 3",
+    ])
+  })
+}

@@ -15,3 +15,16 @@ test "compare counts each order's steps" with scenarios {
     expect run_command("compare --max-steps 1 1+2+3").stdout.ends_with("No order finished.\n")
   })
 }
+
+test "an order that fails can't win, even with fewer steps" with scenarios {
+  with_tool(() => {
+    expect run_command("compare -d defs 'first (square 2) (1 / 0)'") == printed(0, [
+      "order   steps  result",
+      "value       2  # failed, as a number can't be divided by zero",
+      "name        3  4",
+      "normal      3  4",
+      "",
+      "Fewest steps to finish: name, normal.",
+    ])
+  })
+}

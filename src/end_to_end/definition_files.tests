@@ -84,3 +84,10 @@ test "a name that's defined twice is refused at the second, wherever the two are
       == refused("s{second}:{if first == second { 3 } else { 2 }}:1: `twin` is already defined")
   })
 }
+
+test "a parameter that's repeated is refused" with scenarios {
+  with_tool(() => {
+    write_file("defs", "one = 1\npick x y x = y\n")
+    expect run_command("step -d defs 1") == refused("defs:2:10: `x` is already a parameter")
+  })
+}

@@ -1,6 +1,6 @@
 // The word `error` in work, for `check` and for `mark`.
 import server/scenarios { run_command, write_file }
-import ../main { marked, printed, with_tool }
+import ../main { checked, marked, printed, with_tool }
 
 test "check takes `error` after an expression that fails" with scenarios {
   with_tool(() => {
@@ -34,5 +34,20 @@ test "mark takes `error` after an expression that fails, and nowhere else" with 
     write_file("c.txt", "[1] first 1 (1 / 0)\n[2] 1\n[3] = 4 / 0 = error = 0\n")
     expect marked("--csv a.txt b.txt c.txt")
       == printed(0, ["file,1,2,3,total", "a.txt,4,0,6,10", "b.txt,4,3,4,11", "c.txt,4,4,5,13"])
+  })
+}
+
+test "`error` may be repeated, but no step may follow it" with scenarios {
+  with_tool(() => {
+    work = "first (1 / 0) loop\n= (error) = Error\n= first (1 / 0) loop\n= 0\n"
+    expect checked(:value, work) == printed(1, [
+      "Line 4 is the first wrong step by value.",
+      "From",
+      "   first (1 / 0) loop",
+      "#         ^^^^^ calculate",
+      "you wrote",
+      "-> 0",
+      "but there is no next line: the reduction failed, as a number can't be divided by zero.",
+    ])
   })
 }

@@ -154,3 +154,54 @@ test "mark follows each exercise's order, to its end or its error" with scenario
     ])
   })
 }
+
+test "the habits that README.md warns of cost points" with scenarios {
+  with_tool(() => {
+    write_file(
+      "sheet.txt",
+      """
+        [1] value 4: square 3
+        [2] name 6: (\\x. first x loop) 1
+        [3] value 4 brief: toggle (1 - 0)
+        """,
+    )
+    write_file(
+      "a.txt",
+      """
+        [1] value 4: square 3
+        = 3 * 3 = 9
+        [2] (\\x. first x loop) 1 = first 1 loop
+        first 1 loop = 1
+        [3] toggle (1 - 0) = toggle 0 = toggle 1
+        """,
+    )
+    write_file(
+      "b.txt",
+      """
+        [2]
+        [1] square 3 = 3 * 3 = 9.
+        [2] = first 1 loop = 1
+        [3] = toggle (1 - 1) = toggle (1 - 0) = ...
+        """,
+    )
+    expect marked("a.txt b.txt") == printed(0, [
+      "a.txt: 6/14",
+      "  [1] 0/4 unreadable at line 1",
+      "  [2] 3/6 wrong at line 4: You evaluated an argument. By name, it's passed just as it is.",
+      "  [3] 3/4 unfinished",
+      "b.txt: 5/14",
+      "  [1] 2/4 unreadable at line 2",
+      "  [2] 0/6 missing",
+      "  [3] 3/4 unreadable at line 4",
+      "  skipped from line 3",
+    ])
+  })
+}
+
+test "`==` between two steps is a comparison" with scenarios {
+  with_tool(() => {
+    write_file("sheet.txt", "[1] value 4: square 3")
+    write_file("a.txt", "[1] square 3 == 3 * 3 == 9")
+    expect marked("a.txt") == printed(0, ["a.txt: 0/4", "  [1] 0/4 wrong at line 1"])
+  })
+}

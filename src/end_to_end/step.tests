@@ -82,3 +82,31 @@ test "input that can't be read is refused" with scenarios {
     expect run_command("step -o need 1").exit_code == 2
   })
 }
+
+test "step can rename, fail and point out a name in one reduction" with scenarios {
+  with_tool(() => {
+    expect run_command(`step -o normal '(\x y. x y + 1 / 0) y'`) == printed(1, [
+      `   (\x. \y. x y + 1 / 0) y`,
+      "#  ^^^^^^^^^^^^^^^^^^^^^^^ substitute for x",
+      "#  (the parameter y becomes y1, or it would capture another y)",
+      `-> \y1. y y1 + 1 / 0`,
+      "#              ^^^^^ error",
+      "# After 1 step in normal order: failed, as a number can't be divided by zero.",
+      "# Not defined: y.",
+    ])
+  })
+}
+
+test "step rounds down, and marks nothing on the line where it gives up" with scenarios {
+  with_tool(() => {
+    expect run_command("step -o name --max-steps 2 'if -7 / 2 < -7 % 2 then 1 else 0'")
+      == printed(3, [
+        "   if (-7) / 2 < (-7) % 2 then 1 else 0",
+        "#     ^^^^^^^^ calculate",
+        "-> if (-4) < (-7) % 2 then 1 else 0",
+        "#            ^^^^^^^^ calculate",
+        "-> if (-4) < 1 then 1 else 0",
+        "# After 2 steps by name: gave up, at the limit that --max-steps sets.",
+      ])
+  })
+}

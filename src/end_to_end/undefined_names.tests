@@ -81,3 +81,14 @@ test "mark lists every undefined name that a reduction meets" (seed: u64, order:
     }
   }))
 }
+
+test "mark lists an exercise's own names first, and then the nearest" with scenarios {
+  with_tool(() => {
+    write_file("defs", "cube x = x * square x\nspare = other\nbig n = cube (near n) + big own\n")
+    write_file("sheet.txt", `[1] name 3: \spare. big spare own`)
+    write_file("a.txt", `[1] \z. big z own`)
+    rows = printed(0, ["file,1,total", "a.txt,3,3"])
+    expect marked("--csv a.txt")
+      == CommandResult { ..rows, stderr: "stepper: sheet.txt:1: not defined: own, near, square\n" }
+  })
+}
