@@ -44,12 +44,8 @@
   are plain digits. A sheet with no exercise is refused at line 1.
 - After an exercise's own undefined names, `mark` lists those of the nearest definitions first. It
   lists none for a student's work, or for a sheet that it refuses.
-- Labels are compared exactly, so `[1A]` and `[ 1a ]` aren't `[1a]`. A label's first use counts even
-  if it has no work. A colon after a space, or a second colon, makes the work unreadable.
-- In `mark`, the arrow before the first expression may be alone on its line, as the exercise counts
-  as written before it. Work that has only arrows is unreadable.
+- Labels are compared exactly, so `[1A]` and `[ 1a ]` aren't `[1a]`. A colon after a space, or a
+  second colon, makes the work unreadable.
 - In brief work, using a definition is a call even if it has no parameters, or is short of arguments
   in normal order.
-- Brief work on a loop has to come back to a line of the work. Passing one within a line isn't
-  enough.
 - On standard error, a byte of a file's name that isn't UTF-8 is written as an escape, like `\x{e9}`.

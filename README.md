@@ -1,13 +1,19 @@
 # stepper
 
-Rewrites a small functional program one step at a time: by value, by name or in normal order. It
-also compares the three, checks a reduction that a student has written, and marks a class.
+`stepper` is for courses in which students learn what a function call means by rewriting expressions
+on paper. It rewrites a small functional program one step at a time: by value, by name or in normal
+order. A student can use it to see each step, and to find the first mistake in their own work. A
+teacher can use it to mark a class.
 
-`stet build` writes the program to tmp/main. Put that on your PATH as `stepper`.
+To build it and run the examples on this page, enter these commands in the project's folder.
 
-## Using it
-`step` marks the part that each step rewrites. `-d` names a file of definitions, and `-o` the order:
-`value` (the default), `name` or `normal`.
+    $ stet build -o tmp/stepper
+    $ export PATH="$PWD/tmp:$PATH"
+
+## Seeing each step
+`step` prints a reduction, and marks the part that each step rewrites. `-d` names a file of
+definitions. `-o` names the order, which is `value`, `name` or `normal`. If you leave it out, `step`
+works by value.
 
     $ stepper step -d examples/course.txt -o name 'square (1 + 2)'
        square (1 + 2)
@@ -21,10 +27,6 @@ also compares the three, checks a reduction that a student has written, and mark
     -> 9
     # After 4 steps by name: finished.
 
-Every command takes `-d` any number of times. A definition may use names from any of the files,
-whatever their order, but it ends with its own file. A name that's defined twice is refused, with
-the file and line of the second.
-
 `compare` counts the steps in each order.
 
     $ stepper compare -d examples/course.txt 'first (fact 3) loop'
@@ -35,9 +37,68 @@ the file and line of the second.
 
     Fewest steps to finish: name, normal.
 
-`check` reads a file, or standard input for `-`, with an expression on each line, or several with
-arrows between them. What `step` prints is such a file. The first expression is trusted, so compare
-it with the exercise yourself, or use `mark`.
+Every command takes `-d` any number of times. A definition may use names from any of the files,
+whatever their order, but it ends with its own file. A name that's defined twice is refused, with
+the file and line of the second.
+
+## Marking a class
+`mark SHEET FILE...` marks each student's file against a sheet. Besides blank lines and comments,
+the sheet has an exercise on each line: a label of ASCII letters and digits, an order, 1 to 100
+points, perhaps `brief`, and an expression. examples/sheet.txt has these two.
+
+    [1a] name 4: square (1 + 2)
+    [2] value 6 brief: fact 2
+
+In a `brief` exercise, a line may take several steps if at most one is a call, which is a use of a
+definition or a substitution. It counts as the fewest steps that give it, even if it also repeats
+the line before.
+
+In a student's file, a line that starts with `[1a]` begins that exercise's work, which may start on
+the same line. One colon straight after the label is ignored, as in `[1a]: square 3`. Any other line
+that starts with `[`, such as a label's second use, begins work that's skipped. Text before all of
+these is ignored. Within work, a remark such as "done!" needs a `#` before it.
+
+    $ stepper mark -d examples/course.txt examples/sheet.txt examples/ann.txt
+    examples/ann.txt: 5/10
+      [1a] 4/4 right
+      [2] 1/6 wrong at line 9: You made 2 calls at once. Write one on each line.
+      skipped from line 11
+
+The other verdicts are `unfinished`, `unreadable at line 9` and `missing`. `--csv` prints just the
+points, with a row for each file below a header such as `file,1a,2,total`. Names are written as they
+were given, byte for byte, even one that isn't UTF-8 or that a spreadsheet would take for a formula.
+
+Right, complete work gets all the points. Other work gets points × steps ÷ length, rounded down, but
+at most all but one, and none if the length is 0. Only the steps before the first wrong or
+unreadable line count. An exercise's length is its count of steps until it finishes, meets an error
+or first comes back to an earlier expression.
+
+An exercise's undefined names are allowed, but each is listed once on standard error. Its own come
+first. Then come those in every definition that it names, directly or through others, whether or not
+its reduction gets there.
+
+The exit code is 0, whatever the points. It's 2 if a student's file can't be read, which is then
+named and left out, or if the sheet is refused, and then nothing is marked. A sheet is refused if it
+has no exercise, an unreadable line, a repeated label, or an exercise that's longer than 1,000 steps
+or outgrows the limit on size.
+
+### What to tell your students
+These habits cost points.
+- **Don't copy the sheet's whole line.** `[1a] name 4: square (1 + 2)` is unreadable. Write just the
+  label, and then your work.
+- **Use each label once.** Its first use counts, even if it has no work under it.
+- **Don't write `==` between two steps.** It's read as a comparison, so write `=` or `->`.
+- **Stop at your last expression.** A final full stop, or `...` after a loop, is unreadable.
+- **Don't write `before = after` on each line.** That makes plain copies, and a plain copy can be a
+  wrong step. Start each new line with `=` instead.
+- **In brief work on a loop, come back to a line that you wrote.** It isn't enough to pass that
+  expression on the way to another.
+
+## Checking one reduction
+`check` finds the first wrong step in a file, or in standard input if you give it `-`. Unlike
+`step`, it needs `-o`, as it has no default order. The work has an expression on each line, or
+several with arrows between them. What `step` prints is such a file. The first expression is
+trusted, so compare it with the exercise yourself, or use `mark`.
 
     $ printf '%s\n' '(\x y. x y) y' '\y. y y' | stepper check -o name -
     Line 2 is the first wrong step by name.
@@ -55,6 +116,9 @@ It also recognizes a step in the wrong place, several steps at once, lost parent
 shadowed variable, swapped arguments, a wrong calculation or branch, and slips in copying. A report
 ends with any names that have no definition, in the line before the wrong step or else in the last
 line. That changes no grade, but shows up a misspelling or a forgotten `-d`.
+
+## How work is judged
+These finer rules hold for both `check` and `mark`.
 
 The arrows are `->`, `→`, `=>`, `⇒` and `=`. They may be mixed, and need no spaces. A line may also
 start with one, or end with one after an expression. Two with nothing between them are unreadable,
@@ -86,6 +150,19 @@ at least one step between them. The report names the earliest such line.
     $ printf '%s\n' 'first 1 loop' 'first 1 loop' | stepper check -d examples/course.txt -o value -
     No mistakes in 1 step by value, and the reduction never finishes, as it has come back to line 1.
 
+### In `mark` only
+Work is judged as `check` would judge it, but it starts from the exercise. If an arrow comes before
+its first expression, it's judged as if the sheet's expression had been copied out, word for word,
+before that arrow. So that arrow may be alone on its line, though work that has only arrows is
+unreadable. Otherwise the exercise is put before the work, unless it's the first line already.
+
+This can misjudge a student who puts an arrow before a mere copy. For the exercise `first 1 loop`,
+`[1] = first 1 loop` always counts as evaluating `loop`, which is the whole answer by value and a
+wrong step by name.
+
+## Exit codes and limits
+The exit codes of `mark` are given under "Marking a class".
+
 | Exit code | `step` | `check` |
 |-|-|-|
 | 0 | it finished | the work is right, and goes as far as it can or shows a loop |
@@ -100,55 +177,6 @@ thousands deep, or a definition with a thousand parameters, can take over a minu
 of a 100 KB name take 1 GB. Each plain copy of a line with thousands of calls can take a few
 seconds, and so can a restated line of brief work with thousands of parts and hundreds of
 calculations ahead of it. So limit time and memory if you check or mark strangers' work unattended.
-
-## Marking a class
-`mark SHEET FILE...` marks each student's file against a sheet. Besides blank lines and comments,
-the sheet has an exercise on each line: a label of ASCII letters and digits, an order, 1 to 100
-points, perhaps `brief`, and an expression.
-
-    [1a] name 4: square (1 + 2)
-    [2] value 6 brief: fact 2
-
-In a student's file, a line that starts with `[1a]` begins that exercise's work, which may start on
-the same line. One colon straight after the label is ignored, as in `[1a]: square 3`. Any other line
-that starts with `[`, such as a label's second use, begins work that's skipped. Text before all of
-these is ignored. Within work, a remark such as "done!" needs a `#` before it.
-
-    $ stepper mark -d examples/course.txt examples/sheet.txt examples/ann.txt
-    examples/ann.txt: 5/10
-      [1a] 4/4 right
-      [2] 1/6 wrong at line 9: You made 2 calls at once. Write one on each line.
-      skipped from line 11
-
-The other verdicts are `unfinished`, `unreadable at line 9` and `missing`. `--csv` prints just the
-points, with a row for each file below a header such as `file,1a,2,total`. Names are written as they
-were given, byte for byte, even one that isn't UTF-8 or that a spreadsheet would take for a formula.
-
-Work is judged as `check` would judge it, but it starts from the exercise. If an arrow comes before
-its first expression, it's judged as if the sheet's expression had been copied out, word for word,
-before that arrow. Otherwise the exercise is put before it, unless it's the first line already.
-
-This can misjudge a student who puts an arrow before a mere copy. For the exercise `first 1 loop`,
-`[1] = first 1 loop` always counts as evaluating `loop`, which is the whole answer by value and a
-wrong step by name.
-
-In a `brief` exercise, a line may take several steps if at most one is a call, which is a use of a
-definition or a substitution. It counts as the fewest steps that give it, even if it also repeats
-the line before.
-
-Right, complete work gets all the points. Other work gets points × steps ÷ length, rounded down, but
-at most all but one, and none if the length is 0. Only the steps before the first wrong or
-unreadable line count. An exercise's length is its count of steps until it finishes, meets an error
-or first comes back to an earlier expression.
-
-The exit code is 0, whatever the points. It's 2 if a student's file can't be read, which is then
-named and left out, or if the sheet is refused, and then nothing is marked. A sheet is refused if it
-has no exercise, an unreadable line, a repeated label, or an exercise that's longer than 1,000 steps
-or outgrows the limit on size.
-
-An exercise's undefined names are allowed, but each is listed once on standard error. Its own come
-first. Then come those in every definition that it names, directly or through others, whether or not
-its reduction gets there.
 
 ## The language
 | | |
@@ -175,9 +203,10 @@ Every order works from left to right, and evaluates operands and conditions.
 
 ## What's proved, and what's tested
 The code is proved to follow rules that are written as a textbook would give them, in
-src/semantics.stet, src/shapes.stet, src/grammar.stet and `call_of` in src/definitions.stet. A
-mistake in those would be one in the program too. To catch that, tests compare each step with a
-separate stepper, on random expressions and definitions.
+src/semantics.stet, src/shapes.stet, src/grammar.stet, src/work_rules.stet and `call_of` in
+src/definitions.stet. A mistake in those would be one in the program too. To catch that, tests
+compare each step with a separate stepper, and the points with a separate marker, on random
+expressions and definitions.
 
 ### Proved
 These start from the expressions and definitions that were read, and end at the answer that's
@@ -220,21 +249,29 @@ worked out. Most of the reading and reporting is only tested, as the next list s
   that this never cuts an expression in two.
 
 ### Only tested
-- **Reading files:** the definitions, the sheet, splitting a student's file by its labels, numbering
-  its lines, copying the exercise out before a first arrow, and telling which lines are plain
-  copies. So it's only tested that splitting definitions among files changes no answer, and that no
-  other file, and no work under another label, changes an exercise's points.
-- **Reading what people type:** spacing, Unicode's spaces, byte order marks, comments, spellings
-  such as `λ` and `007` that the program doesn't print, and which operators bind tightest.
-- **Reporting:** the marked part and the words beside it, a renamed parameter's new name, the named
-  mistake, the next line that `check` shows, line numbers, files' names, tables, totals and exit
-  codes. That includes which verdict `mark` gives to work that isn't `right`.
-- That `step` and `compare` notice a cycle at all.
-- That a sheet is refused whenever an exercise grows too large.
-- That orders which finish with a number finish with the same number.
-- That the program doesn't crash or hang, up to the largest expressions. The proofs cover every
-  input on which it returns.
+Tests check these on chosen and random inputs, but no proof covers them.
+
+- **Reading files.** This covers the definitions, the sheet, splitting a student's file by its
+  labels, numbering its lines, finding an arrow before the first expression, and telling which lines
+  are plain copies. So it's only tested that splitting definitions among files changes no answer,
+  and that no other file, and no work under another label, changes an exercise's points.
+- **Reading what people type.** This covers spacing, Unicode's spaces, byte order marks, comments,
+  spellings such as `λ` and `007` that the program doesn't print, and which operators bind tightest.
+- **Reporting.** This covers the marked part and the words beside it, a renamed parameter's new
+  name, the named mistake, the next line that `check` shows, line numbers, files' names, tables,
+  totals and exit codes. That includes which verdict `mark` gives to work that isn't `right`.
+- `step` and `compare` notice a cycle.
+- A sheet is refused whenever an exercise grows too large.
+- Orders that finish with a number finish with the same number.
+- The program doesn't crash or hang, up to the largest expressions. The proofs cover every input on
+  which it returns.
 
 The limit of 10,000 parts is checked at run time, on the starting expression, each line of work and
 each expression that a step gives. A definition may be larger, and then a step that uses it gives
 up.
+
+## Changing the program
+`stet test --scripts` runs the tests, and `stet prove` proves the claims. Each file in src/ starts
+by saying what it's for, and its own tests are beside it. The tests in src/end_to_end/ run whole
+commands, and have a file for each command and for each rule that commands share. NOTES.md lists the
+rules that must always hold, and the small ones that this page leaves out.
