@@ -101,8 +101,10 @@ fn steps_by_line(lines: [Line], method: Method, definitions: Definitions) -> Lis
   if lines.is_empty() { return [] }
   var taken: List<Int> = [0], was_repeat = false
   for at in 1..lines.size {
-    // Every line so far is right, and has its count.
+    // Every line so far has its count.
     invariant taken.size == at
+
+    // Each of them is right, so a line that stops the loop is the first wrong one.
     invariant every done in 1..at { follows(lines[done - 1], lines[done], method, definitions) }
     invariant if was_repeat {
       taken[at - 1] == steps_of(lines[at - 1], lines[at - 1], method, definitions)

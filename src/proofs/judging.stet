@@ -88,9 +88,11 @@ proof fn coming_back_never_finishes(
   require takes_step(lines[stepped - 1], lines[stepped], method, definitions)
   claim never_finishes(nameless(lines[0].term), method.order, definitions)
 
-  // Each of the two lines is what its own count of steps leads to.
-  last = lines.size - 1
+  // The earlier line is what its own count of steps leads to.
   is_reached(lines, earlier, method, definitions)
+
+  // So is the last line.
+  last = lines.size - 1
   is_reached(lines, last, method, definitions)
 
   // The count goes up at `stepped`, and doesn't fall before or after it.
